@@ -1,0 +1,41 @@
+// The tables. `stet test` checks every statement in the program against them.
+import server/db
+import server/idempotency_sql
+
+pub type Migrations {}
+
+// At startup the server runs any of these that it hasn't run before. To change a table, add a step
+// at the end, and never edit one that has run. For a rule that spans rows, such as a total, add a
+// step from server/db_rules (`stet doc SQL-RULES.checked`).
+pub Migrations is db.Schema {
+  steps = [
+    // Another app has another id, so neither starts on the other's database. Only change it if you
+    // copy this project to begin a new app.
+    db.app_id("2d4be5902b0bf80d"),
+    idempotency_sql.create_table,
+    db.step(
+      "create_account",
+      """
+        create table account (
+          id bigserial primary key,
+          name text not null,
+          role text not null,
+          token_hash bytea unique);
+        insert into account (name, role) values ('admin', 'admin')
+        """,
+    ),
+    // `home` is the domain that has this one's entries: itself, or the one that it was merged into.
+    // It's null while the domain is only granted, and its owner hasn't added it.
+    db.step(
+      "create_domain",
+      """
+        create table domain (
+          name text primary key check (name = lower(name)),
+          account_id bigint not null references account,
+          home text,
+          unique (account_id, name),
+          foreign key (account_id, home) references domain (account_id, name))
+        """,
+    ),
+  ]
+}
