@@ -13,3 +13,16 @@ test "a domain is as long as DNS allows" {
   expect Domain.read("{label}.{label}.{label}.{"a".repeat(62)}") is none
   expect Domain.read("{label}a.com") is none
 }
+
+test "an address is the same in any letter case" {
+  expect Address.read("Ann.O'Hara+Shop@Example.COM") is some(address)
+    and "{address}" == "ann.o'hara+shop@example.com"
+}
+
+test "an address has one plain name and one domain" {
+  text =
+    each("ann", "@a.com", "ann@", "a@b@a.com", ".a@a.com", "a..b@a.com", "a*@a.com", " a@a.com")
+  expect Address.read(text) is none
+  expect Address.read(`"ann"@a.com`) is none and Address.read("é@a.com") is none
+  expect Name.read("a".repeat(64)) is not none and Name.read("a".repeat(65)) is none
+}

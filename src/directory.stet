@@ -1,0 +1,63 @@
+// A customer's domains and addresses, and what one step of delivery does with a message.
+import ./names { Address, Domain, catch_all_of }
+
+// A mailbox keeps its number when its address changes, and a customer's are never used again.
+pub type MailboxNumber = Int where it >= 1
+
+// An alias is a forward with one target, a list has several, and a catch-all is the forward at `*`.
+pub type Route = mailbox(MailboxNumber) | forward(List<Address>) | deleted
+
+pub data Entry {
+  route: Route,
+
+  // Whether this address has ever been a mailbox's. If so, it has an entry for good, which keeps
+  // its mail out of the catch-all.
+  is_reserved: Bool,
+}
+
+pub data Directory {
+  // Each domain's home, which is itself or the domain that it was merged into.
+  homes: Map<Domain, Domain> = Map(),
+
+  // An entry is kept under its address in the home domain.
+  entries: Map<Address, Entry> = Map(),
+}
+
+// What happens to a message next. A case that has an Address names the entry that decided it.
+pub type Hop = leaves | bounces | handled_by(Address)
+
+// Returns where an entry for this address is kept, or none if its domain isn't in the directory.
+pub fn Directory.key_of(self, address: Address) -> Address? {
+  Address { name: address.name, domain: try @homes.get(address.domain) }
+}
+
+// Returns the address's own entry, and never the catch-all in its place.
+pub fn Directory.entry_of(self, address: Address) -> read Entry? {
+  @entries.get(try @key_of(address))
+}
+
+pub fn Directory.hop(self, address: Address) -> Hop {
+  key = @key_of(address) else return :leaves
+  if @entries.has(key) { return :handled_by(key) }
+  catch_all = catch_all_of(key.domain)
+  if @entries.has(catch_all) { :handled_by(catch_all) } else { :bounces }
+}
+
+// Returns each address that has an entry, under each of the domains that share it.
+pub fn Directory.addresses(self) -> Set<Address> {
+  var found = Set<Address>()
+  for domain, home in @homes {
+    for key, _ in @entries {
+      if key.domain == home { found.add(Address { name: key.name, domain }) }
+    }
+  }
+
+  found
+}
+
+pub fn Entry.targets(self) -> [Address] {
+  match @route {
+    :forward(targets) => targets
+    :mailbox(_) | :deleted => []
+  }
+}
