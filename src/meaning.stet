@@ -1,0 +1,33 @@
+// What it means for mail to arrive, or to loop. These definitions are only for claims, and they
+// call none of the code that they judge.
+import ./directory { Directory, Route }
+import ./names { Address, Name }
+
+// An address's own entry decides, and without one, the catch-all of its home domain does.
+pub spec fn route_for(known: Directory, address: Address) -> Route? {
+  home = known.homes.get(address.domain) else return none
+  if known.entries.get(Address { name: address.name, domain: home }) is some(own) {
+    return own.route
+  }
+
+  known.entries.get(Address { name: Name.unknown(), domain: home })?.route
+}
+
+pub spec fn forwarded_to(known: Directory, address: Address) -> [Address] {
+  if route_for(known, address) is some(:forward(targets)) { targets } else { [] }
+}
+
+// Whether mail for `from` gets to `to` after at least one forward, and at most `hops`.
+pub spec fn leads_to(known: Directory, from: Address, to: Address, hops: Int) -> Bool {
+  decreases hops
+
+  hops > 0
+    and any next in forwarded_to(known, from) { next == to or leads_to(known, next, to, hops - 1) }
+}
+
+// A number of forwards, which has no upper limit.
+pub spec data Hops { count: Int }
+
+pub spec fn has_no_loop(known: Directory) -> Bool {
+  every address: Address, hops: Hops { not leads_to(known, address, address, hops.count) }
+}

@@ -1,0 +1,8 @@
+// Why a change can't be made, whatever its owner approves.
+import ./names { Address }
+
+pub table Reason  | status: u16 | message: Str {
+  forwarding_loop | 409         | "mail would be forwarded around these addresses in a loop"
+}
+
+pub data Refusal { reason: Reason, addresses: List<Address> = [] }
