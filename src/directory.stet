@@ -23,6 +23,9 @@ pub data Directory {
   entries: Map<Address, Entry> = Map(),
 }
 
+// Where mail ends up: in one of the directory's mailboxes, or at an address outside its domains.
+pub type Recipient = mailbox(MailboxNumber) | outside(Address)
+
 // What happens to a message next. A case that has an Address names the entry that decided it.
 pub type Hop = leaves | bounces | handled_by(Address)
 

@@ -1,6 +1,6 @@
 // What it means for mail to arrive, or to loop. These definitions are only for claims, and they
 // call none of the code that they judge.
-import ./directory { Directory, Route }
+import ./directory { Directory, Recipient, Route }
 import ./names { Address, Name }
 
 // An address's own entry decides, and without one, the catch-all of its home domain does.
@@ -30,4 +30,26 @@ pub spec data Hops { count: Int }
 
 pub spec fn has_no_loop(known: Directory) -> Bool {
   every address: Address, hops: Hops { not leads_to(known, address, address, hops.count) }
+}
+
+pub spec fn reaches_within(
+  known: Directory,
+  address: Address,
+  recipient: Recipient,
+  hops: Int,
+) -> Bool {
+  decreases hops
+
+  if not known.homes.has(address.domain) { return recipient is :outside(end) and end == address }
+  match route_for(known, address) {
+    some(:mailbox(number)) => recipient is :mailbox(end) and end == number
+    some(:forward(targets)) => hops > 0
+      and any next in targets { reaches_within(known, next, recipient, hops - 1) }
+    some(:deleted) | none => false
+  }
+}
+
+// Whether `recipient` is one of the final recipients of mail for `address`.
+pub spec fn reaches(known: Directory, address: Address, recipient: Recipient) -> Bool {
+  any hops: Hops { reaches_within(known, address, recipient, hops.count) }
 }
