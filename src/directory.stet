@@ -1,5 +1,5 @@
 // A customer's domains and addresses, and what one step of delivery does with a message.
-import ./names { Address, Domain, catch_all_of }
+import ./names { Address, Domain, Name, catch_all_of }
 
 // A mailbox keeps its number when its address changes, and a customer's are never used again.
 pub type MailboxNumber = Int where it >= 1
@@ -48,11 +48,37 @@ pub fn Directory.hop(self, address: Address) -> Hop {
 
 // Returns each address that has an entry, under each of the domains that share it.
 pub fn Directory.addresses(self) -> Set<Address> {
+  claim every address: Address {
+    if @entry_of(address) is not none { result.has(address) }
+  }
+
   var found = Set<Address>()
   for domain, home in @homes {
-    for key, _ in @entries {
-      if key.domain == home { found.add(Address { name: key.name, domain }) }
+    invariant every address: Address {
+      if @entry_of(address) is not none and not _rest.has(address.domain) { found.has(address) }
     }
+
+    found.add_all(@addresses_in(domain, home))
+  }
+
+  found
+}
+
+fn Directory.addresses_in(self, domain: Domain, home: Domain) -> Set<Address> {
+  claim every name: Name {
+    if @entries.has(Address { name, domain: home }) { result.has(Address { name, domain }) }
+  }
+
+  var found = Set<Address>()
+  for key, _ in @entries {
+    invariant every name: Name {
+      if @entries.has(Address { name, domain: home })
+          and not _rest.has(Address { name, domain: home }) {
+        found.has(Address { name, domain })
+      }
+    }
+
+    if key.domain == home { found.add(Address { name: key.name, domain }) }
   }
 
   found

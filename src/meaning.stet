@@ -53,3 +53,8 @@ pub spec fn reaches_within(
 pub spec fn reaches(known: Directory, address: Address, recipient: Recipient) -> Bool {
   any hops: Hops { reaches_within(known, address, recipient, hops.count) }
 }
+
+pub spec fn has_own_entry(known: Directory, address: Address) -> Bool {
+  known.homes.get(address.domain) is some(home)
+    and known.entries.has(Address { name: address.name, domain: home })
+}
