@@ -5,7 +5,7 @@ import ./directory { Directory, Recipient, Route }
 import ./loops
 import ./meaning { Hops, has_no_loop, reaches, reaches_within, route_for }
 import ./names { Address }
-import ./refusals { Refusal }
+import ./refusals { refuse }
 
 // A customer's quota. Each target of a forward counts once for each of its final recipients, and
 // that's repeated for each domain that shares the forward. So it limits the work of any change.
@@ -29,7 +29,7 @@ pub fn Deliveries.of(take known: Directory, quota: Size = max_deliveries) -> Del
     if route is :forward(targets) {
       spellings = known.homes.count((_, home) => home == key.domain)
       used += spellings * targets.sum(target => deliveries_through(known, by_key, target))
-      if used > quota { fail Refusal { reason: :too_many_deliveries } }
+      if used > quota { fail refuse(:too_many_deliveries) }
     }
 
     by_key[key] = route_recipients(known, by_key, route)

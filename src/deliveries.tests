@@ -23,7 +23,7 @@ test "lists, catch-alls and merged domains are followed to the end" {
 }
 
 test "a directory with a loop has no deliveries" {
-  expect Deliveries.of(directory_of(["old", "a@old > a@old"])) fails Refusal {
+  expect Deliveries.of(directory_of(["old", "a@old > a@old"])) fails refusals.Refusal {
     reason: :forwarding_loop,
     ..,
   }
@@ -32,5 +32,5 @@ test "a directory with a loop has no deliveries" {
 // sales counts 3, all counts 4 and the catch-all 1, under each of two domains.
 test "the quota counts each delivery under each domain" {
   _ = in_office(quota: 16)
-  expect in_office(quota: 15) fails Refusal { reason: :too_many_deliveries, .. }
+  expect in_office(quota: 15) fails refusals.Refusal { reason: :too_many_deliveries, .. }
 }

@@ -21,6 +21,10 @@ pub data Directory {
 
   // An entry is kept under its address in the home domain.
   entries: Map<Address, Entry> = Map(),
+
+  // The domains that the customer has been granted, and hasn't added yet.
+  granted: Set<Domain> = Set(),
+  mailboxes_made: Size = 0,
 }
 
 // Where mail ends up: in one of the directory's mailboxes, or at an address outside its domains.
@@ -90,3 +94,6 @@ pub fn Entry.targets(self) -> [Address] {
     :mailbox(_) | :deleted => []
   }
 }
+
+// A target that's named twice is kept once.
+pub fn forward_to(targets: [Address]) -> Route { :forward(Set.of(targets).into_list()) }

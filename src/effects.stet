@@ -3,7 +3,7 @@ import ./deliveries { Deliveries }
 import ./directory { Directory, Recipient }
 import ./meaning { Hops, has_own_entry, reaches, reaches_within }
 import ./names { Address, Name, catch_all_of }
-import ./refusals { Refusal }
+import ./refusals { refuse }
 
 // The most gains and losses that one change can have. A customer's quotas keep them below this,
 // unless a merger moves thousands of names out of a catch-all that has many recipients.
@@ -67,7 +67,7 @@ pub fn compare(before: Deliveries, after: Deliveries, limit: Size = max_differen
 
     effect = effect_on(before, after, address)
     differences += effect.gains.size + effect.loses.size
-    if differences > limit { fail Refusal { reason: :too_many_effects } }
+    if differences > limit { fail refuse(:too_many_effects) }
     if not (effect.gains.is_empty() and effect.loses.is_empty()) { effects[address] = effect }
   }
 

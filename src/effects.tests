@@ -20,7 +20,10 @@ test "a change shows at each address that leads to it" {
   moved = effect(gains: [:outside(at("pat@far"))], loses: [:mailbox(1)])
   expect effects_of(before, after) == Map.of_pairs([(at("sales@old"), moved), (at("*@old"), moved)])
   expect effects_of(before, after, limit: 4).size == 2
-  expect effects_of(before, after, limit: 3) fails Refusal { reason: :too_many_effects, .. }
+  expect effects_of(before, after, limit: 3) fails refusals.Refusal {
+    reason: :too_many_effects,
+    ..,
+  }
 }
 
 test "a name that only the other domain had leaves the catch-all" {

@@ -3,7 +3,7 @@ import graph
 import ./directory { Directory }
 import ./meaning { forwarded_to, has_no_loop, leads_to }
 import ./names { Address }
-import ./refusals { Refusal }
+import ./refusals { refuse }
 
 // Returns the entries' keys, each after all of those that it forwards to. Fails if there's a loop.
 pub fn forwarding_order(known: Directory) -> List<Address> {
@@ -18,7 +18,7 @@ pub fn forwarding_order(known: Directory) -> List<Address> {
 
   order = match graph.dependency_order(known.entries.keys(), edges) {
     :sorted(keys) => keys
-    :cycle(addresses) => fail Refusal { reason: :forwarding_loop, addresses }
+    :cycle(addresses) => fail refuse(:forwarding_loop, addresses)
   }
 
   var ranks = Map<Address, Int>()

@@ -5,6 +5,18 @@ pub table Reason      | status: u16 | message: Str {
   forwarding_loop     | 409         | "mail would be forwarded around these addresses in a loop"
   too_many_deliveries | 422         | "the account's forwards would pass its quota of deliveries"
   too_many_effects    | 422         | "too many recipients would change to show them all"
+  not_granted         | 404         | "that domain hasn't been granted to this account"
+  already_added       | 409         | "that domain has already been added"
+  unknown_domain      | 404         | "this account has no such domain"
+  taken               | 409         | "that address is in use"
+  catch_all_only      | 422         | "the name * is only for a catch-all, which nothing can forward to"
+  no_targets          | 422         | "a forward needs at least one target"
+  unknown_target      | 422         | "these targets are in this account's domains, but have no mailbox or forward"
+  not_a_forward       | 404         | "there's no forward at that address"
 }
 
 pub data Refusal { reason: Reason, addresses: List<Address> = [] }
+
+pub fn refuse(reason: Reason, addresses: [Address] = []) -> Refusal {
+  Refusal { reason, addresses: copy addresses }
+}

@@ -1,4 +1,5 @@
 // Short ways to write a directory in a test. `ann@old` stands for ann@old.test.
+import ./changes { Change }
 import ./directory { Directory, Entry, Route }
 import ./names { Address, Domain }
 
@@ -25,6 +26,7 @@ pub fn directory_of(lines: [Str]) -> Directory {
       [address, number] => {
         route = Route.mailbox(number[1..].to_int() else panic("not a number"))
         made.entries[at(address)] = Entry { route, is_reserved: true }
+        made.mailboxes_made += 1
       }
       else => panic("not a line of a directory")
     }
@@ -32,3 +34,17 @@ pub fn directory_of(lines: [Str]) -> Directory {
 
   made
 }
+
+pub fn add_mailbox(address: Str) -> Change {
+  :add_mailbox(changes.OneAddress { address: at(address) })
+}
+
+pub fn set_forward(address: Str, to: [Str]) -> Change {
+  :set_forward(changes.Forward { address: at(address), to: to.map(at) })
+}
+
+pub fn remove_forward(address: Str) -> Change {
+  :remove_forward(changes.OneAddress { address: at(address) })
+}
+
+pub fn add_domain(name: Str) -> Change { :add_domain(changes.OneDomain { domain: domain(name) }) }

@@ -1,0 +1,89 @@
+// The changes that an owner can ask for, and what each does to a directory. Nothing here looks for
+// loops or asks for approval, since plans.stet does that for all of them.
+import json { Json }
+import ./directory { Directory, Entry, Route }
+import ./names { Address, Domain }
+import ./refusals { refuse }
+
+pub type Change =
+  | add_domain(OneDomain)
+  | add_mailbox(OneAddress)
+  | set_forward(Forward)
+  | remove_forward(OneAddress)
+
+pub Change is Json { tag = :member("type") }
+
+pub data OneDomain { domain: Domain }
+pub data OneAddress { address: Address }
+pub data Forward { address: Address, to: List<Address> }
+
+pub fn Change.applied_to(self, before: Directory) -> Directory {
+  var known = copy before
+  match self {
+    :add_domain(new) => add_domain(edit known, new.domain)
+    :add_mailbox(new) => add_mailbox(edit known, new.address)
+    :set_forward(forward) => set_forward(edit known, forward.address, forward.to)
+    :remove_forward(forward) => remove_forward(edit known, forward.address)
+  }
+
+  known
+}
+
+fn own_key(known: Directory, address: Address) -> Address {
+  known.key_of(address) else fail refuse(:unknown_domain, [address])
+}
+
+fn add_domain(edit known: Directory, domain: Domain) {
+  if known.homes.has(domain) { fail refuse(:already_added) }
+  if not known.granted.swap_remove(domain) { fail refuse(:not_granted) }
+  known.homes[domain] = domain
+}
+
+// At a deleted mailbox's address, this makes another mailbox, with a number of its own.
+fn add_mailbox(edit known: Directory, address: Address) {
+  key = own_key(known, address)
+  if key.name.is_unknown() { fail refuse(:catch_all_only, [address]) }
+  if is_in_use(known, key) { fail refuse(:taken, [address]) }
+
+  known.mailboxes_made += 1
+  known.entries[key] = Entry { route: :mailbox(known.mailboxes_made), is_reserved: true }
+}
+
+fn is_in_use(known: Directory, address: Address) -> Bool {
+  known.entry_of(address) is some(entry) and entry.route is not :deleted
+}
+
+fn set_forward(edit known: Directory, address: Address, targets: [Address]) {
+  key = own_key(known, address)
+  current = known.entries.get(key)
+  if current?.route is some(:mailbox(_)) { fail refuse(:taken, [address]) }
+
+  is_reserved = current?.is_reserved else false
+  known.entries[key] = Entry { route: checked_forward(known, targets), is_reserved }
+}
+
+// A mistyped target in the owner's own domain would bounce, or land in the catch-all, unnoticed.
+fn checked_forward(known: Directory, targets: [Address]) -> Route {
+  if targets.is_empty() { fail refuse(:no_targets) }
+
+  stars = targets.filter(target => target.name.is_unknown())
+  if not stars.is_empty() { fail refuse(:catch_all_only, stars) }
+
+  missing =
+    targets.filter(target => known.homes.has(target.domain) and not is_in_use(known, target))
+  if not missing.is_empty() { fail refuse(:unknown_target, missing) }
+
+  directory.forward_to(targets)
+}
+
+fn remove_forward(edit known: Directory, address: Address) {
+  key = own_key(known, address)
+  some(Entry { route: :forward(_), is_reserved }) =
+    known.entries.get(key) else fail refuse(:not_a_forward, [address])
+
+  if is_reserved {
+    known.entries[key] = Entry { route: :deleted, is_reserved }
+  } else {
+    known.entries.swap_remove(key)
+  }
+}
