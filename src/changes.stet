@@ -55,7 +55,7 @@ fn is_in_use(known: Directory, address: Address) -> Bool {
 
 fn set_forward(edit known: Directory, address: Address, targets: [Address]) {
   key = own_key(known, address)
-  current = known.entries.get(key)
+  current: read Entry? = known.entries.get(key)
   if current?.route is some(:mailbox(_)) { fail refuse(:taken, [address]) }
 
   is_reserved = current?.is_reserved else false

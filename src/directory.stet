@@ -43,6 +43,10 @@ pub fn Directory.entry_of(self, address: Address) -> read Entry? {
   @entries.get(try @key_of(address))
 }
 
+pub fn Directory.is_reserved(self, address: Address) -> Bool {
+  @entry_of(address) is some(entry) and entry.is_reserved
+}
+
 pub fn Directory.hop(self, address: Address) -> Hop {
   key = @key_of(address) else return :leaves
   if @entries.has(key) { return :handled_by(key) }
@@ -97,3 +101,19 @@ pub fn Entry.targets(self) -> [Address] {
 
 // A target that's named twice is kept once.
 pub fn forward_to(targets: [Address]) -> Route { :forward(Set.of(targets).into_list()) }
+
+// Returns each mailbox's address in its home domain.
+pub fn Directory.mailboxes(self) -> Map<MailboxNumber, Address> {
+  var found = Map<MailboxNumber, Address>()
+  for key, entry in @entries {
+    if entry.route is :mailbox(number) { found[number] = key }
+  }
+
+  found
+}
+
+// Returns the keys whose entries were added, removed or changed.
+pub fn changed_keys(before: Directory, after: Directory) -> List<Address> {
+  keys = Set.of(before.entries.keys() + after.entries.keys()).into_list()
+  keys.filter(key => before.entries.get(key) != after.entries.get(key))
+}

@@ -58,3 +58,29 @@ pub spec fn has_own_entry(known: Directory, address: Address) -> Bool {
   known.homes.get(address.domain) is some(home)
     and known.entries.has(Address { name: address.name, domain: home })
 }
+
+// An address exists if it has an entry, or if a catch-all takes its mail.
+pub spec fn exists(known: Directory, address: Address) -> Bool {
+  route_for(known, address) is not none
+}
+
+pub spec fn keeps_recipients(before: Directory, after: Directory) -> Bool {
+  every address: Address, recipient: Recipient {
+    if exists(before, address) {
+      reaches(after, address, recipient) == reaches(before, address, recipient)
+    }
+  }
+}
+
+// Each address that has ever been a mailbox's still has an entry of its own, which says so.
+pub spec fn keeps_reservations(before: Directory, after: Directory) -> Bool {
+  every address: Address {
+    if is_reserved(before, address) { is_reserved(after, address) }
+  }
+}
+
+spec fn is_reserved(known: Directory, address: Address) -> Bool {
+  known.homes.get(address.domain) is some(home)
+    and known.entries.get(Address { name: address.name, domain: home }) is some(entry)
+    and entry.is_reserved
+}

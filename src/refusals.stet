@@ -13,6 +13,8 @@ pub table Reason      | status: u16 | message: Str {
   no_targets          | 422         | "a forward needs at least one target"
   unknown_target      | 422         | "these targets are in this account's domains, but have no mailbox or forward"
   not_a_forward       | 404         | "there's no forward at that address"
+  too_many_addresses  | 422         | "the account would pass its quota of addresses"
+  too_many_domains    | 422         | "the account would pass its quota of domains"
 }
 
 pub data Refusal { reason: Reason, addresses: List<Address> = [] }

@@ -1,0 +1,86 @@
+// Every change becomes a Plan, which is where the rules are kept. Only an Approved one can be
+// saved.
+import ./changes { Change }
+import ./deliveries { Deliveries }
+import ./directory { Directory, Recipient }
+import ./effects { Effects, are_exact, listed_as }
+import ./meaning { exists, has_no_loop, keeps_recipients, keeps_reservations, reaches }
+import ./names { Address }
+import ./refusals { refuse }
+import ./reports { Report }
+
+// A customer's quotas. An address counts once for each domain that shares it.
+const max_domains = 100
+const max_addresses = 20_000
+
+pub type Plan {
+  pub readonly before: Directory,
+  pub readonly after: Directory,
+  effects: Effects,
+  pub readonly report: Report,
+
+  // What the owner has to send to approve this, or none if it needs no approval.
+  pub readonly approval: Text?,
+}
+  claim has_no_loop(@after)
+  claim keeps_reservations(@before, @after)
+  claim are_exact(@effects, @before, @after)
+  claim @approval is not none or keeps_recipients(@before, @after)
+
+// Fails if the change can't be made, even with approval.
+pub fn Plan.of(take before: Directory, change: Change) -> Plan {
+  claim if succeeds { identical(result.before, before) }
+
+  after = change.applied_to(before)
+  check_quotas(after)
+  if not are_reservations_kept(before, after) { panic("a mailbox's address lost its entry") }
+
+  (was, now) = (Deliveries.of(before), Deliveries.of(after))
+  found = effects.compare(was, now)
+  report = Report.of(was.known, now.known, found)
+  needs_approval = found.any((address, _) => was.known.hop(address) is :handled_by(_))
+  if not needs_approval {
+    proof unlisted_are_unchanged(found, was.known, now.known)
+  }
+
+  approval = if needs_approval { some(report.approval_code(change)) } else { none }
+  Plan { before: was.known, after: now.known, effects: found, report, approval }
+}
+
+pub check Approved { pub readonly plan: read Plan }
+
+// A code that was sent has to fit, even if the change no longer needs one.
+pub fn Plan.approve(self, sent: Text?) -> Approved? {
+  claim (result is not none) == (sent == @approval)
+  claim if result is some(approved) { identical(approved.plan, self) }
+  claim if result is not none and sent is none { keeps_recipients(@before, @after) }
+
+  if sent == @approval { Approved { plan: self } } else { none }
+}
+
+fn check_quotas(known: Directory) {
+  if known.homes.size > max_domains { fail refuse(:too_many_domains) }
+
+  addresses = known.homes.values().sum(home => known.entries.count((key, _) => key.domain == home))
+  if addresses > max_addresses { fail refuse(:too_many_addresses) }
+}
+
+fn are_reservations_kept(before: Directory, after: Directory) -> Bool {
+  claim if result { keeps_reservations(before, after) }
+
+  before.addresses().all(address => not before.is_reserved(address) or after.is_reserved(address))
+}
+
+proof fn unlisted_are_unchanged(found: Effects, before: Directory, after: Directory) {
+  require are_exact(found, before, after)
+  require every address, _ in found { not exists(before, address) }
+  claim keeps_recipients(before, after)
+
+  prove every address: Address, recipient: Recipient {
+    if exists(before, address) {
+      reaches(after, address, recipient) == reaches(before, address, recipient)
+    }
+  } by {
+    prove exists(before, listed_as(before, after, address))
+  }
+}

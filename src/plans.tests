@@ -1,0 +1,65 @@
+import json
+import ./refusals { Refusal }
+import ./samples { add_mailbox, at, directory_of, domain, remove_forward, set_forward }
+
+fn office(more: [Str] = []) -> Directory {
+  directory_of((["old", "ann@old #1", "bo@old #2", "sales@old > ann@old"][..] + more))
+}
+
+test "a new address needs no approval, unless its mail went somewhere before" {
+  change = each(add_mailbox("cy@old"), set_forward("cy@old", ["pat@far"]))
+  expect Plan.of(office(), change).approve(none) is not none
+  expect Plan.of(office(["*@old > bo@old"]), change).approve(none) is none
+  expect Plan.of(office(["cy@old gone"]), change).approve(none) is none
+  expect Plan.of(office(["all@old > bo@old cy@old"]), change).approve(none) is none
+}
+
+test "a report names who gains and loses, and the records that change" {
+  plan = Plan.of(office(), set_forward("sales@old", ["pat@far"]))
+  expect json.encode(plan.report.effects)
+    == `[{"address":"sales@old.test",`
+      + `"gains":[{"address":"pat@far.test"}],"loses":[{"address":"ann@old.test","mailbox":1}]}]`
+  expect json.encode(plan.report.records)
+    == `[{"address":"sales@old.test",`
+      + `"before":{"kind":"forward","to":["ann@old.test"]},`
+      + `"after":{"kind":"forward","to":["pat@far.test"]}}]`
+}
+
+test "an approval only fits while the change would do the same" {
+  change = set_forward("sales@old", ["bo@old"])
+  code = Plan.of(office(), change).approval
+  expect Plan.of(office(["other@old > bo@old"]), change).approve(code) is not none
+  expect Plan.of(office(["all@old > sales@old"]), change).approve(code) is none
+  expect Plan.of(office(), set_forward("sales@old", ["pat@far"])).approve(code) is none
+}
+
+test "adding a domain that the owner forwards to needs approval" {
+  var known = office(["pat@old > pat@shop"])
+  known.granted.add(domain("shop"))
+  plan = Plan.of(known, samples.add_domain("shop"))
+  expect plan.approval is not none and plan.effects.keys() == [at("pat@old")]
+}
+
+test "removing the catch-all's own target would make a loop" {
+  expect Plan.of(office(["*@old > sales@old"]), remove_forward("sales@old")) fails Refusal {
+    reason: :forwarding_loop,
+    ..,
+  }
+}
+
+test "the check of reservations refuses one that's dropped or forgotten" {
+  expect are_reservations_kept(office(), office(["ann@old gone"]))
+  expect not are_reservations_kept(office(["cy@old gone"]), office())
+  expect not are_reservations_kept(office(), office(["bo@old > ann@old"]))
+}
+
+test "the quotas count each domain, and each address under each of them" {
+  var known = directory_of(["new"])
+  for n in 1..max_domains { known.homes[domain("old{n}")] = domain("new") }
+  for n in 0..max_addresses / max_domains { known = add_mailbox("m{n}@new").applied_to(known) }
+
+  check_quotas(known)
+  expect Plan.of(known, add_mailbox("last@new")) fails Refusal { reason: :too_many_addresses, .. }
+  known.granted.add(domain("shop"))
+  expect Plan.of(known, samples.add_domain("shop")) fails Refusal { reason: :too_many_domains, .. }
+}
