@@ -5,7 +5,7 @@ import json { Json }
 import keys
 import sql { Row }
 import server/auth
-import server/http { Staff }
+import server/http { SignedIn, Staff }
 import server/tables
 
 // ## Callers
@@ -51,6 +51,28 @@ pub type Domains {}
 Domains is tables.OfMember {
   name = "domain"
   member_column = "account_id"
+}
+
+pub type Entries {}
+
+Entries is tables.OfMember {
+  name = "entry"
+  member_column = "account_id"
+}
+
+pub fn own_account(owner: SignedIn<Text>) -> sql.Rows<Accounts> { Accounts.readable(owner.owner()) }
+
+// The one column of an account that its owner may write.
+pub fn set_mailboxes_made(owner: SignedIn<Text>, count: Size) -> sql.Statement {
+  "update {Accounts.writable(owner.owner())} set mailboxes_made = {count}"
+}
+
+pub fn own_domains(owner: SignedIn<Text>) -> sql.Writable<Domains> {
+  Domains.writable(owner.owner())
+}
+
+pub fn own_entries(owner: SignedIn<Text>) -> sql.Writable<Entries> {
+  Entries.writable(owner.owner())
 }
 
 pub fn accounts_for_admin(admin: Staff<Text>) -> sql.Writable<Accounts, sql.Everyone> {

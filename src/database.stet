@@ -37,5 +37,22 @@ pub Migrations is db.Schema {
           foreign key (account_id, home) references domain (account_id, name))
         """,
     ),
+    db.step(
+      "create_entry",
+      """
+        alter table account add column mailboxes_made bigint not null default 0;
+        create table entry (
+          account_id bigint not null references account,
+          domain text not null,
+          name text not null check (name = lower(name)),
+          kind text not null check (kind in ('mailbox', 'forward', 'deleted_mailbox')),
+          mailbox bigint check ((mailbox is not null) = (kind = 'mailbox')),
+          targets text[] not null check ((cardinality(targets) > 0) = (kind = 'forward')),
+          is_reserved boolean not null check (is_reserved or kind = 'forward'),
+          primary key (account_id, domain, name),
+          foreign key (account_id, domain) references domain (account_id, name),
+          unique (account_id, mailbox) deferrable initially deferred)
+        """,
+    ),
   ]
 }

@@ -1,12 +1,16 @@
 // These tests run the real server beside an empty database, on a simulated network and clock.
+import error
 import json
 import keys { FakeKeys }
+import tasks
 import tasks
 import server/db { Schema }
 import server/scenarios {
   Reply, TestClient, anonymous, as_user, becomes_true, day, kill, start, wait,
 }
 import server/test_db
+import ./changes { Change }
+import ./samples { add_mailbox, remove_forward, set_forward }
 
 with scenarios
 
@@ -40,6 +44,39 @@ fn grant(client: TestClient, domain: Str, account_id: Int) -> Reply {
   )
 }
 
+// Returns a customer who has added these domains. As in samples.tests, `old` stands for old.test.
+fn add_customer(name: Str, domains: [Str]) -> TestClient {
+  account = add_account(name, "customer")
+  for short in domains {
+    expect grant(admin(), "{short}.test", account.id).status() == 204
+    make(account.client, [samples.add_domain(short)])
+  }
+
+  account.client
+}
+
+fn preview(owner: TestClient, change: Change) -> Reply {
+  owner.post("/previews", json.object().put("change", change).finish())
+}
+
+fn send(owner: TestClient, change: Change, approval: Text? = none) -> Reply {
+  owner.post("/changes", json.encode(routes.Proposal { change, approval }))
+}
+
+// Makes each change, and approves those that need it.
+fn make(owner: TestClient, wanted: [Change]) {
+  for change in wanted {
+    first = send(owner, change)
+    if first.status() != 200 {
+      expect send(owner, change, first.text_at("approval")).status() == 200
+    }
+  }
+}
+
+fn stored_entries() -> Text {
+  "{test_db.rows("select domain, name, kind, mailbox, targets::text, is_reserved from entry order by 1, 2")}"
+}
+
 test "only an admin hands out tokens and domains, and a new token ends the last one" {
   with_server(() => {
     ann = add_account("ann", each("customer", "support"))
@@ -60,5 +97,81 @@ test "a domain is granted to one customer, whatever its letter case" {
     expect grant(admin(), "not a domain", bo.id).status() == 400
     expect grant(admin(), "new.test", 99).status() == 404
     expect grant(admin(), "new.test", add_account("sue", "support").id).status() == 409
+  })
+}
+
+fn add_office() -> TestClient {
+  ann = add_customer("ann", ["old", "new"])
+  make(ann, [add_mailbox("ann@old"), add_mailbox("bo@old"), set_forward("sales@old", ["ann@old"])])
+  ann
+}
+
+test "mail only moves once its owner sends the approval that they were shown" {
+  with_server(() => {
+    (ann, change) = (add_office(), set_forward("sales@old", ["bo@old"]))
+    before = stored_entries()
+    shown = preview(ann, change)
+    expect shown.text_at("effects.0.loses.0.address") == "ann@old.test"
+    expect send(ann, change).text_at("code") == "needs_approval"
+    expect send(ann, change, "yes").status() == 409
+    expect stored_entries() == before
+
+    kill()
+    start([])
+    done = send(ann, change, shown.text_at("approval"))
+    expect done.status() == 200 and done.json_at("effects") == shown.json_at("effects")
+    expect preview(ann, change).int_at("records.size") == 0
+  })
+}
+
+test "an approval is stale once the change would touch someone else" {
+  with_server(() => {
+    (ann, change) = (add_office(), set_forward("sales@old", ["bo@old"]))
+    code = preview(ann, change).text_at("approval")
+    make(ann, [set_forward("all@new", ["sales@old"])])
+    refused = send(ann, change, code)
+    expect refused.text_at("code") == "stale_approval" and refused.int_at("effects.size") == 2
+  })
+}
+
+test "a refusal says why, and names the addresses" {
+  with_server(() => {
+    ann = add_office()
+    make(ann, [set_forward("all@new", ["sales@old"])])
+    looped = send(ann, set_forward("sales@old", ["all@new"]))
+    expect looped.status() == 409 and looped.text_at("code") == "forwarding_loop"
+    expect looped.int_at("addresses.size") == 2
+
+    taken = ann.post("/changes", `{"change":{"type":"add_mailbox","address":"ANN@Old.Test"}}`)
+    expect taken.text_at("code") == "taken"
+    expect ann.post("/changes", `{"change":{"type":"add_mailbox","address":"ann"}}`).status() == 400
+    expect send(add_customer("bo", []), add_mailbox("bo@new")).status() == 404
+  })
+}
+
+test "two changes at once can't close a loop between them" {
+  with_server(() => {
+    ann = add_office()
+    make(ann, [set_forward("help@old", ["ann@old"])])
+    halves = [set_forward("sales@old", ["help@old"]), set_forward("help@old", ["sales@old"])]
+    statuses = simulate(only: [], () => tasks.map_index(2, i => send(ann, halves[i]).status()))
+    expect statuses.sorted() == [200, 409]
+  })
+}
+
+test "the database refuses an address in a second letter case" {
+  with_server(() => {
+    _ = add_office()
+    with db.Pool = db.new_pool(), db.Db = test_db.of_scene() {
+      expect db.execute("update entry set name = 'ANN' where name = 'bo'") fails error.Error {
+        cause: :constraint(_),
+        ..,
+      }
+
+      expect db.execute("update entry set name = 'ann' where name = 'bo'") fails error.Error {
+        cause: :duplicate(_),
+        ..,
+      }
+    }
   })
 }

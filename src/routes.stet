@@ -1,0 +1,72 @@
+// The routes by which an owner previews a change, and makes it.
+import format
+import json { Json }
+import server/db { Tx }
+import server/http { Response, SignedIn }
+import server/verbs { Verbs }
+import ./changes { Change }
+import ./names { Address }
+import ./plans { Plan }
+import ./refusals { Refusal }
+import ./reports { Report }
+import ./storage
+
+pub fn add_routes(edit router: http.Router<Text>) {
+  // Each of these works through all of the owner's addresses.
+  router.with(http.Options { max_body: 4 << 20, cpu: 10s }, group => {
+    group.query("POST /previews", preview_change)
+    group.change("POST /changes", make_change)
+  })
+}
+
+pub data Proposal is Json { change: Change, approval: Text? = none }
+
+data Preview is Json { approval: Text?, report: format.Flat<Report> }
+data Unapproved is Json { error: Text, code: Text, preview: format.Flat<Preview> }
+data Refused is Json { error: Text, code: Text, addresses: List<Address> }
+
+// This takes the same body as a change, and ignores its approval.
+fn preview_change(owner: SignedIn<Text>, edit tx: Tx, proposal: Proposal) -> Response {
+  plan = plan_for(owner, edit tx, proposal.change) catch Refusal(refusal) {
+    return refused(refusal)
+  }
+
+  http.json(200, json.encode(preview_of(plan)))
+}
+
+fn make_change(owner: SignedIn<Text>, edit tx: Tx, proposal: Proposal) -> Response {
+  plan = plan_for(owner, edit tx, proposal.change) catch Refusal(refusal) {
+    return refused(refusal)
+  }
+
+  approved = plan.approve(proposal.approval) else return unapproved(plan, proposal.approval)
+  storage.save(edit tx, owner, approved)
+  http.json(200, json.encode(plan.report))
+}
+
+fn plan_for(owner: SignedIn<Text>, edit tx: Tx, change: Change) -> Plan {
+  Plan.of(storage.load(edit tx, owner), change)
+}
+
+fn preview_of(plan: Plan) -> Preview {
+  Preview { approval: plan.approval, report: format.Flat(plan.report) }
+}
+
+fn unapproved(plan: Plan, sent: Text?) -> Response {
+  (code, message) = match sent {
+    none => ("needs_approval", "this needs approval, so send it again with the code that's shown")
+    some(_) => ("stale_approval", "that approval isn't for what this change would do now")
+  }
+
+  http.json(409, json.encode(Unapproved {
+    error: message,
+    code,
+    preview: format.Flat(preview_of(plan)),
+  }))
+}
+
+fn refused(refusal: Refusal) -> Response {
+  reason = refusal.reason
+  body = Refused { error: reason.message, code: reason.name, addresses: refusal.addresses }
+  http.json(reason.status, json.encode(body))
+}
