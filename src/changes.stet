@@ -10,12 +10,14 @@ pub type Change =
   | add_mailbox(OneAddress)
   | set_forward(Forward)
   | remove_forward(OneAddress)
+  | delete_mailbox(Deletion)
 
 pub Change is Json { tag = :member("type") }
 
 pub data OneDomain { domain: Domain }
 pub data OneAddress { address: Address }
 pub data Forward { address: Address, to: List<Address> }
+pub data Deletion { address: Address, forward_to: List<Address>? = none }
 
 pub fn Change.applied_to(self, before: Directory) -> Directory {
   var known = copy before
@@ -24,6 +26,7 @@ pub fn Change.applied_to(self, before: Directory) -> Directory {
     :add_mailbox(new) => add_mailbox(edit known, new.address)
     :set_forward(forward) => set_forward(edit known, forward.address, forward.to)
     :remove_forward(forward) => remove_forward(edit known, forward.address)
+    :delete_mailbox(deletion) => delete_mailbox(edit known, deletion.address, deletion.forward_to)
   }
 
   known
@@ -85,5 +88,29 @@ fn remove_forward(edit known: Directory, address: Address) {
     known.entries[key] = Entry { route: :deleted, is_reserved }
   } else {
     known.entries.swap_remove(key)
+  }
+}
+
+// The address keeps an entry, which rejects its mail or forwards it to the successors.
+fn delete_mailbox(edit known: Directory, address: Address, successors: List<Address>?) {
+  key = own_key(known, address)
+  if known.entries.get(key)?.route is not some(:mailbox(_)) {
+    fail refuse(:not_a_mailbox, [address])
+  }
+
+  if successors is some(targets) {
+    known.entries[key] = Entry { route: checked_forward(known, targets), is_reserved: true }
+  } else {
+    known.entries[key] = Entry { route: :deleted, is_reserved: true }
+    drop_from_lists(edit known, key)
+  }
+}
+
+// Otherwise each message to one of those lists would also get a bounce. A forward with no other
+// target is left as it is, since removing it would send its mail to the catch-all.
+fn drop_from_lists(edit known: Directory, deleted: Address) {
+  for key in known.entries.keys() {
+    others = known.entries[key].targets().filter(target => known.key_of(target) != deleted)
+    if not others.is_empty() { known.entries[key].route = :forward(others) }
   }
 }

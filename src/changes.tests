@@ -48,3 +48,26 @@ test "removing a forward frees its address, unless that was once a mailbox's" {
   forwarded = samples.set_forward("bo@new", ["ann@new"]).applied_to(office())
   expect samples.remove_forward("bo@new").applied_to(forwarded) == office()
 }
+
+test "a deleted mailbox leaves the lists that have other members" {
+  known = samples.set_forward("all@new", ["ann@old", "pat@far"]).applied_to(office())
+  expect samples.delete_mailbox("Ann@old").applied_to(known).entries
+    == directory_of([
+      "ann@new gone",
+      "bo@new gone",
+      "sales@new > ann@new",
+      "all@new > pat@far",
+    ]).entries
+}
+
+test "a deleted mailbox can have a successor, and the lists then stay as they are" {
+  known = samples.set_forward("all@new", ["ann@old", "pat@far"]).applied_to(office())
+  after = samples.delete_mailbox("ann@new", forward_to: ["sam@far"]).applied_to(known)
+  expect directory.changed_keys(known, after) == [at("ann@new")]
+  expect after.entries[at("ann@new")]
+    == Entry { route: :forward([at("sam@far")]), is_reserved: true }
+}
+
+test "only a mailbox can be deleted as one" {
+  expect refusal_of(samples.delete_mailbox(each("bo@new", "sales@new", "cy@new"))) == :not_a_mailbox
+}

@@ -1,5 +1,6 @@
 // The tables. `stet test` checks every statement in the program against them.
 import server/db
+import server/db_rules
 import server/idempotency_sql
 
 pub type Migrations {}
@@ -52,6 +53,25 @@ pub Migrations is db.Schema {
           primary key (account_id, domain, name),
           foreign key (account_id, domain) references domain (account_id, name),
           unique (account_id, mailbox) deferrable initially deferred)
+        """,
+    ),
+
+    // An address that has been a mailbox's keeps its entry, which only moves when its domain is
+    // merged.
+    db_rules.on_update(
+      "reservation_stays",
+      "entry",
+      """
+        not old.is_reserved or (new.is_reserved and new.domain = old.domain and new.name = old.name)
+        """,
+    ),
+    db_rules.on_delete(
+      "reservation_only_moves",
+      "entry",
+      """
+        not old.is_reserved or exists (
+          select 1 from domain d join entry e on e.account_id = d.account_id and e.domain = d.home
+          where d.name = old.domain and e.name = old.name and e.is_reserved)
         """,
     ),
   ]

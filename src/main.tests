@@ -10,7 +10,7 @@ import server/scenarios {
 }
 import server/test_db
 import ./changes { Change }
-import ./samples { add_mailbox, remove_forward, set_forward }
+import ./samples { add_mailbox, delete_mailbox, remove_forward, set_forward }
 
 with scenarios
 
@@ -173,5 +173,51 @@ test "the database refuses an address in a second letter case" {
         ..,
       }
     }
+  })
+}
+
+test "deleting a mailbox shows who loses it, and its mail never reaches the catch-all" {
+  with_server(() => {
+    ann = add_office()
+    make(ann, [set_forward("*@old", ["bo@old"])])
+    asked = send(ann, delete_mailbox("ann@old"))
+    expect asked.text_at("code") == "needs_approval"
+    lost = `"gains":[],"loses":[{"address":"ann@old.test","mailbox":1}]}`
+    expect asked.json_at("effects")
+      == `[{"address":"ann@old.test",` + lost + `,{"address":"sales@old.test",` + lost + "]"
+
+    make(ann, [delete_mailbox("ann@old"), set_forward("ann@old", ["pat@far"])])
+    removal = preview(ann, remove_forward("ann@old"))
+    expect removal.int_at("effects.0.gains.size") == 0
+    expect removal.text_at("records.0.after.kind") == "deleted_mailbox"
+  })
+}
+
+test "an approval to delete a mailbox doesn't fit the next one at its address" {
+  with_server(() => {
+    (ann, change) = (add_office(), delete_mailbox("bo@old"))
+    code = preview(ann, change).text_at("approval")
+    make(ann, [change, add_mailbox("bo@old")])
+    expect send(ann, change, code).text_at("code") == "stale_approval"
+  })
+}
+
+test "the database won't let a deleted mailbox's address go" {
+  with_server(() => {
+    make(add_office(), [delete_mailbox("bo@old")])
+    before = stored_entries()
+    with db.Pool = db.new_pool(), db.Db = test_db.of_scene() {
+      expect db.execute("delete from entry where name = 'bo'") fails error.Error {
+        cause: :rejected,
+        ..,
+      }
+
+      expect db.execute("update entry set name = 'cy' where name = 'bo'") fails error.Error {
+        cause: :rejected,
+        ..,
+      }
+    }
+
+    expect stored_entries() == before
   })
 }

@@ -63,3 +63,10 @@ test "the quotas count each domain, and each address under each of them" {
   known.granted.add(domain("shop"))
   expect Plan.of(known, samples.add_domain("shop")) fails Refusal { reason: :too_many_domains, .. }
 }
+
+test "a mailbox can't be succeeded by its own alias" {
+  expect Plan.of(
+    office(),
+    samples.delete_mailbox("ann@old", forward_to: [each("sales@old", "ann@old")]),
+  ) fails Refusal { reason: :forwarding_loop, .. }
+}

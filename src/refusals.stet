@@ -15,6 +15,7 @@ pub table Reason      | status: u16 | message: Str {
   not_a_forward       | 404         | "there's no forward at that address"
   too_many_addresses  | 422         | "the account would pass its quota of addresses"
   too_many_domains    | 422         | "the account would pass its quota of domains"
+  not_a_mailbox       | 404         | "there's no mailbox at that address"
 }
 
 pub data Refusal { reason: Reason, addresses: List<Address> = [] }

@@ -48,3 +48,8 @@ pub fn remove_forward(address: Str) -> Change {
 }
 
 pub fn add_domain(name: Str) -> Change { :add_domain(changes.OneDomain { domain: domain(name) }) }
+
+pub fn delete_mailbox(address: Str, forward_to: [Str] = []) -> Change {
+  successors = if forward_to.is_empty() { none } else { some(forward_to.map(at)) }
+  :delete_mailbox(changes.Deletion { address: at(address), forward_to: successors })
+}
