@@ -16,6 +16,12 @@ pub table Reason      | status: u16 | message: Str {
   too_many_addresses  | 422         | "the account would pass its quota of addresses"
   too_many_domains    | 422         | "the account would pass its quota of domains"
   not_a_mailbox       | 404         | "there's no mailbox at that address"
+  same_domain         | 422         | "a domain can't be merged into itself"
+  already_merged      | 409         | "one of those domains has already been merged into another"
+  needless_answer     | 422         | "that name doesn't clash, or is answered twice"
+  mailbox_needs_name  | 422         | "a merger never deletes a mailbox, so this one needs a new name"
+  needless_rename     | 422         | "that entry keeps its name or is a deleted mailbox, so it can't be renamed"
+  nothing_to_share    | 422         | "a deleted mailbox has no recipients, so keep one side or the other"
 }
 
 pub data Refusal { reason: Reason, addresses: List<Address> = [] }

@@ -1,7 +1,8 @@
 // Short ways to write a directory in a test. `ann@old` stands for ann@old.test.
 import ./changes { Change }
 import ./directory { Directory, Entry, Route }
-import ./names { Address, Domain }
+import ./mergers { Answer, Keep }
+import ./names { Address, Domain, Name }
 
 pub fn domain(short: Str) -> Domain { Domain.read("{short}.test") else panic("not a domain") }
 
@@ -53,3 +54,14 @@ pub fn delete_mailbox(address: Str, forward_to: [Str] = []) -> Change {
   successors = if forward_to.is_empty() { none } else { some(forward_to.map(at)) }
   :delete_mailbox(changes.Deletion { address: at(address), forward_to: successors })
 }
+
+pub fn answer(name: Str, keep: Keep, source: Str? = none, target: Str? = none) -> Answer {
+  Answer {
+    name: name_of(name),
+    keep,
+    rename_source: source.map(name_of),
+    rename_target: target.map(name_of),
+  }
+}
+
+pub fn name_of(text: Str) -> Name { Name.read(text) else panic("not a name") }

@@ -1,0 +1,167 @@
+// Folds one domain, the source, into another, the target. The source's entries move to the target,
+// and from then on each name means the same in both.
+import json { Json }
+import ./directory { Directory, Entry, Route }
+import ./names { Address, Domain, Name }
+import ./refusals { refuse }
+
+pub data Merger is Json { source: Domain, target: Domain, answers: List<Answer> = [] }
+
+pub type Keep = source | target | both
+
+// Says who gets the mail of a name that both domains have. An entry that doesn't keep the name is
+// dropped, unless it's given a new one.
+pub data Answer { name: Name, keep: Keep, rename_source: Name? = none, rename_target: Name? = none }
+
+pub data Clash { name: Name, source: Entry, target: Entry }
+
+// The failure of a merger that has clashes with no answer.
+pub data Unanswered { clashes: List<Clash> }
+
+// The new name of each entry that's renamed, by its key before the merger.
+type Renames = Map<Address, Name>
+
+pub fn Merger.applied_to(self, before: Directory) -> Directory {
+  claim if succeeds {
+    result.homes.get(@source) == @target and result.homes.get(@target) == @target
+  }
+
+  @check_domains(before)
+  answers = @checked_answers(before)
+  renames = @checked_renames(before)
+
+  // Each entry's record is rewritten first, wherever it is, and the two domains' are then folded.
+  var rewritten = Map<Address, Entry>()
+  for key, entry in before.entries { rewritten[key] = @rewrite(entry, before, renames) }
+
+  var entries = Map<Address, Entry>()
+  for key, entry in rewritten {
+    if not @covers(key.domain) {
+      entries[key] = entry
+    } else if answers.get(key.name) is some(answer) {
+      entries[@in_target(key.name)] = @settle(answer, rewritten)
+    } else {
+      entries[@in_target(key.name)] = entry
+    }
+  }
+
+  for key, name in renames {
+    route = rewritten[key].route
+    entries[@in_target(name)] = Entry { route, is_reserved: route is :mailbox(_) }
+  }
+
+  var homes = copy before.homes
+  for domain, home in before.homes {
+    if home == @source { homes[domain] = @target }
+  }
+
+  Directory { ..before, homes, entries }
+}
+
+fn Merger.covers(self, home: Domain) -> Bool { home == @source or home == @target }
+
+fn Merger.in_source(self, name: Name) -> Address { Address { name, domain: @source } }
+
+fn Merger.in_target(self, name: Name) -> Address { Address { name, domain: @target } }
+
+fn Merger.check_domains(self, known: Directory) {
+  if @source == @target { fail refuse(:same_domain) }
+  for domain in [@source, @target] {
+    home = known.homes.get(domain) else fail refuse(:unknown_domain)
+    if home != domain { fail refuse(:already_merged) }
+  }
+}
+
+// Two deleted mailboxes don't clash, since there's nothing to choose between them.
+fn Merger.clash_at(self, known: Directory, name: Name) -> Clash? {
+  source = try known.entries.get(@in_source(name))
+  target = try known.entries.get(@in_target(name))
+  if source.route is :deleted and target.route is :deleted { return none }
+  Clash { name, source, target }
+}
+
+// Returns the answers by name, once there's exactly one that fits for each clash.
+fn Merger.checked_answers(self, known: Directory) -> Map<Name, Answer> {
+  var answers = Map<Name, Answer>()
+  for answer in @answers {
+    (in_source, in_target) = (@in_source(answer.name), @in_target(answer.name))
+    clash = @clash_at(known, answer.name) else fail refuse(:needless_answer, [in_target])
+    if answers.put(answer.name, answer) is not none { fail refuse(:needless_answer, [in_target]) }
+
+    check_side(in_source, clash.source.route, answer.keep, :source, answer.rename_source)
+    check_side(in_target, clash.target.route, answer.keep, :target, answer.rename_target)
+  }
+
+  clashes = known.entries.filter_map((key, _) => {
+    if key.domain == @source and not answers.has(key.name) {
+      @clash_at(known, key.name)
+    } else {
+      none
+    }
+  })
+
+  if not clashes.is_empty() { fail Unanswered { clashes } }
+  answers
+}
+
+fn check_side(key: Address, route: Route, keep: Keep, side: Keep, rename: Name?) {
+  if keep == :both and route is :deleted { fail refuse(:nothing_to_share, [key]) }
+
+  if keep == side or route is :deleted {
+    if rename is not none { fail refuse(:needless_rename, [key]) }
+  } else if route is :mailbox(_) and rename is none {
+    fail refuse(:mailbox_needs_name, [key])
+  }
+}
+
+// A new name has to be one that neither domain has, even for a deleted mailbox.
+fn Merger.checked_renames(self, known: Directory) -> Renames {
+  var renames = Renames()
+  for answer in @answers {
+    if answer.rename_source is some(name) { renames[@in_source(answer.name)] = name }
+    if answer.rename_target is some(name) { renames[@in_target(answer.name)] = name }
+  }
+
+  var given = Set<Name>()
+  for _, name in renames {
+    if name.is_unknown() { fail refuse(:catch_all_only, [@in_target(name)]) }
+    is_taken = known.entries.has(@in_source(name)) or known.entries.has(@in_target(name))
+    if is_taken or not given.add(name) { fail refuse(:taken, [@in_target(name)]) }
+  }
+
+  renames
+}
+
+// A forward to either domain names the target afterward, and follows an entry that's renamed.
+fn Merger.rewrite(self, entry: Entry, known: Directory, renames: Renames) -> Entry {
+  :forward(targets) = entry.route else return entry
+  moved = targets.map(address => match known.key_of(address) {
+    some(key) if @covers(key.domain) => @in_target(renames.get(key) else key.name)
+    else => address
+  })
+
+  Entry { route: directory.forward_to(moved), is_reserved: entry.is_reserved }
+}
+
+// Returns the entry that a clashing name has after the merger.
+fn Merger.settle(self, answer: Answer, entries: Map<Address, Entry>) -> Entry {
+  shared_address = @in_target(answer.name)
+  (source, target) = (entries[@in_source(answer.name)], entries[shared_address])
+  route = match answer.keep {
+    :source => source.route
+    :target => target.route
+    :both => {
+      members = @members(source, answer.rename_source) + @members(target, answer.rename_target)
+
+      // If one side forwarded to the other, the list already has that side's members.
+      directory.forward_to(members.filter(member => member != shared_address))
+    }
+  }
+
+  Entry { route, is_reserved: source.is_reserved or target.is_reserved }
+}
+
+// Returns what one side of a clash adds to the list that both sides share.
+fn Merger.members(self, entry: Entry, rename: Name?) -> List<Address> {
+  if rename is some(name) { [@in_target(name)] } else { copy entry.targets() }
+}
