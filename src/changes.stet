@@ -2,6 +2,7 @@
 // loops or asks for approval, since plans.stet does that for all of them.
 import json { Json }
 import ./directory { Directory, Entry, Route }
+import ./mergers { Merger }
 import ./names { Address, Domain }
 import ./refusals { refuse }
 
@@ -11,6 +12,7 @@ pub type Change =
   | set_forward(Forward)
   | remove_forward(OneAddress)
   | delete_mailbox(Deletion)
+  | merge(Merger)
 
 pub Change is Json { tag = :member("type") }
 
@@ -27,6 +29,7 @@ pub fn Change.applied_to(self, before: Directory) -> Directory {
     :set_forward(forward) => set_forward(edit known, forward.address, forward.to)
     :remove_forward(forward) => remove_forward(edit known, forward.address)
     :delete_mailbox(deletion) => delete_mailbox(edit known, deletion.address, deletion.forward_to)
+    :merge(merger) => known = merger.applied_to(before)
   }
 
   known

@@ -6,7 +6,7 @@ fn office() -> Directory {
 }
 
 fn refusal_of(change: Change) -> Reason? {
-  _ = change.applied_to(office()) catch refusal { return refusal.reason }
+  _ = change.applied_to(office()) catch refusals.Refusal(refusal) { return refusal.reason }
   none
 }
 

@@ -10,7 +10,7 @@ import server/scenarios {
 }
 import server/test_db
 import ./changes { Change }
-import ./samples { add_mailbox, delete_mailbox, remove_forward, set_forward }
+import ./samples { add_mailbox, answer, delete_mailbox, merge, remove_forward, set_forward }
 
 with scenarios
 
@@ -73,8 +73,14 @@ fn make(owner: TestClient, wanted: [Change]) {
   }
 }
 
+// Returns a line for each row.
 fn stored_entries() -> Text {
-  "{test_db.rows("select domain, name, kind, mailbox, targets::text, is_reserved from entry order by 1, 2")}"
+  test_db.rows("""
+    select concat_ws(' ', name || '@' || domain, kind, mailbox, nullif(array_to_string(targets, ' '), ''))
+    from entry order by domain, name
+    """)
+    .map(row => row[0] else panic("a line is never null"))
+    .join("\n")
 }
 
 test "only an admin hands out tokens and domains, and a new token ends the last one" {
@@ -219,5 +225,47 @@ test "the database won't let a deleted mailbox's address go" {
     }
 
     expect stored_entries() == before
+  })
+}
+
+test "a merger asks about clashes, shows whose mail moves, and rewrites the records" {
+  with_server(() => {
+    ann = add_office()
+    make(ann, [add_mailbox("ann@new"), delete_mailbox("bo@old"), set_forward("*@new", ["ann@new"])])
+    asked = preview(ann, merge("old", "new"))
+    expect asked.status() == 409
+      and asked.json_at("clashes")
+        == `[{"name":"ann",`
+          + `"source":{"kind":"mailbox","mailbox":1},"target":{"kind":"mailbox","mailbox":3}}]`
+
+    change = merge("old", "new", [answer("ann", :source, target: "ann2")])
+    shown = preview(ann, change)
+    moved = List.filled_by(shown.int_at("effects.size"), i => shown.text_at("effects.{i}.address"))
+    expect moved
+      == ["*@old", "ann@new", "ann2@old", "bo@new", "sales@new"].map(short => "{short}.test")
+    expect send(ann, change, shown.text_at("approval")).status() == 200
+
+    expect stored_entries() == """
+      *@new.test forward ann2@new.test
+      ann@new.test mailbox 1
+      ann2@new.test mailbox 3
+      bo@new.test deleted_mailbox
+      sales@new.test forward ann@new.test
+      """
+    expect send(ann, add_mailbox("ANN2@old")).text_at("code") == "taken"
+  })
+}
+
+test "a merger is saved whole or not at all, whatever fails" {
+  set_time_limit(5m)
+  with_server(() => {
+    (ann, change) = (add_office(), merge("old", "new"))
+    (before, code) = (stored_entries(), preview(ann, change).text_at("approval"))
+    first = simulate(() => send(ann, change, code))
+
+    is_saved = stored_entries() != before
+    if first.end is :status(200) { expect is_saved }
+    expect send(ann, change, code).status() == if is_saved { 409 } else { 200 }
+    expect stored_entries() == before.replace("@old", "@new")
   })
 }

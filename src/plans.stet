@@ -38,7 +38,10 @@ pub fn Plan.of(take before: Directory, change: Change) -> Plan {
   (was, now) = (Deliveries.of(before), Deliveries.of(after))
   found = effects.compare(was, now)
   report = Report.of(was.known, now.known, found)
-  needs_approval = found.any((address, _) => was.known.hop(address) is :handled_by(_))
+
+  // A merger can't be undone, so it needs approval even if it changes nobody's mail.
+  needs_approval =
+    change is :merge(_) or found.any((address, _) => was.known.hop(address) is :handled_by(_))
   if not needs_approval {
     proof unlisted_are_unchanged(found, was.known, now.known)
   }

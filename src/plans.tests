@@ -70,3 +70,15 @@ test "a mailbox can't be succeeded by its own alias" {
     samples.delete_mailbox("ann@old", forward_to: [each("sales@old", "ann@old")]),
   ) fails Refusal { reason: :forwarding_loop, .. }
 }
+
+test "a merger needs approval even if no existing address changes" {
+  expect Plan.of(office(["new"]), samples.merge("old", "new")).approve(none) is none
+}
+
+test "a merger that would close a loop is refused" {
+  known = office(["new", "a@old > b@old", "b@old > a@new", "a@new > ann@old"])
+  expect Plan.of(known, samples.merge("old", "new", [samples.answer("a", :source)])) fails Refusal {
+    reason: :forwarding_loop,
+    ..,
+  }
+}

@@ -5,10 +5,11 @@ import server/db { Tx }
 import server/http { Response, SignedIn }
 import server/verbs { Verbs }
 import ./changes { Change }
-import ./names { Address }
+import ./mergers { Unanswered }
+import ./names { Address, Name }
 import ./plans { Plan }
 import ./refusals { Refusal }
-import ./reports { Report }
+import ./reports { Report, ShownEntry, show_entry }
 import ./storage
 
 pub fn add_routes(edit router: http.Router<Text>) {
@@ -24,28 +25,40 @@ pub data Proposal is Json { change: Change, approval: Text? = none }
 data Preview is Json { approval: Text?, report: format.Flat<Report> }
 data Unapproved is Json { error: Text, code: Text, preview: format.Flat<Preview> }
 data Refused is Json { error: Text, code: Text, addresses: List<Address> }
+data ShownClash { name: Name, source: ShownEntry, target: ShownEntry }
+data Questions is Json { error: Text, code: Text, clashes: List<ShownClash> }
 
 // This takes the same body as a change, and ignores its approval.
 fn preview_change(owner: SignedIn<Text>, edit tx: Tx, proposal: Proposal) -> Response {
-  plan = plan_for(owner, edit tx, proposal.change) catch Refusal(refusal) {
-    return refused(refusal)
+  match plan_for(owner, edit tx, proposal.change) {
+    :planned(plan) => http.json(200, json.encode(preview_of(plan)))
+    :refused(response) => response
   }
-
-  http.json(200, json.encode(preview_of(plan)))
 }
 
 fn make_change(owner: SignedIn<Text>, edit tx: Tx, proposal: Proposal) -> Response {
-  plan = plan_for(owner, edit tx, proposal.change) catch Refusal(refusal) {
-    return refused(refusal)
+  match plan_for(owner, edit tx, proposal.change) {
+    :planned(plan) => {
+      approved = plan.approve(proposal.approval) else return unapproved(plan, proposal.approval)
+      storage.save(edit tx, owner, approved)
+      http.json(200, json.encode(plan.report))
+    }
+    :refused(response) => response
   }
-
-  approved = plan.approve(proposal.approval) else return unapproved(plan, proposal.approval)
-  storage.save(edit tx, owner, approved)
-  http.json(200, json.encode(plan.report))
 }
 
-fn plan_for(owner: SignedIn<Text>, edit tx: Tx, change: Change) -> Plan {
-  Plan.of(storage.load(edit tx, owner), change)
+type Outcome = planned(Plan) | refused(Response)
+
+fn plan_for(owner: SignedIn<Text>, edit tx: Tx, change: Change) -> Outcome {
+  before = storage.load(edit tx, owner)
+  plan = Plan.of(before, change) catch e {
+    return :refused(match e {
+      Refusal(refusal) => refused(refusal)
+      Unanswered(unanswered) => questions(unanswered)
+    })
+  }
+
+  :planned(plan)
 }
 
 fn preview_of(plan: Plan) -> Preview {
@@ -69,4 +82,15 @@ fn refused(refusal: Refusal) -> Response {
   reason = refusal.reason
   body = Refused { error: reason.message, code: reason.name, addresses: refusal.addresses }
   http.json(reason.status, json.encode(body))
+}
+
+fn questions(unanswered: Unanswered) -> Response {
+  clashes = unanswered.clashes.map(clash => ShownClash {
+    name: clash.name,
+    source: show_entry(clash.source),
+    target: show_entry(clash.target),
+  })
+
+  message = "both domains have these names, so send an answer for each"
+  http.json(409, json.encode(Questions { error: message, code: "clashes", clashes }))
 }

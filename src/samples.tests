@@ -65,3 +65,7 @@ pub fn answer(name: Str, keep: Keep, source: Str? = none, target: Str? = none) -
 }
 
 pub fn name_of(text: Str) -> Name { Name.read(text) else panic("not a name") }
+
+pub fn merge(source: Str, target: Str, answers: [Answer] = []) -> Change {
+  :merge(mergers.Merger { source: domain(source), target: domain(target), answers: copy answers })
+}
