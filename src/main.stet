@@ -11,11 +11,18 @@ import server/http
 import ./access { Role }
 import ./accounts
 import ./database
+import ./lookups
 import ./routes
 
 fn add_routes(edit router: http.Router<Text>) {
   accounts.add_routes(edit router)
-  routes.add_routes(edit router)
+
+  // Most of these work through all of an owner's addresses.
+  router.with(http.Options { max_body: 4 << 20, cpu: 10s }, group => {
+    routes.add_routes(edit group)
+    lookups.add_routes(edit group)
+  })
+
   router.health("/healthz", () => true)
 }
 

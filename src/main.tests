@@ -4,6 +4,7 @@ import json
 import keys { FakeKeys }
 import tasks
 import tasks
+import server/access_test { Customer }
 import server/db { Schema }
 import server/scenarios {
   Reply, TestClient, anonymous, as_user, becomes_true, day, kill, start, wait,
@@ -268,4 +269,51 @@ test "a merger is saved whole or not at all, whatever fails" {
     expect send(ann, change, code).status() == if is_saved { 409 } else { 200 }
     expect stored_entries() == before.replace("@old", "@new")
   })
+}
+
+test "an owner lists their domains and addresses, and traces one" {
+  with_server(() => {
+    ann = add_office()
+    make(ann, [merge("old", "new"), set_forward("r/d@new", ["sales@old", "pat@far"])])
+    expect ann.get("/domains").json_at("items")
+      == `[{"name":"new.test","home":"new.test"},{"name":"old.test","home":"new.test"}]`
+
+    first = ann.get("/addresses?limit=3")
+    expect first.json_at("items.0") == `{"address":"ann@new.test","kind":"mailbox","mailbox":1}`
+    expect ann.get("/addresses?after={first.text_at("next")}").json_at("items")
+      == `[{"address":"sales@new.test","kind":"forward","to":["ann@new.test"]}]`
+
+    expect ann.get("/traces/R%2FD@old.test").json_at("recipients")
+      == `["ann@new.test","pat@far.test"]`
+    expect ann.get("/traces/pat@far.test").status() == 404
+    expect ann.get("/traces/pat").status() == 400
+  })
+}
+
+fn set_up_customer(name: Str) -> Customer {
+  owner = add_customer(name, [name, "{name}-shop", "{name}-old"])
+  make(owner, [add_mailbox("{name}@{name}"), set_forward("info@{name}", ["{name}@{name}"])])
+  for change in [
+    add_mailbox("spare@{name}"),
+    set_forward("help@{name}", ["spare@{name}"]),
+    delete_mailbox("spare@{name}", forward_to: ["info@{name}"]),
+    remove_forward("help@{name}"),
+    merge("{name}-old", name),
+  ] {
+    _ = preview(owner, change)
+    make(owner, [change])
+  }
+
+  _ = owner.get("/traces/info@{name}.test")
+  for list in ["/domains", "/addresses"] {
+    _ = owner.get("{list}?after={owner.get("{list}?limit=1").text_at("next")}")
+  }
+
+  Customer { people: [owner] }
+}
+
+// This finds each route by itself, and fails if one customer can see or change another's data.
+test "each route keeps customers apart" {
+  set_time_limit(5m)
+  access_test.run(with_server, set_up_customer, [:untested("/accounts/*"), :untested("/grants")])
 }

@@ -13,11 +13,8 @@ import ./reports { Report, ShownEntry, show_entry }
 import ./storage
 
 pub fn add_routes(edit router: http.Router<Text>) {
-  // Each of these works through all of the owner's addresses.
-  router.with(http.Options { max_body: 4 << 20, cpu: 10s }, group => {
-    group.query("POST /previews", preview_change)
-    group.change("POST /changes", make_change)
-  })
+  router.query("POST /previews", preview_change)
+  router.change("POST /changes", make_change)
 }
 
 pub data Proposal is Json { change: Change, approval: Text? = none }

@@ -1,4 +1,5 @@
 // Loads a customer's directory from the tables, and saves an approved plan to them.
+import json { Json }
 import sql { Row }
 import server/db { Tx }
 import server/http { SignedIn }
@@ -9,7 +10,7 @@ import ./names { Address, Domain, Name }
 import ./plans { Approved }
 import ./reports { Kind }
 
-pub data DomainRow is Row { name: Domain, home: Domain? }
+pub data DomainRow is Json, Row { name: Domain, home: Domain? }
 
 pub data EntryRow is Row {
   domain: Domain,
