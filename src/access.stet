@@ -7,6 +7,9 @@ import sql { Row }
 import server/auth
 import server/http { SignedIn, Staff }
 import server/tables
+import server/verbs
+import ./names { Domain }
+import ./storage { EntryRow }
 
 // ## Callers
 
@@ -15,6 +18,9 @@ import server/tables
 pub type Role = customer | support | admin
 pub Role is Json
 pub Role is Row
+
+// Support, or an admin.
+pub type Support = verbs.HasRole<Text, 1>
 
 // The first migration adds this account, which is an admin.
 const admin_id: Str = "1"
@@ -81,4 +87,19 @@ pub fn accounts_for_admin(admin: Staff<Text>) -> sql.Writable<Accounts, sql.Ever
 
 pub fn domains_for_admin(admin: Staff<Text>) -> sql.Writable<Domains, sql.Everyone> {
   Domains.whole().for_staff(admin)
+}
+
+// ## Every customer's routing
+// Mail crosses from one customer to another, so traces and loops do too. package.stet lets only
+// hosted.stet call these.
+
+pub data HostedDomain is Row { account_id: Int, name: Domain, home: Domain? }
+pub data HostedEntry is Row { account_id: Int, entry: EntryRow }
+
+pub fn hosted_domains() -> sql.Rows<HostedDomain> {
+  Domains.whole().any_owner_read<HostedDomain>("home is not null")
+}
+
+pub fn hosted_entries() -> sql.Rows<HostedEntry> {
+  Entries.whole().any_owner_read<HostedEntry>("true")
 }

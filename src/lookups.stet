@@ -7,6 +7,7 @@ import server/http { SignedIn }
 import server/owned
 import server/verbs { Verbs }
 import ./access
+import ./hosted
 import ./names { Address, Domain }
 import ./reports { ShownEntry }
 import ./storage { DomainRow, EntryRow }
@@ -16,6 +17,7 @@ pub fn add_routes(edit router: http.Router<Text>) {
   router.read("GET /domains", list_domains)
   router.read("GET /addresses", list_addresses)
   router.query("GET /traces/:address*", trace_own)
+  router.query("GET /support/traces/:address*", trace_any)
 }
 
 // Reads a list's `after` and `limit` from the query string.
@@ -48,4 +50,8 @@ fn trace_own(owner: SignedIn<Text>, edit tx: Tx, address: http.WithSlashes) -> T
   known = storage.load(edit tx, owner)
   if not known.homes.has(start.domain) { fail error.not_found("this account has no such domain") }
   Trace.of(known, start)
+}
+
+fn trace_any(support: access.Support, edit tx: Tx, address: http.WithSlashes) -> Trace {
+  hosted.trace(edit tx, support, read_address(address))
 }

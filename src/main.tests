@@ -309,11 +309,36 @@ fn set_up_customer(name: Str) -> Customer {
     _ = owner.get("{list}?after={owner.get("{list}?limit=1").text_at("next")}")
   }
 
-  Customer { people: [owner] }
+  support = add_account("support for {name}", "support").client
+  _ = support.get("/support/traces/info@{name}.test")
+  Customer { people: [owner], staff: [support], staff_only: ["/support/*"] }
 }
 
 // This finds each route by itself, and fails if one customer can see or change another's data.
 test "each route keeps customers apart" {
   set_time_limit(5m)
   access_test.run(with_server, set_up_customer, [:untested("/accounts/*"), :untested("/grants")])
+}
+
+test "support traces an address through every customer that it passes, and can't change it" {
+  with_server(() => {
+    (ann, bo) = (add_office(), add_customer("bo", ["shop", "store"]))
+    make(bo, [
+      add_mailbox("till@shop"),
+      set_forward("*@shop", ["till@shop", "sales@old"]),
+      merge("store", "shop"),
+    ])
+    make(ann, [set_forward("orders@new", ["anyone@store"]), delete_mailbox("bo@old")])
+
+    sue = add_account("sue", "support").client
+    expect sue.get("/support/traces/Orders@new.test").json_at("recipients")
+      == `["ann@old.test","till@shop.test"]`
+    expect sue.get("/support/traces/bo@old.test").text_at("steps.0.outcome") == "deleted_mailbox"
+    expect sue.get("/support/traces/cy@old.test").text_at("steps.0.outcome") == "no_such_address"
+    expect sue.get("/support/traces/cy@far.test").text_at("steps.0.outcome") == "outside"
+    expect send(sue, add_mailbox("cy@old")).status() == 404
+
+    expect ann.get("/traces/orders@new.test").json_at("recipients") == `["anyone@store.test"]`
+    expect ann.get("/support/traces/orders@new.test").status() == 403
+  })
 }

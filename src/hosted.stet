@@ -1,0 +1,53 @@
+// Follows mail from one customer's domains into another's. Nothing else reads across customers.
+import server/db { Tx }
+import ./access { HostedDomain, Support }
+import ./directory { Directory }
+import ./names { Address, Domain }
+import ./storage { EntryRow }
+import ./traces { Trace }
+
+pub fn trace(edit tx: Tx, _: Support, start: Address) -> Trace {
+  Trace.of(reached_from(edit tx, [start]), start)
+}
+
+// Returns as much of every customer's directory as mail for `starts` would pass through. Each
+// customer numbers their own mailboxes, so here only an address tells two apart.
+fn reached_from(edit tx: Tx, starts: [Address]) -> Directory {
+  (domains, entries) = (access.hosted_domains(), access.hosted_entries())
+
+  // The first row of `reached` names no entry, and stands for a forward to `starts`. The inner
+  // select finds the entry that handles a target, as Directory.hop does.
+  rows = tx.all<EntryRow>("""
+    with recursive reached (account_id, domain, name) as (
+      select null::bigint, null::text, null::text
+      union
+      select handler.account_id, handler.domain, handler.name
+      from reached r
+      cross join unnest(coalesce(
+        (select f.targets from {entries} f
+          where f.account_id = r.account_id and f.domain = r.domain and f.name = r.name),
+        {starts}::text[])) as t (address)
+      cross join lateral (
+        select e.account_id, e.domain, e.name
+        from {domains} d join {entries} e on e.account_id = d.account_id and e.domain = d.home
+        where d.name = split_part(t.address, '@', 2)
+          and e.name in (split_part(t.address, '@', 1), '*')
+        order by e.name = '*' limit 1) handler)
+    select e.* from reached r
+    join {entries} e on e.account_id = r.account_id and e.domain = r.domain and e.name = r.name
+    """)
+
+  var known = Directory {}, named = Set.of(starts.map(start => start.domain))
+  for found in rows {
+    known.entries[found.key()] = found.entry()
+    for target in found.targets { named.add(target.domain) }
+  }
+
+  for domain in tx.all<HostedDomain>("select * from {domains} where name = any({named})") {
+    home = domain.home else panic("a hosted domain has a home")
+    known.homes[domain.name] = home
+    known.homes[home] = home
+  }
+
+  known
+}
