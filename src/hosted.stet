@@ -2,12 +2,38 @@
 import server/db { Tx }
 import ./access { HostedDomain, Support }
 import ./directory { Directory }
-import ./names { Address, Domain }
+import ./loops
+import ./names { Address }
+import ./refusals { refuse }
 import ./storage { EntryRow }
 import ./traces { Trace }
 
 pub fn trace(edit tx: Tx, _: Support, start: Address) -> Trace {
   Trace.of(reached_from(edit tx, [start]), start)
+}
+
+// Fails if `own`, a customer's directory after a change, would close a loop through other
+// customers' addresses. The failure names only their own.
+pub fn refuse_loops(edit tx: Tx, own: Directory) {
+  var exits = Set<Address>()
+  for _, entry in own.entries {
+    for target in entry.targets() {
+      if not own.homes.has(target.domain) { exits.add(target) }
+    }
+  }
+
+  if exits.is_empty() { return }
+  var joined = reached_from(edit tx, exits.into_list())
+  if joined.entries.is_empty() { return }
+
+  // What's stored of the customer's own domains is from before the change.
+  joined.entries.retain((key, _) => not own.homes.has(key.domain))
+  for domain, home in own.homes { joined.homes[domain] = home }
+  for key, entry in own.entries { joined.entries[key] = entry }
+
+  _ = loops.forwarding_order(joined) catch refusal {
+    fail refuse(refusal.reason, refusal.addresses.filter(key => own.homes.has(key.domain)))
+  }
 }
 
 // Returns as much of every customer's directory as mail for `starts` would pass through. Each

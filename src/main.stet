@@ -11,8 +11,26 @@ import server/http
 import ./access { Role }
 import ./accounts
 import ./database
+import ./hosted
 import ./lookups
 import ./routes
+import ./storage
+
+// A plan is only saved in the transaction that loaded its directory, and that found no loop through
+// other customers' addresses.
+claim before storage.save(_, owner, approved) inside db.change {
+  (any storage.load(_, loader) returned loaded {
+    loader.id == owner.id and identical(loaded, approved.plan.before)
+  }) and any hosted.refuse_loops(_, checked) returned _ { identical(checked, approved.plan.after) }
+}
+
+// Nothing else writes to the database.
+claim never uses Db.write except [
+  storage.save,
+  accounts.add_account,
+  accounts.replace_token,
+  accounts.grant_domain,
+]
 
 fn add_routes(edit router: http.Router<Text>) {
   accounts.add_routes(edit router)

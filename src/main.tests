@@ -342,3 +342,30 @@ test "support traces an address through every customer that it passes, and can't
     expect ann.get("/support/traces/orders@new.test").status() == 403
   })
 }
+
+test "a loop through other customers is refused, and their addresses aren't shown" {
+  with_server(() => {
+    (ann, bo, cy) = (add_office(), add_customer("bo", ["shop"]), add_customer("cy", ["depot"]))
+    make(bo, [set_forward("*@shop", ["secret@depot"])])
+    make(cy, [set_forward("secret@depot", ["sales@new"])])
+    looped = send(ann, set_forward("sales@new", ["anyone@shop"]))
+    expect looped.text_at("code") == "forwarding_loop"
+    expect looped.json_at("addresses") == `["sales@new.test"]`
+
+    // These close one with no new forward to the outside.
+    make(ann, [set_forward("sales@old", ["anyone@shop"])])
+    expect preview(ann, merge("old", "new")).text_at("code") == "forwarding_loop"
+    make(ann, [set_forward("sales@new", ["ann@old"]), set_forward("*@new", ["sales@old"])])
+    expect send(ann, remove_forward("sales@new")).text_at("code") == "forwarding_loop"
+  })
+}
+
+test "two customers at once can't close a loop between them" {
+  with_server(() => {
+    owners = [add_customer("ann", ["old"]), add_customer("bo", ["shop"])]
+    halves = [set_forward("a@old", ["b@shop"]), set_forward("b@shop", ["a@old"])]
+    statuses =
+      simulate(only: [], () => tasks.map_index(2, i => send(owners[i], halves[i]).status()))
+    expect statuses.sorted() == [200, 409]
+  })
+}

@@ -5,6 +5,7 @@ import server/db { Tx }
 import server/http { Response, SignedIn }
 import server/verbs { Verbs }
 import ./changes { Change }
+import ./hosted
 import ./mergers { Unanswered }
 import ./names { Address, Name }
 import ./plans { Plan }
@@ -53,6 +54,10 @@ fn plan_for(owner: SignedIn<Text>, edit tx: Tx, change: Change) -> Outcome {
       Refusal(refusal) => refused(refusal)
       Unanswered(unanswered) => questions(unanswered)
     })
+  }
+
+  hosted.refuse_loops(edit tx, plan.after) catch Refusal(refusal) {
+    return :refused(refused(refusal))
   }
 
   :planned(plan)
