@@ -1,7 +1,7 @@
 // What it means for mail to arrive, or to loop. These definitions are only for claims, and they
 // call none of the code that they judge.
 import ./directory { Directory, Recipient, Route }
-import ./names { Address, Name }
+import ./names { Address, Domain, Name }
 
 // An address's own entry decides, and without one, the catch-all of its home domain does.
 pub spec fn route_for(known: Directory, address: Address) -> Route? {
@@ -83,4 +83,11 @@ spec fn is_reserved(known: Directory, address: Address) -> Bool {
   known.homes.get(address.domain) is some(home)
     and known.entries.get(Address { name: address.name, domain: home }) is some(entry)
     and entry.is_reserved
+}
+
+pub spec fn behave_as_one(known: Directory, first: Domain, second: Domain) -> Bool {
+  every name: Name, recipient: Recipient {
+    reaches(known, Address { name, domain: first }, recipient)
+      == reaches(known, Address { name, domain: second }, recipient)
+  }
 }

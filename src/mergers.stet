@@ -2,6 +2,7 @@
 // and from then on each name means the same in both.
 import json { Json }
 import ./directory { Directory, Entry, Route }
+import ./meaning { behave_as_one }
 import ./names { Address, Domain, Name }
 import ./refusals { refuse }
 
@@ -22,9 +23,7 @@ pub data Unanswered { clashes: List<Clash> }
 type Renames = Map<Address, Name>
 
 pub fn Merger.applied_to(self, before: Directory) -> Directory {
-  claim if succeeds {
-    result.homes.get(@source) == @target and result.homes.get(@target) == @target
-  }
+  claim if succeeds { behave_as_one(result, @source, @target) }
 
   @check_domains(before)
   answers = @checked_answers(before)
@@ -50,12 +49,27 @@ pub fn Merger.applied_to(self, before: Directory) -> Directory {
     entries[@in_target(name)] = Entry { route, is_reserved: route is :mailbox(_) }
   }
 
-  var homes = copy before.homes
-  for domain, home in before.homes {
-    if home == @source { homes[domain] = @target }
+  after = Directory { ..before, homes: @merged_homes(before.homes), entries }
+  proof one_home_behaves_as_one(after, @source, @target)
+  after
+}
+
+// The source takes along the domains that were merged into it.
+fn Merger.merged_homes(self, homes: Map<Domain, Domain>) -> Map<Domain, Domain> {
+  claim every domain, home in homes {
+    result.get(domain) == if home == @source { @target } else { home }
   }
 
-  Directory { ..before, homes, entries }
+  var merged = Map<Domain, Domain>()
+  for domain, home in homes {
+    invariant every done, was in homes {
+      _rest.has(done) or merged.get(done) == if was == @source { @target } else { was }
+    }
+
+    merged[domain] = if home == @source { @target } else { home }
+  }
+
+  merged
 }
 
 fn Merger.covers(self, home: Domain) -> Bool { home == @source or home == @target }
@@ -164,4 +178,10 @@ fn Merger.settle(self, answer: Answer, entries: Map<Address, Entry>) -> Entry {
 // Returns what one side of a clash adds to the list that both sides share.
 fn Merger.members(self, entry: Entry, rename: Name?) -> List<Address> {
   if rename is some(name) { [@in_target(name)] } else { copy entry.targets() }
+}
+
+proof fn one_home_behaves_as_one(known: Directory, first: Domain, second: Domain) {
+  claim if known.homes.has(first) and known.homes.get(first) == known.homes.get(second) {
+    behave_as_one(known, first, second)
+  }
 }

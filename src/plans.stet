@@ -34,6 +34,7 @@ pub fn Plan.of(take before: Directory, change: Change) -> Plan {
   after = change.applied_to(before)
   check_quotas(after)
   if not are_reservations_kept(before, after) { panic("a mailbox's address lost its entry") }
+  if not are_mailboxes_kept(before, after, change) { panic("a mailbox was lost") }
 
   (was, now) = (Deliveries.of(before), Deliveries.of(after))
   found = effects.compare(was, now)
@@ -72,6 +73,13 @@ fn are_reservations_kept(before: Directory, after: Directory) -> Bool {
   claim if result { keeps_reservations(before, after) }
 
   before.addresses().all(address => not before.is_reserved(address) or after.is_reserved(address))
+}
+
+// A deletion may take only the mailbox that it names, and no other change may take any.
+fn are_mailboxes_kept(before: Directory, after: Directory, change: Change) -> Bool {
+  named = if change is :delete_mailbox(deletion) { before.key_of(deletion.address) } else { none }
+  kept = after.mailboxes()
+  before.mailboxes().all((number, key) => kept.has(number) or named == key)
 }
 
 proof fn unlisted_are_unchanged(found: Effects, before: Directory, after: Directory) {

@@ -82,3 +82,13 @@ test "a merger that would close a loop is refused" {
     ..,
   }
 }
+
+test "the check of mailboxes lets only a deletion take one, and only the one that it names" {
+  after = office(["ann@old gone"])
+  expect are_mailboxes_kept(office(), after, samples.delete_mailbox("ann@old"))
+  expect not are_mailboxes_kept(
+    office(),
+    after,
+    each(samples.delete_mailbox("bo@old"), samples.merge("old", "new")),
+  )
+}
