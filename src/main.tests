@@ -2,6 +2,7 @@
 import error
 import json
 import keys { FakeKeys }
+import random
 import tasks
 import tasks
 import server/access_test { Customer }
@@ -11,7 +12,10 @@ import server/scenarios {
 }
 import server/test_db
 import ./changes { Change }
+import ./directory { Directory }
+import ./model
 import ./samples { add_mailbox, answer, delete_mailbox, merge, remove_forward, set_forward }
+import ./plans
 
 with scenarios
 
@@ -368,4 +372,43 @@ test "two customers at once can't close a loop between them" {
       simulate(only: [], () => tasks.map_index(2, i => send(owners[i], halves[i]).status()))
     expect statuses.sorted() == [200, 409]
   })
+}
+
+// The model's directories are never stored, so this checks the SQL that loads, saves and follows
+// them.
+test "two customers' random changes leave what the plain model expects" {
+  set_time_limit(120s)
+  var rng = random.new(each(1, 2, 3))
+  with_server(() => {
+    domains: [[Str]] = [["old", "new"], ["shop", "store"]]
+    owners = [add_customer("ann", domains[0]), add_customer("bo", domains[1])]
+    world = model.addresses_in(domains[0] + domains[1])
+    var held = domains.map(own => samples.directory_of(own))
+    for _ in 0..120 {
+      who = rng.below(2)
+      change = model.any_change(edit rng, held[who], domains[who], domains[1 - who])
+      after = change.applied_to(held[who]) catch _ { continue }
+      both = joined(after, held[1 - who])
+      if world.any(address => model.deliver(both, address) is none) {
+        expect send(owners[who], change).text_at("code") == "forwarding_loop"
+        continue
+      }
+
+      plan = plans.Plan.of(held[who], change)
+      expect send(owners[who], change, plan.approval).body == json.encode(plan.report)
+      held[who] = after
+    }
+
+    for address in world {
+      ends = model.ends_of(joined(held[0], held[1]), address).map(end => "{end.address}")
+      expect admin().get("/support/traces/{address}").json_at("recipients") == json.encode(ends)
+    }
+  })
+}
+
+fn joined(first: Directory, second: Directory) -> Directory {
+  var both = copy first
+  for domain, home in second.homes { both.homes[domain] = home }
+  for key, entry in second.entries { both.entries[key] = entry }
+  both
 }
