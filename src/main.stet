@@ -35,8 +35,8 @@ claim never uses Db.write except [
 fn add_routes(edit router: http.Router<Text>) {
   accounts.add_routes(edit router)
 
-  // Most of these work through all of an owner's addresses.
-  router.with(http.Options { max_body: 4 << 20, cpu: 10s }, group => {
+  // Most of these work through all of an owner's addresses. test/largest.py shows what that takes.
+  router.with(http.Options { max_body: 4 << 20, cpu: 10s, memory: 1 << 30 }, group => {
     routes.add_routes(edit group)
     lookups.add_routes(edit group)
   })

@@ -1,0 +1,156 @@
+#!/usr/bin/env python3
+"""Runs the built server on the largest accounts that the quotas allow, and with many callers at once."""
+import json
+import os
+import subprocess
+import time
+import urllib.error
+import urllib.request
+from concurrent.futures import ThreadPoolExecutor
+
+ADMIN = "the-admin-token-for-this-script"
+
+
+def call(token, path, body=None):
+    request = urllib.request.Request(
+        os.environ["URL"] + path,
+        None if body is None else json.dumps(body).encode(),
+        {"authorization": f"Bearer {token}", "content-type": "application/json"},
+    )
+    try:
+        reply = urllib.request.urlopen(request, timeout=60)
+    except urllib.error.HTTPError as refusal:
+        reply = refusal
+    return reply.status, json.loads(reply.read() or "null")
+
+
+def timed(label, status, token, path, body=None):
+    start = time.monotonic()
+    got, reply = call(token, path, body)
+    print(f"{label}: {time.monotonic() - start:.2f} s", flush=True)
+    assert got == status, (label, got, str(reply)[:300])
+    return reply
+
+
+def approve(label, token, change):
+    shown = timed(f"preview of {label}", 200, token, "/previews", {"change": change})
+    return timed(label, 200, token, "/changes", {"change": change, "approval": shown.get("approval")})
+
+
+def add_customer(*domains):
+    account = call(ADMIN, "/accounts", {"name": "a customer", "role": "customer"})[1]["id"]
+    token = call(ADMIN, f"/accounts/{account}/token", {})[1]["token"]
+    for domain in domains:
+        assert call(ADMIN, "/grants", {"domain": domain, "account_id": account})[0] == 204
+        assert call(token, "/changes", {"change": {"type": "add_domain", "domain": domain}})[0] == 200
+    return account, token
+
+
+def fill(account, domain, count, name, mailbox="null", targets="'{}'"):
+    """Adds an entry for each n in 1..count, faster than a request for each would."""
+    kind = "forward" if mailbox == "null" else "mailbox"
+    statement = f"""
+        insert into entry select {account}, '{domain}', {name}, '{kind}', {mailbox}, {targets},
+          {kind == "mailbox"} from generate_series(1, {count}) n;
+        update account set mailboxes_made = 100000 where id = {account}"""
+    subprocess.run(["psql", "-qXc", statement, os.environ["DATABASE_URL"]], check=True)
+
+
+def long_domain(word):
+    return ".".join(["x" * 63] * 3 + [word.ljust(61, "x")])
+
+
+def merger_of_clashes():
+    """5,000 clashes, which leave 10,000 entries under two domains. Every name is as long as it can be."""
+    old, new = long_domain("old"), long_domain("new")
+    account, token = add_customer(old, new)
+    fill(account, old, 5000, "lpad(n::text, 64, 'm')", mailbox="n")
+    fill(account, new, 5000, "lpad(n::text, 64, 'm')", mailbox="5000 + n")
+
+    change = {"type": "merge", "source": old, "target": new}
+    clashes = timed("clashes", 409, token, "/previews", {"change": change})["clashes"]
+    change["answers"] = [
+        {"name": clash["name"], "keep": "target", "rename_source": "r" + clash["name"][1:]}
+        for clash in clashes
+    ]
+    assert len(approve("a merger", token, change)["effects"]) == 15000
+
+    one_more = {"change": {"type": "add_mailbox", "address": f"more@{new}"}}
+    assert timed("one too many", 422, token, "/changes", one_more)["code"] == "too_many_addresses"
+    assert len(timed("a page", 200, token, "/addresses")["items"]) == 500
+
+
+def wide_list():
+    """19,999 aliases of a list whose five members are all replaced."""
+    home, far = long_domain("wide"), long_domain("far")
+    account, token = add_customer(home)
+
+    def members(letter):
+        to = [f"{letter * 63}{n}@{far}" for n in range(5)]
+        return {"type": "set_forward", "address": f"all@{home}", "to": to}
+
+    assert call(token, "/changes", {"change": members("a")})[0] == 200
+    fill(account, home, 19999, "lpad(n::text, 64, 'a')", targets=f"array['all@{home}']")
+    assert len(approve("new members", token, members("b"))["effects"]) == 20000
+
+
+def long_list():
+    """One list of 100,000, which all fall into another customer's catch-all."""
+    _, token = add_customer("list.test")
+    _, other = add_customer("sink.test")
+    sink = {"type": "set_forward", "address": "*@sink.test", "to": [f"{n}@far.test" for n in range(100000)]}
+    approve("a long catch-all", other, sink)
+    change = {"type": "set_forward", "address": "all@list.test", "to": [f"{n}@sink.test" for n in range(100000)]}
+    approve("a long list", token, change)
+    assert len(timed("its trace", 200, ADMIN, "/support/traces/all@list.test")["recipients"]) == 100000
+
+
+def deep_chain():
+    """19,999 forwards in a row, which end at a mailbox."""
+    account, token = add_customer("deep.test")
+    fill(account, "deep.test", 19999, "n::text", targets="array[(n + 1) || '@deep.test']")
+    fill(account, "deep.test", 1, "'20000'", mailbox="1")
+    for caller, path in [(token, "/traces/"), (ADMIN, "/support/traces/")]:
+        assert timed(path, 200, caller, path + "1@deep.test")["recipients"] == ["20000@deep.test"]
+
+    deletion = {"type": "delete_mailbox", "address": "20000@deep.test"}
+    looped = {"change": {**deletion, "forward_to": ["1@deep.test"]}}
+    assert len(timed("a long loop", 409, token, "/changes", looped)["addresses"]) == 20000
+    assert len(approve("a deletion", token, deletion)["effects"]) == 20000
+
+
+def many_at_once():
+    """Four customers each send 25 changes at once, and each mailbox gets a number of its own."""
+    tokens = [add_customer(f"busy{n}.test")[1] for n in range(4)]
+
+    def add(n):
+        change = {"type": "add_mailbox", "address": f"{n}@busy{n % 4}.test"}
+        return call(tokens[n % 4], "/changes", {"change": change})[0]
+
+    start = time.monotonic()
+    with ThreadPoolExecutor(100) as pool:
+        statuses = list(pool.map(add, range(100)))
+    print(f"many at once: {time.monotonic() - start:.2f} s", flush=True)
+    assert statuses == [200] * 100, statuses
+    for token in tokens:
+        numbers = [item["mailbox"] for item in call(token, "/addresses")[1]["items"]]
+        assert sorted(numbers) == list(range(1, 26))
+
+
+def wait_until_up():
+    for _ in range(300):
+        try:
+            return urllib.request.urlopen(os.environ["URL"] + "/healthz", timeout=5)
+        except OSError:
+            time.sleep(0.1)
+    raise SystemExit("the server didn't start")
+
+
+server = subprocess.Popen([os.environ["PROGRAM"]], env={**os.environ, "ADMIN_TOKEN": ADMIN})
+try:
+    wait_until_up()
+    for scene in [many_at_once, merger_of_clashes, wide_list, long_list, deep_chain]:
+        scene()
+finally:
+    server.terminate()
+    server.wait()
