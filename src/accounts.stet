@@ -16,6 +16,7 @@ pub fn add_routes(edit router: http.Router<Text>) {
   // A token is never stored, so a retry can't be sent the same one. It gets a new one.
   router.change("POST /accounts/:id/token", replace_token, key: :ignored)
   router.change("POST /grants", grant_domain)
+  router.change("DELETE /grants/:domain", withdraw_grant)
 }
 
 type Name = Text where 1 <= it.char_count() <= 100
@@ -60,4 +61,11 @@ fn grant_domain(admin: Staff<Text>, edit tx: Tx, grant: Grant) {
   if added == 0 {
     fail error.conflict("that domain is already granted", code: "taken")
   }
+}
+
+// This is for a mistaken grant. Once the owner has added the domain, its mail is theirs to change.
+fn withdraw_grant(admin: Staff<Text>, edit tx: Tx, domain: Domain) {
+  tx.must_change(
+    "delete from {access.domains_for_admin(admin)} where name = {domain} and home is null"
+  )
 }

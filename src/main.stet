@@ -30,6 +30,7 @@ claim never uses Db.write except [
   accounts.add_account,
   accounts.replace_token,
   accounts.grant_domain,
+  accounts.withdraw_grant,
 ]
 
 fn add_routes(edit router: http.Router<Text>) {

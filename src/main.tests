@@ -111,6 +111,17 @@ test "a domain is granted to one customer, whatever its letter case" {
   })
 }
 
+test "an admin can withdraw a grant until its domain is added" {
+  with_server(() => {
+    (ann, bo) = (add_customer("ann", ["old"]), add_account("bo", "customer"))
+    expect grant(admin(), "new.test", bo.id).status() == 204
+    expect ann.delete("/grants/new.test").status() == 403
+    expect admin().delete("/grants/old.test").status() == 404
+    expect admin().delete("/grants/NEW.test").status() == 204
+    expect send(bo.client, samples.add_domain("new")).text_at("code") == "not_granted"
+  })
+}
+
 fn add_office() -> TestClient {
   ann = add_customer("ann", ["old", "new"])
   make(ann, [add_mailbox("ann@old"), add_mailbox("bo@old"), set_forward("sales@old", ["ann@old"])])
@@ -321,7 +332,7 @@ fn set_up_customer(name: Str) -> Customer {
 // This finds each route by itself, and fails if one customer can see or change another's data.
 test "each route keeps customers apart" {
   set_time_limit(5m)
-  access_test.run(with_server, set_up_customer, [:untested("/accounts/*"), :untested("/grants")])
+  access_test.run(with_server, set_up_customer, [:untested("/accounts/*"), :untested("/grants/*")])
 }
 
 test "support traces an address through every customer that it passes, and can't change it" {
