@@ -19,8 +19,11 @@ pub type Role = customer | support | admin
 pub Role is Json
 pub Role is Row
 
+const support_rank = 1
+expect Int(Role.support) == support_rank
+
 // Support, or an admin.
-pub type Support = verbs.HasRole<Text, 1>
+pub type Support = verbs.HasRole<Text, support_rank>
 
 // The first migration adds this account, which is an admin.
 const admin_id: Str = "1"

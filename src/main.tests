@@ -305,6 +305,30 @@ test "an owner lists their domains and addresses, and traces one" {
   })
 }
 
+test "no kind of change reaches another customer's domains, even with their approval" {
+  with_server(() => {
+    (ann, bo) = (add_office(), add_customer("bo", ["shop"]))
+    before = stored_entries()
+    for change in [
+      add_mailbox("cy@old"),
+      set_forward("sales@old", ["pat@far"]),
+      remove_forward("sales@old"),
+      delete_mailbox("ann@old"),
+      merge("old", "new"),
+    ] {
+      code = json.parse(preview(ann, change).body).at("approval").opt_text()
+      expect preview(bo, change).text_at("code") == "unknown_domain"
+      expect send(bo, change, code).text_at("code") == "unknown_domain"
+    }
+
+    for change in [merge("old", "shop"), merge("shop", "old"), samples.add_domain("old")] {
+      expect send(bo, change).status() == 404
+    }
+
+    expect stored_entries() == before
+  })
+}
+
 fn set_up_customer(name: Str) -> Customer {
   owner = add_customer(name, [name, "{name}-shop", "{name}-old"])
   make(owner, [add_mailbox("{name}@{name}"), set_forward("info@{name}", ["{name}@{name}"])])
