@@ -16,3 +16,13 @@
 7. No other customer can see or change my addresses, and support can only look.
 
 ## Other rules
+- Every address is lowered, including one outside the service, and is shown that way.
+- Names and domains are ASCII, so an international domain is written in its `xn--` form. A name can't be quoted, and `+` in it means nothing special.
+- A new forward's targets in the owner's own domains must each be a mailbox or a forward. Removing a forward doesn't touch the forwards that name it.
+- A mailbox that's deleted with no successor is taken off each forward that has other targets. One that has no other target stays, and its mail bounces.
+- A deleted mailbox's address can be used again, with approval. It counts toward the quota for good.
+- A merger can't be undone, and a domain can't be removed once it's added. A merged domain can't be merged again, but it follows its target into a later merger.
+- A deleted mailbox clashes with a mailbox or a forward of the same name, but not with another deleted one.
+- A forward follows an entry that a merger renames. If the entry is dropped, the forward keeps the name.
+- A catch-all that only one of two merged domains had serves both.
+- A refusal for a loop names only the owner's own addresses in it.
