@@ -234,6 +234,12 @@ test "the database won't let a deleted mailbox's address go" {
         ..,
       }
 
+      expect db.execute("""
+        update entry set kind = 'forward', targets = array['pat@far.test'], is_reserved = false where name = 'bo'
+        """) fails error.Error { cause: :rejected, .. }
+      expect db.execute(
+        "update entry set is_reserved = false where name = 'ann'"
+      ) fails error.Error { cause: :constraint(_), .. }
       expect db.execute("update entry set name = 'cy' where name = 'bo'") fails error.Error {
         cause: :rejected,
         ..,
