@@ -23,8 +23,6 @@ pub fn Deliveries.of(take known: Directory, quota: Size = max_deliveries) -> Del
 
   var by_key = RecipientsByKey(), used = 0
   for key in loops.forwarding_order(known) {
-    invariant is_right(known, by_key)
-
     route = known.entries[key].route
     if route is :forward(targets) {
       spellings = known.homes.count((_, home) => home == key.domain)

@@ -67,6 +67,7 @@ proof fn path_descends(
   decreases hops
 
   if hops > 0 {
+    // The first forward lowers the rank, and by induction so does the rest of the path.
     prove every next in forwarded_to(known, from) {
       rank_of(known, ranks, next) < rank_of(known, ranks, from)
     }

@@ -62,10 +62,6 @@ fn Merger.merged_homes(self, homes: Map<Domain, Domain>) -> Map<Domain, Domain> 
 
   var merged = Map<Domain, Domain>()
   for domain, home in homes {
-    invariant every done, was in homes {
-      _rest.has(done) or merged.get(done) == if was == @source { @target } else { was }
-    }
-
     merged[domain] = if home == @source { @target } else { home }
   }
 

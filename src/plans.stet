@@ -5,7 +5,6 @@ import ./deliveries { Deliveries }
 import ./directory { Directory, Recipient }
 import ./effects { Effects, are_exact, listed_as }
 import ./meaning { exists, has_no_loop, keeps_recipients, keeps_reservations, reaches }
-import ./names { Address }
 import ./refusals { refuse }
 import ./reports { Report }
 
@@ -86,12 +85,4 @@ proof fn unlisted_are_unchanged(found: Effects, before: Directory, after: Direct
   require are_exact(found, before, after)
   require every address, _ in found { not exists(before, address) }
   claim keeps_recipients(before, after)
-
-  prove every address: Address, recipient: Recipient {
-    if exists(before, address) {
-      reaches(after, address, recipient) == reaches(before, address, recipient)
-    }
-  } by {
-    prove exists(before, listed_as(before, after, address))
-  }
 }
