@@ -1,13 +1,15 @@
 // Random changes to a small world, judged by a plain model that walks the records one by one.
+import json
 import random { Rng }
-import ./changes { Change }
+import ./changes { Change, Deletion }
 import ./directory { Directory, Route }
-import ./mergers { Answer, Keep }
+import ./mergers { Answer, Keep, Merger, Unanswered }
 import ./names { Address }
+import ./plain_changes { own_route }
 import ./plans { Plan }
-import ./refusals { Refusal }
+import ./refusals { Reason, Refusal }
 import ./reports { ShownRecipient }
-import ./samples { at, domain }
+import ./samples { at, domain, name_of }
 import ./traces { Trace }
 
 const common_names: [Str] = ["a", "b", "c", "d"]
@@ -21,51 +23,74 @@ pub fn addresses_in(domains: [Str]) -> List<Address> {
 
 fn pick(edit rng: Rng, choices: [Str]) -> Text { rng.choice(choices) else panic("no choices") }
 
-// Returns a change to the domains `own`, which may forward to `others` too.
+fn any_name(edit rng: Rng) -> Text {
+  pick(edit rng, if rng.below(12) == 0 { all_names[..all_names.size - 1] } else { common_names })
+}
+
+// Returns a change to the domains `own`, which may forward to `others` too. Many aren't valid.
 pub fn any_change(edit rng: Rng, known: Directory, own: [Str], others: [Str]) -> Change {
-  name = if rng.below(5) == 0 { "*" } else { pick(edit rng, common_names) }
-  address = "{name}@{pick(edit rng, own)}"
-  targets = List.filled_by(1 + rng.below(2), _ => {
-    "{pick(edit rng, common_names)}@{pick(edit rng, own + others)}"
+  name = if rng.below(5) == 0 { "*" } else { any_name(edit rng) }
+  address = "{name}@{any_domain(edit rng, own, others)}"
+  targets = List.filled_by(if rng.below(40) == 0 { 0 } else { 1 + rng.below(3) }, _ => {
+    any_target(edit rng, known, own + others)
   })
 
-  match rng.below(20) {
+  match rng.below(21) {
     0..=3 => samples.add_mailbox(address)
     4..=12 => samples.set_forward(address, targets.map(target => target[..]))
     13..=14 => samples.remove_forward(address)
     15..=16 => samples.delete_mailbox(address)
-    17 => samples.delete_mailbox(address, targets.map(target => target[..]))
-    else => any_merger(edit rng, known, pick(edit rng, own), pick(edit rng, own))
+    17 => :delete_mailbox(Deletion { address: at(address), forward_to: targets.map(to => at(to)) })
+    18 => samples.add_domain(any_domain(edit rng, own, others))
+    else => any_merger(edit rng, known, any_domain(edit rng, own, others), pick(edit rng, own))
   }
+}
+
+fn any_domain(edit rng: Rng, own: [Str], others: [Str]) -> Text {
+  pick(edit rng, if rng.below(30) == 0 { others } else { own })
+}
+
+// Tries twice for an address that has an entry, or few lists would be valid.
+fn any_target(edit rng: Rng, known: Directory, domains: [Str]) -> Text {
+  tries = List.filled_by(2, _ => "{any_name(edit rng)}@{pick(edit rng, domains)}")
+  tries.first_where(target => own_route(known, at(target)) is not none) else tries[0]
 }
 
 fn any_merger(edit rng: Rng, known: Directory, source: Str, target: Str) -> Change {
-  var answers = List<Answer>(), renamed = 0
-  for name in common_names + ["*"] {
-    sides = [source, target].filter_map(side => known.entries.get(at("{name}@{side}"))?.route)
-    if sides.size < 2 or sides.all(route => route is :deleted) { continue }
-
-    var answer = samples.answer(name, Keep.all[rng.below(3)])
-    for i, route in sides {
+  var merger = Merger { source: domain(source), target: domain(target) }
+  var free = all_names.filter(name => name.starts_with("n")).map(name_of)
+  free.retain(name => plain_changes.sides(known, merger, name).is_empty())
+  for name in plain_changes.clashing_names(known, merger) {
+    var answer = Answer { name, keep: Keep.all[rng.below(3)] }
+    for i, route in plain_changes.sides(known, merger, name) {
       wants_name = route is :mailbox(_) or (route is :forward(_) and rng.below(2) == 0)
       if answer.keep == Keep.all[i] or not wants_name { continue }
-      new_name = samples.name_of("n{renamed % 4}")
-      renamed += 1
-      if i == 0 { answer.rename_source = new_name } else { answer.rename_target = new_name }
+      if i == 0 { answer.rename_source = free.pop() } else { answer.rename_target = free.pop() }
     }
 
-    answers.push(answer)
+    merger.answers.push(answer)
   }
 
-  samples.merge(source, target, answers)
+  if rng.below(4) == 0 { spoil(edit rng, edit merger.answers) }
+  :merge(merger)
 }
 
-fn own_route(known: Directory, address: Address) -> Route? {
-  known.entries.get(Address { ..address, domain: try known.homes.get(address.domain) })?.route
+fn spoil(edit rng: Rng, edit answers: List<Answer>) {
+  name = name_of(pick(edit rng, all_names[..all_names.size - 1]))
+  var last = answers.pop() else Answer { name, keep: :source }
+  match rng.below(5) {
+    0 => return
+    1 => answers.push(last)
+    2 => last.rename_source = name
+    3 => last.rename_target = name
+    else => last = Answer { name: last.name, keep: Keep.all[rng.below(3)] }
+  }
+
+  answers.push(last)
 }
 
 fn route(known: Directory, address: Address) -> Route? {
-  own_route(known, address) else own_route(known, Address { ..address, name: samples.name_of("*") })
+  own_route(known, address) else own_route(known, Address { ..address, name: name_of("*") })
 }
 
 // Returns where the mail ends up, or none if it meets a loop.
@@ -102,36 +127,66 @@ fn expect_honest(plan: Plan, address: Address) {
   (was, now) = (ends_of(plan.before, address), ends_of(plan.after, address))
   is_known =
     own_route(plan.before, address) is not none or own_route(plan.after, address) is not none
-  listed = if is_known { address } else { Address { ..address, name: samples.name_of("*") } }
+  listed = if is_known { address } else { Address { ..address, name: name_of("*") } }
   shown = plan.report.effects.first_where(effect => effect.address == listed)
 
   expect (shown?.gains else []) == without(now, was)
   expect (shown?.loses else []) == without(was, now)
-  if shown is not none and route(plan.before, address) is not none {
-    expect plan.approval is not none
-  }
-
   expect Trace.of(plan.after, address).recipients == now.map(end => end.address)
 }
 
-const three_domains: [Str] = ["old", "new", "shop"]
+// Returns the code of each refusal that fits a change. It has to be accepted if there's none.
+pub fn refusals_for(known: Directory, change: Change) -> List<Text> {
+  faults = plain_changes.faults(known, change)
+  if not faults.is_empty() { return faults }
+  if has_loop(plain_changes.changed(known, change)) { ["forwarding_loop"] } else { [] }
+}
 
-// Returns how many mergers were made.
-fn walk(seed: u64) -> Int {
-  var rng = random.new(seed), known = samples.directory_of(three_domains)
-  var were_mailboxes = Set<Address>(), mergers_made = 0
-  world = addresses_in(three_domains)
-  for _ in 0..60 {
-    change = any_change(edit rng, known, three_domains, ["far"])
-    after = change.applied_to(known) catch Refusal(_) { continue }
-    has_loop = world.any(address => deliver(after, address) is none)
-    plan = Plan.of(known, change) catch Refusal(refusal) {
-      expect has_loop and refusal.reason == :forwarding_loop
+pub fn has_loop(known: Directory) -> Bool {
+  known.entries.keys().any(key => deliver(known, key) is none)
+}
+
+fn needs_approval(before: Directory, after: Directory, world: [Address]) -> Bool {
+  world.any(address => {
+    (was, now) = (ends_of(before, address), ends_of(after, address))
+    route(before, address) is not none and not (without(now, was) + without(was, now)).is_empty()
+  })
+}
+
+const four_domains: [Str] = ["old", "new", "shop", "late"]
+
+// Counts each refusal by its code, and each change that's made by its type.
+fn walk(seed: u64, edit seen: Map<Text, Int>) {
+  var rng = random.new(seed), known = samples.directory_of(four_domains[..3])
+  known.granted.add(domain("late"))
+  var were_mailboxes = Set<Address>()
+  world = addresses_in(four_domains)
+  for _ in 0..80 {
+    change = any_change(edit rng, known, four_domains, ["far"])
+    refusals = refusals_for(known, change)
+    plan = Plan.of(known, change) catch e {
+      code = match e {
+        Refusal(refusal) => refusal.reason.name
+        Unanswered(asked) => {
+          :merge(merger) = change else panic("only a merger asks")
+          expect asked.clashes.map(clash => clash.name).sorted()
+            == plain_changes.unanswered_names(known, merger)
+          "clashes"
+        }
+      }
+
+      expect refusals.has(code)
+      seen.increment(code)
       continue
     }
 
+    expect refusals == []
+    after = plain_changes.changed(known, change)
+    expect plan.after == after
+    expect (plan.approval is not none)
+      == (change is :merge(_) or needs_approval(known, after, world))
     for address in world {
-      expect_honest(plan, address)
+      if known.homes.has(address.domain) { expect_honest(plan, address) }
       if own_route(after, address) is some(:mailbox(_)) { were_mailboxes.add(address) }
     }
 
@@ -139,14 +194,18 @@ fn walk(seed: u64) -> Int {
     lost = if change is :delete_mailbox(_) { 1 } else { 0 }
     expect Set.of(known.mailboxes().keys()).difference(Set.of(after.mailboxes().keys())).size
       == lost
-    if change is :merge(_) { mergers_made += 1 }
+    seen.increment(json.parse(json.encode(change)).at("type").text())
     known = after
   }
-
-  mergers_made
 }
 
-test "every plan agrees with the plain model" {
-  set_time_limit(120s)
-  expect List.filled_by(300, seed => walk(u64(seed))).sum() >= 300
+test "every plan and every refusal agrees with the plain model" {
+  set_time_limit(240s)
+  var seen = Map<Text, Int>()
+  for seed in 0..1000 { walk(u64(seed), edit seen) }
+
+  // The walks make each of the six kinds of change, and meet every refusal but a quota's.
+  codes = Reason.all.map(reason => reason.name).filter(code => not code.starts_with("too_many"))
+  expect codes.all(code => seen.has(code)) and seen.has("clashes")
+  expect seen.size == codes.size + 1 + 6 and seen["merge"] >= 300
 }

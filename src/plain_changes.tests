@@ -1,0 +1,205 @@
+// What each change should do to the records, and when it should be refused, as README.md and
+// NOTES.md tell it. This is slow and obvious, and calls nothing that it judges.
+import ./changes { Change }
+import ./directory { Directory, Entry, Route }
+import ./mergers { Answer, Keep, Merger }
+import ./names { Address, Domain, Name }
+import ./samples { name_of }
+
+// Returns the code of each refusal that fits. A change that has none is valid.
+pub fn faults(known: Directory, change: Change) -> List<Text> {
+  match change {
+    :add_domain(new) => those([
+      ("already_added", known.homes.has(new.domain)),
+      ("not_granted", not known.homes.has(new.domain) and not known.granted.has(new.domain)),
+    ])
+    :add_mailbox(new) => address_faults(known, new.address, [
+      ("catch_all_only", new.address.name == name_of("*")),
+      ("taken", takes_mail(own_route(known, new.address))),
+    ])
+    :set_forward(forward) => address_faults(known, forward.address, [
+      ("taken", own_route(known, forward.address) is some(:mailbox(_))),
+    ]) + target_faults(known, forward.to)
+    :remove_forward(forward) => address_faults(known, forward.address, [
+      ("not_a_forward", own_route(known, forward.address) is not some(:forward(_))),
+    ])
+    :delete_mailbox(deletion) => address_faults(known, deletion.address, [
+      ("not_a_mailbox", own_route(known, deletion.address) is not some(:mailbox(_))),
+    ]) + (deletion.forward_to.map(to => target_faults(known, to)) else [])
+    :merge(merger) => merger_faults(known, merger)
+  }
+}
+
+fn those(checks: [(Str, Bool)]) -> List<Text> {
+  checks.filter(check => check.1).map(check => "{check.0}")
+}
+
+fn at_home(known: Directory, address: Address) -> Address {
+  Address { ..address, domain: known.homes.get(address.domain) else address.domain }
+}
+
+pub fn own_route(known: Directory, address: Address) -> Route? {
+  known.entries.get(Address { ..address, domain: try known.homes.get(address.domain) })?.route
+}
+
+fn takes_mail(route: Route?) -> Bool { route is some(:mailbox(_) | :forward(_)) }
+
+fn address_faults(known: Directory, address: Address, checks: [(Str, Bool)]) -> List<Text> {
+  if known.homes.has(address.domain) { those(checks) } else { ["unknown_domain"] }
+}
+
+fn target_faults(known: Directory, targets: [Address]) -> List<Text> {
+  own = targets.filter(target => known.homes.has(target.domain))
+  those([
+    ("no_targets", targets.is_empty()),
+    ("catch_all_only", targets.any(target => target.name == name_of("*"))),
+    ("unknown_target", own.any(target => not takes_mail(own_route(known, target)))),
+  ])
+}
+
+// Returns the routes that a name has in the source and in the target, or in just one, or neither.
+pub fn sides(known: Directory, merger: Merger, name: Name) -> List<Route> {
+  [merger.source, merger.target].filter_map(domain => own_route(known, Address { name, domain }))
+}
+
+pub fn clashing_names(known: Directory, merger: Merger) -> List<Name> {
+  Set.of(known.entries.keys().map(key => key.name)).into_list().sorted().filter(name => {
+    routes = sides(known, merger, name)
+    routes.size == 2 and routes.any(route => route is not :deleted)
+  })
+}
+
+pub fn unanswered_names(known: Directory, merger: Merger) -> List<Name> {
+  clashing_names(known, merger).filter(name => not merger.answers.any(given => given.name == name))
+}
+
+fn merger_faults(known: Directory, merger: Merger) -> List<Text> {
+  domains = [merger.source, merger.target]
+  var found = those([
+    ("same_domain", merger.source == merger.target),
+    ("unknown_domain", domains.any(domain => not known.homes.has(domain))),
+    ("already_merged", domains.any(domain => (known.homes.get(domain) else domain) != domain)),
+  ])
+  if not found.is_empty() { return found }
+
+  clashing = clashing_names(known, merger)
+  for answer in merger.answers {
+    if not clashing.has(answer.name) or merger.answers.count(a => a.name == answer.name) > 1 {
+      found.push("needless_answer")
+    }
+
+    if not clashing.has(answer.name) { continue }
+    routes = sides(known, merger, answer.name)
+    found += side_faults(routes[0], answer.keep, :source, answer.rename_source)
+    found += side_faults(routes[1], answer.keep, :target, answer.rename_target)
+  }
+
+  given = merger.answers.flat_map(a => [a.rename_source, a.rename_target].filter_map(name => name))
+  found + those([
+    ("clashes", not unanswered_names(known, merger).is_empty()),
+    ("catch_all_only", given.has(name_of("*"))),
+    ("taken", given.any(name => not sides(known, merger, name).is_empty())),
+    ("taken", Set.of(given).size < given.size),
+  ])
+}
+
+fn side_faults(route: Route, keep: Keep, side: Keep, rename: Name?) -> List<Text> {
+  those([
+    ("nothing_to_share", route is :deleted and keep == :both),
+    ("needless_rename", rename is not none and (route is :deleted or keep == side)),
+    ("mailbox_needs_name", route is :mailbox(_) and keep != side and rename is none),
+  ])
+}
+
+// Returns the directory after a change that has no faults.
+pub fn changed(before: Directory, change: Change) -> Directory {
+  var known = copy before
+  match change {
+    :add_domain(new) => {
+      known.granted.retain(domain => domain != new.domain)
+      known.homes[new.domain] = new.domain
+    }
+    :add_mailbox(new) => {
+      known.mailboxes_made += 1
+      put(edit known, new.address, :mailbox(known.mailboxes_made))
+    }
+    :set_forward(forward) => put(edit known, forward.address, list_of(forward.to))
+    :remove_forward(forward) => {
+      put(edit known, forward.address, :deleted)
+      known.entries.retain((_, entry) => entry.is_reserved or entry.route is not :deleted)
+    }
+    :delete_mailbox(deletion) => match deletion.forward_to {
+      some(successors) => put(edit known, deletion.address, list_of(successors))
+      none => {
+        put(edit known, deletion.address, :deleted)
+        for key, entry in before.entries {
+          :forward(to) = entry.route else continue
+          rest = to.filter(target => at_home(before, target) != at_home(before, deletion.address))
+          if not rest.is_empty() { put(edit known, key, :forward(rest)) }
+        }
+      }
+    }
+    :merge(merger) => known = merged(before, merger)
+  }
+
+  known
+}
+
+// An address is reserved from the moment that it's a mailbox's.
+fn put(edit known: Directory, address: Address, route: Route) {
+  key = at_home(known, address)
+  is_reserved = route is :mailbox(_) or (known.entries.get(key)?.is_reserved else false)
+  known.entries[key] = Entry { route, is_reserved }
+}
+
+fn list_of(targets: [Address]) -> Route {
+  var once = List<Address>()
+  for target in targets { once.push_unique(target) }
+  :forward(once)
+}
+
+// Returns the address that a forward to `address` names after the merger.
+fn followed(before: Directory, merger: Merger, address: Address) -> Address {
+  home = at_home(before, address).domain
+  if home != merger.source and home != merger.target { return address }
+  answer = merger.answers.first_where(given => given.name == address.name)
+  rename = if home == merger.source { answer?.rename_source } else { answer?.rename_target }
+  Address { name: rename else address.name, domain: merger.target }
+}
+
+// Each entry moves to where its forwards are sent, unless it has lost that name to the other side.
+fn merged(before: Directory, merger: Merger) -> Directory {
+  var after = Directory { ..before, entries: Map() }
+  for domain, home in before.homes {
+    if home == merger.source { after.homes[domain] = merger.target }
+  }
+
+  var members = Map<Address, List<Address>>()
+  for domain in Set.of([merger.source] + before.homes.keys()) {
+    for key, entry in before.entries {
+      if key.domain != domain { continue }
+      (old_place, place) = (at_home(after, key), followed(before, merger, key))
+      targets = entry.targets().map(target => followed(before, merger, target))
+      route = if entry.route is :forward(_) { list_of(targets) } else { entry.route }
+
+      side = if domain == merger.source { Keep.source } else { :target }
+      answer = merger.answers.first_where(a => a.name == key.name and place.domain == merger.target)
+      keep = answer?.keep else side
+      if place != old_place or keep == side { put(edit after, place, route) }
+      if keep == :both {
+        members.get_or_insert(old_place, [])
+          .append(if place != old_place { [place] } else { targets })
+      }
+    }
+  }
+
+  for place, all in members {
+    put(edit after, place, list_of(all.filter(one => one != place)))
+  }
+
+  for key, entry in before.entries {
+    if entry.is_reserved { after.entries[at_home(after, key)].is_reserved = true }
+  }
+
+  after
+}
