@@ -4,7 +4,6 @@ import json
 import keys { FakeKeys }
 import random
 import tasks
-import tasks
 import server/access_test { Customer }
 import server/db { Schema }
 import server/scenarios {
@@ -14,6 +13,7 @@ import server/test_db
 import ./changes { Change }
 import ./directory { Directory }
 import ./model
+import ./plain_changes
 import ./samples { add_mailbox, answer, delete_mailbox, merge, remove_forward, set_forward }
 import ./plans
 
@@ -415,41 +415,80 @@ test "two customers at once can't close a loop between them" {
   })
 }
 
+const customers_domains: [[Str]] = [["old", "new", "late"], ["shop", "store"], ["depot", "yard"]]
+
 // The model's directories are never stored, so this checks the SQL that loads, saves and follows
 // them.
-test "two customers' random changes leave what the plain model expects" {
-  set_time_limit(120s)
-  var rng = random.new(each(1, 2, 3))
+test "three customers' random changes leave what the plain model expects" (seed: u64) {
+  set_time_limit(5m)
+  var rng = random.new(seed)
   with_server(() => {
-    domains: [[Str]] = [["old", "new"], ["shop", "store"]]
-    owners = [add_customer("ann", domains[0]), add_customer("bo", domains[1])]
-    world = model.addresses_in(domains[0] + domains[1])
-    var held = domains.map(own => samples.directory_of(own))
+    owners = customers_domains.map(own => add_customer(own[0], own))
+    every_domain = customers_domains.flat_map(own => copy own)
+    var held = customers_domains.map(own => samples.directory_of(own))
     for _ in 0..120 {
-      who = rng.below(2)
-      change = model.any_change(edit rng, held[who], domains[who], domains[1 - who])
-      after = change.applied_to(held[who]) catch _ { continue }
-      both = joined(after, held[1 - who])
-      if world.any(address => model.deliver(both, address) is none) {
-        expect send(owners[who], change).text_at("code") == "forwarding_loop"
+      who = rng.below(owners.size)
+      own = customers_domains[who]
+      others = every_domain.filter(short => not own.has(short))
+      change = model.any_change(edit rng, held[who], own, others)
+      var refusals = model.refusals_for(held[who], change), next = copy held
+      if plain_changes.faults(held[who], change).is_empty() {
+        next[who] = plain_changes.changed(held[who], change)
+        if model.has_loop(model.joined(next)) { refusals.push("forwarding_loop") }
+      }
+
+      if not refusals.is_empty() {
+        expect refusals.has(send(owners[who], change).text_at("code"))
         continue
       }
 
       plan = plans.Plan.of(held[who], change)
       expect send(owners[who], change, plan.approval).body == json.encode(plan.report)
-      held[who] = after
+      held = next
+      expect_stored(model.joined(held))
     }
 
-    for address in world {
-      ends = model.ends_of(joined(held[0], held[1]), address).map(end => "{end.address}")
+    everyone = model.joined(held)
+    for address in model.addresses_in(every_domain) {
+      ends = model.ends_of(everyone, address).map(end => "{end.address}")
       expect admin().get("/support/traces/{address}").json_at("recipients") == json.encode(ends)
     }
   })
 }
 
-fn joined(first: Directory, second: Directory) -> Directory {
-  var both = copy first
-  for domain, home in second.homes { both.homes[domain] = home }
-  for key, entry in second.entries { both.entries[key] = entry }
-  both
+fn expect_stored(known: Directory) {
+  homes = known.homes.map((domain, home) => "{domain} = {home}")
+  entries = known.entries.map((key, entry) => {
+    route = match entry.route {
+      :mailbox(number) => "mailbox {number}"
+      :forward(targets) => "forward {targets.map(target => "{target}").join(" ")}"
+      :deleted => "deleted_mailbox"
+    }
+
+    "{key} {route} {entry.is_reserved}"
+  })
+
+  stored = test_db.rows("""
+    select name || ' = ' || home from domain union all
+    select concat_ws(' ', name || '@' || domain, kind, mailbox,
+      nullif(array_to_string(targets, ' '), ''), is_reserved::text) from entry
+    """)
+  expect stored.filter_map(row => row[0]).sorted() == (homes + entries).sorted()
+}
+
+// Each of these means something in a Postgres array or pattern.
+test "a name with odd characters is saved, followed and removed like any other" {
+  with_server(() => {
+    (ann, bo) = (add_customer("ann", ["old"]), add_customer("bo", ["shop"]))
+    for name in ["null", `{a}`, "o'neil", "%", "_", "a.b"] {
+      make(ann, [set_forward("{name}@old", ["{name}@shop"])])
+      expect send(bo, set_forward("{name}@shop", ["{name}@old"])).text_at("code")
+        == "forwarding_loop"
+      make(bo, [set_forward("{name}@shop", ["x@old"])])
+      expect stored_entries().lines().has("{name}@old.test forward {name}@shop.test")
+      make(ann, [remove_forward("{name}@old")])
+      make(bo, [remove_forward("{name}@shop")])
+      expect stored_entries() == ""
+    }
+  })
 }

@@ -146,6 +146,17 @@ pub fn has_loop(known: Directory) -> Bool {
   known.entries.keys().any(key => deliver(known, key) is none)
 }
 
+// Returns several customers' directories as one, as their mail sees them.
+pub fn joined(directories: [Directory]) -> Directory {
+  var all = Directory {}
+  for known in directories {
+    for domain, home in known.homes { all.homes[domain] = home }
+    for key, entry in known.entries { all.entries[key] = entry }
+  }
+
+  all
+}
+
 fn needs_approval(before: Directory, after: Directory, world: [Address]) -> Bool {
   world.any(address => {
     (was, now) = (ends_of(before, address), ends_of(after, address))
