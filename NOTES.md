@@ -3,7 +3,7 @@
 ## Open questions
 - **Whose approval counts when a forward crosses to another customer?** Each customer approves what happens inside their own domains. To them, an address anywhere else is a final recipient, even if it's hosted here, so its owner can redirect it without asking them. Loops are still refused across customers, and support's trace follows the mail all the way.
 - **What is an "existing" address?** One that has an entry (a deleted mailbox's counts), or whose mail a catch-all delivers. So a new mailbox under a catch-all needs approval, since it takes mail from someone. An address that only bounced can be given recipients without it.
-- **May a deleted mailbox's address ever reach the catch-all?** The spec only says "never silently". Here it never does. The owner can forward it to the same people by name.
+- **May a deleted mailbox's address ever reach the catch-all?** The spec only says "never silently". Here it never does, even through a successor that's later removed, so a change that would let it is refused with `falls_into_catch_all`. The owner can forward it to the same people by name. Another customer's catch-all doesn't count, since their address is a final recipient.
 - **Who decides that a domain is a customer's?** An admin, who grants it. The service doesn't look at DNS.
 
 ## Rules that must always hold
@@ -19,6 +19,7 @@
 - Every address is lowered, including one outside the service, and is shown that way.
 - Names and domains are ASCII, so an international domain is written in its `xn--` form. A name can't be quoted, and `+` in it means nothing special.
 - A new forward's targets in the owner's own domains must each be a mailbox or a forward. Removing a forward doesn't touch the forwards that name it.
+- If an earlier release already let a deleted mailbox's mail reach a catch-all through a successor, that owner's changes aren't refused with `falls_into_catch_all` until they've mended it.
 - A mailbox that's deleted with no successor is taken off each forward that has other targets. One that has no other target stays, and its mail bounces.
 - A deleted mailbox's address can be used again, with approval. It counts toward the quota for good.
 - A merger can't be undone, and a domain can't be removed once it's added. A merged domain can't be merged again, but it follows its target into a later merger.

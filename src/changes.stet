@@ -2,6 +2,7 @@
 // loops or asks for approval, since plans.stet does that for all of them.
 import json { Json }
 import ./directory { Directory, Entry, Route }
+import ./meaning
 import ./mergers { Merger }
 import ./names { Address, Domain }
 import ./refusals { refuse }
@@ -22,6 +23,10 @@ pub data Forward { address: Address, to: List<Address> }
 pub data Deletion { address: Address, forward_to: List<Address>? = none }
 
 pub fn Change.applied_to(self, before: Directory) -> Directory {
+  claim if succeeds and self is :delete_mailbox(deletion) {
+    meaning.is_reserved(result, deletion.address)
+  }
+
   var known = copy before
   match self {
     :add_domain(new) => add_domain(edit known, new.domain)

@@ -79,10 +79,30 @@ pub spec fn keeps_reservations(before: Directory, after: Directory) -> Bool {
   }
 }
 
-spec fn is_reserved(known: Directory, address: Address) -> Bool {
+pub spec fn is_reserved(known: Directory, address: Address) -> Bool {
   known.homes.get(address.domain) is some(home)
     and known.entries.get(Address { name: address.name, domain: home }) is some(entry)
     and entry.is_reserved
+}
+
+pub spec fn is_caught(known: Directory, address: Address) -> Bool {
+  exists(known, address) and not has_own_entry(known, address)
+}
+
+// Whether a catch-all takes mail for `address`, at once or after at most `hops` forwards.
+pub spec fn meets_catch_all(known: Directory, address: Address, hops: Int) -> Bool {
+  decreases hops
+
+  is_caught(known, address)
+    or (hops > 0
+      and any next in forwarded_to(known, address) { meets_catch_all(known, next, hops - 1) })
+}
+
+// No catch-all takes mail for an address that has ever been a mailbox's.
+pub spec fn avoids_catch_alls(known: Directory) -> Bool {
+  every address: Address, hops: Hops {
+    if is_reserved(known, address) { not meets_catch_all(known, address, hops.count) }
+  }
 }
 
 pub spec fn behave_as_one(known: Directory, first: Domain, second: Domain) -> Bool {

@@ -139,7 +139,15 @@ fn expect_honest(plan: Plan, address: Address) {
 pub fn refusals_for(known: Directory, change: Change) -> List<Text> {
   faults = plain_changes.faults(known, change)
   if not faults.is_empty() { return faults }
-  if has_loop(plain_changes.changed(known, change)) { ["forwarding_loop"] } else { [] }
+  after = plain_changes.changed(known, change)
+  if has_loop(after) { return ["forwarding_loop"] }
+  falls = after.entries.any((key, entry) => entry.is_reserved and meets_catch_all(after, key))
+  if falls { ["falls_into_catch_all"] } else { [] }
+}
+
+fn meets_catch_all(known: Directory, address: Address) -> Bool {
+  some(:forward(targets)) = route(known, address) else return false
+  own_route(known, address) is none or targets.any(target => meets_catch_all(known, target))
 }
 
 pub fn has_loop(known: Directory) -> Bool {
@@ -201,7 +209,10 @@ fn walk(seed: u64, edit seen: Map<Text, Int>) {
       if own_route(after, address) is some(:mailbox(_)) { were_mailboxes.add(address) }
     }
 
-    for address in were_mailboxes { expect own_route(after, address) is not none }
+    for address in were_mailboxes {
+      expect own_route(after, address) is not none and not meets_catch_all(after, address)
+    }
+
     lost = if change is :delete_mailbox(_) { 1 } else { 0 }
     expect Set.of(known.mailboxes().keys()).difference(Set.of(after.mailboxes().keys())).size
       == lost

@@ -1,10 +1,13 @@
 // Every change becomes a Plan, which is where the rules are kept. Only an Approved one can be
 // saved.
+import ./catch_alls
 import ./changes { Change }
 import ./deliveries { Deliveries }
 import ./directory { Directory, Recipient }
 import ./effects { Effects, are_exact, listed_as }
-import ./meaning { exists, has_no_loop, keeps_recipients, keeps_reservations, reaches }
+import ./meaning {
+  avoids_catch_alls, exists, has_no_loop, keeps_recipients, keeps_reservations, reaches,
+}
 import ./refusals { refuse }
 import ./reports { Report }
 
@@ -23,12 +26,16 @@ pub type Plan {
 }
   claim has_no_loop(@after)
   claim keeps_reservations(@before, @after)
+  claim if avoids_catch_alls(@before) { avoids_catch_alls(@after) }
   claim are_exact(@effects, @before, @after)
   claim @approval is not none or keeps_recipients(@before, @after)
 
 // Fails if the change can't be made, even with approval.
 pub fn Plan.of(take before: Directory, change: Change) -> Plan {
   claim if succeeds { identical(result.before, before) }
+  claim if succeeds and change is :delete_mailbox(deletion) {
+    meaning.is_reserved(result.after, deletion.address)
+  }
 
   after = change.applied_to(before)
   check_quotas(after)
@@ -36,6 +43,7 @@ pub fn Plan.of(take before: Directory, change: Change) -> Plan {
   if not are_mailboxes_kept(before, after, change) { panic("a mailbox was lost") }
 
   (was, now) = (Deliveries.of(before), Deliveries.of(after))
+  catch_alls.refuse_new_falls(was.known, now.known)
   found = effects.compare(was, now)
   report = Report.of(was.known, now.known, found)
 

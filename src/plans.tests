@@ -92,3 +92,35 @@ test "the check of mailboxes lets only a deletion take one, and only the one tha
     each(samples.delete_mailbox("bo@old"), samples.merge("old", "new")),
   )
 }
+
+fn succeeded_by_help(more: [Str] = []) -> Directory {
+  known = office(["help@old > bo@old", "desk@old > help@old"][..] + more)
+  samples.delete_mailbox("ann@old", forward_to: ["desk@old"]).applied_to(known)
+}
+
+test "a deleted mailbox's mail can't reach the catch-all through its successor" {
+  caught = succeeded_by_help(["new", "*@new > pat@far"])
+  dangling = Plan.of(caught, remove_forward("help@old")).after
+  cases = [
+    (succeeded_by_help(["*@old > pat@far"]), remove_forward("help@old")),
+    (dangling, set_forward("*@old", ["pat@far"])),
+    (dangling, samples.merge("new", "old")),
+    (
+      office(["desk@old > help@old", "*@old > pat@far"]),
+      samples.delete_mailbox("ann@old", forward_to: ["desk@old"]),
+    ),
+  ]
+
+  (known, change) = cases[each(0..4)]
+  expect Plan.of(known, change) fails Refusal { reason: :falls_into_catch_all, .. }
+}
+
+test "a directory that already leaks a deleted mailbox's mail can be mended a step at a time" {
+  known = succeeded_by_help(["*@old > pat@far", "help@old > x@old y@old"])
+  half = Plan.of(known, add_mailbox("x@old")).after
+  whole = Plan.of(half, set_forward("y@old", ["bo@old"])).after
+  expect Plan.of(whole, remove_forward("y@old")) fails Refusal {
+    reason: :falls_into_catch_all,
+    addresses: [_],
+  }
+}
