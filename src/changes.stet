@@ -23,6 +23,11 @@ pub data Forward { address: Address, to: List<Address> }
 pub data Deletion { address: Address, forward_to: List<Address>? = none }
 
 pub fn Change.applied_to(self, before: Directory) -> Directory {
+  claim if succeeds { meaning.keeps_mergers(before, result) }
+  claim if succeeds and self is :merge(merger) {
+    meaning.unites(before, result, merger.source, merger.target)
+  }
+
   claim if succeeds and self is :delete_mailbox(deletion) {
     meaning.is_reserved(result, deletion.address)
   }

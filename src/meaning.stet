@@ -111,3 +111,46 @@ pub spec fn behave_as_one(known: Directory, first: Domain, second: Domain) -> Bo
       == reaches(known, Address { name, domain: second }, recipient)
   }
 }
+
+// Two domains that share a home have the same entries, now and after any that are added.
+pub spec fn are_merged(known: Directory, first: Domain, second: Domain) -> Bool {
+  known.homes.has(first) and known.homes.get(first) == known.homes.get(second)
+}
+
+pub spec fn merged_domains_are_one(known: Directory) -> Bool {
+  every first: Domain, second: Domain {
+    if are_merged(known, first, second) { behave_as_one(known, first, second) }
+  }
+}
+
+// No domain is dropped, and those that were merged stay so.
+pub spec fn keeps_mergers(before: Directory, after: Directory) -> Bool {
+  every first: Domain, second: Domain {
+    if are_merged(before, first, second) { are_merged(after, first, second) }
+  }
+}
+
+// The two domains are merged, with all that were merged into either, and no other domain moves.
+pub spec fn unites(before: Directory, after: Directory, source: Domain, target: Domain) -> Bool {
+  are_merged(after, source, target) and every domain: Domain {
+    if are_merged(before, domain, source) or are_merged(before, domain, target) {
+      after.homes.get(domain) == target
+    } else {
+      after.homes.get(domain) == before.homes.get(domain)
+    }
+  }
+}
+
+pub proof fn one_home_behaves_as_one(known: Directory) {
+  claim merged_domains_are_one(known)
+
+  prove every first: Domain, second: Domain {
+    if are_merged(known, first, second) { behave_as_one(known, first, second) }
+  } by {
+    pair_behaves_as_one(known, first, second)
+  }
+}
+
+proof fn pair_behaves_as_one(known: Directory, first: Domain, second: Domain) {
+  claim if are_merged(known, first, second) { behave_as_one(known, first, second) }
+}

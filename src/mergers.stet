@@ -2,7 +2,7 @@
 // and from then on each name means the same in both.
 import json { Json }
 import ./directory { Directory, Entry, Route }
-import ./meaning { behave_as_one }
+import ./meaning { behave_as_one, keeps_mergers, one_home_behaves_as_one, unites }
 import ./names { Address, Domain, Name }
 import ./refusals { refuse }
 
@@ -24,6 +24,9 @@ type Renames = Map<Address, Name>
 
 pub fn Merger.applied_to(self, before: Directory) -> Directory {
   claim if succeeds { behave_as_one(result, @source, @target) }
+  claim if succeeds {
+    unites(before, result, @source, @target) and keeps_mergers(before, result)
+  }
 
   @check_domains(before)
   answers = @checked_answers(before)
@@ -50,7 +53,7 @@ pub fn Merger.applied_to(self, before: Directory) -> Directory {
   }
 
   after = Directory { ..before, homes: @merged_homes(before.homes), entries }
-  proof one_home_behaves_as_one(after, @source, @target)
+  proof one_home_behaves_as_one(after)
   after
 }
 
@@ -59,6 +62,8 @@ fn Merger.merged_homes(self, homes: Map<Domain, Domain>) -> Map<Domain, Domain> 
   claim every domain, home in homes {
     result.get(domain) == if home == @source { @target } else { home }
   }
+
+  claim every domain, _ in result { homes.has(domain) }
 
   var merged = Map<Domain, Domain>()
   for domain, home in homes {
@@ -174,10 +179,4 @@ fn Merger.settle(self, answer: Answer, entries: Map<Address, Entry>) -> Entry {
 // Returns what one side of a clash adds to the list that both sides share.
 fn Merger.members(self, entry: Entry, rename: Name?) -> List<Address> {
   if rename is some(name) { [@in_target(name)] } else { copy entry.targets() }
-}
-
-proof fn one_home_behaves_as_one(known: Directory, first: Domain, second: Domain) {
-  claim if known.homes.has(first) and known.homes.get(first) == known.homes.get(second) {
-    behave_as_one(known, first, second)
-  }
 }

@@ -6,7 +6,8 @@ import ./deliveries { Deliveries }
 import ./directory { Directory, Recipient }
 import ./effects { Effects, are_exact, listed_as }
 import ./meaning {
-  avoids_catch_alls, exists, has_no_loop, keeps_recipients, keeps_reservations, reaches,
+  avoids_catch_alls, exists, has_no_loop, is_reserved, keeps_mergers, merged_domains_are_one,
+  unites, keeps_recipients, keeps_reservations, reaches,
 }
 import ./refusals { refuse }
 import ./reports { Report }
@@ -16,6 +17,7 @@ const max_domains = 100
 const max_addresses = 20_000
 
 pub type Plan {
+  pub readonly change: Change,
   pub readonly before: Directory,
   pub readonly after: Directory,
   effects: Effects,
@@ -27,15 +29,16 @@ pub type Plan {
   claim has_no_loop(@after)
   claim keeps_reservations(@before, @after)
   claim if avoids_catch_alls(@before) { avoids_catch_alls(@after) }
+  claim if @change is :delete_mailbox(deletion) { is_reserved(@after, deletion.address) }
+  claim if @change is :merge(merger) { unites(@before, @after, merger.source, merger.target) }
+  claim keeps_mergers(@before, @after) and merged_domains_are_one(@after)
   claim are_exact(@effects, @before, @after)
   claim @approval is not none or keeps_recipients(@before, @after)
+  claim if @change is :merge(_) { @approval is not none }
 
 // Fails if the change can't be made, even with approval.
 pub fn Plan.of(take before: Directory, change: Change) -> Plan {
-  claim if succeeds { identical(result.before, before) }
-  claim if succeeds and change is :delete_mailbox(deletion) {
-    meaning.is_reserved(result.after, deletion.address)
-  }
+  claim if succeeds { identical(result.before, before) and result.change == change }
 
   after = change.applied_to(before)
   check_quotas(after)
@@ -54,8 +57,9 @@ pub fn Plan.of(take before: Directory, change: Change) -> Plan {
     proof unlisted_are_unchanged(found, was.known, now.known)
   }
 
+  proof meaning.one_home_behaves_as_one(now.known)
   approval = if needs_approval { some(report.approval_code(change)) } else { none }
-  Plan { before: was.known, after: now.known, effects: found, report, approval }
+  Plan { change, before: was.known, after: now.known, effects: found, report, approval }
 }
 
 pub check Approved { pub readonly plan: read Plan }
