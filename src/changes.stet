@@ -22,7 +22,17 @@ pub data OneAddress { address: Address }
 pub data Forward { address: Address, to: List<Address> }
 pub data Deletion { address: Address, forward_to: List<Address>? = none }
 
+// Only a merger moves a mailbox, and only a deletion takes one, which is the one that it names.
+pub spec fn spares_mailboxes(change: Change, before: Directory, after: Directory) -> Bool {
+  match change {
+    :merge(_) => meaning.keeps_mailboxes(before, after)
+    :delete_mailbox(deletion) => meaning.leaves_mailboxes(before, after, deletion.address)
+    else => meaning.leaves_mailboxes(before, after, none)
+  }
+}
+
 pub fn Change.applied_to(self, before: Directory) -> Directory {
+  claim if succeeds { spares_mailboxes(self, before, result) }
   claim if succeeds { meaning.keeps_mergers(before, result) }
   claim if succeeds and self is :merge(merger) {
     meaning.unites(before, result, merger.source, merger.target)
@@ -59,7 +69,7 @@ fn add_domain(edit known: Directory, domain: Domain) {
 fn add_mailbox(edit known: Directory, address: Address) {
   key = own_key(known, address)
   if key.name.is_unknown() { fail refuse(:catch_all_only, [address]) }
-  if is_in_use(known, key) { fail refuse(:taken, [address]) }
+  if is_in_use(known, address) { fail refuse(:taken, [address]) }
 
   known.mailboxes_made += 1
   known.entries[key] = Entry { route: :mailbox(known.mailboxes_made), is_reserved: true }
@@ -122,7 +132,16 @@ fn delete_mailbox(edit known: Directory, address: Address, successors: List<Addr
 // Otherwise each message to one of those lists would also get a bounce. A forward with no other
 // target is left as it is, since removing it would send its mail to the catch-all.
 fn drop_from_lists(edit known: Directory, deleted: Address) {
+  claim identical(known.homes, old known.homes)
+  claim every key, entry in old known.entries {
+    entry.route is :forward(_) or known.entries.get(key) == entry
+  }
+
   for key in known.entries.keys() {
+    invariant every other, entry in old known.entries {
+      entry.route is :forward(_) or known.entries.get(other) == entry
+    }
+
     others = known.entries[key].targets().filter(target => known.key_of(target) != deleted)
     if not others.is_empty() { known.entries[key].route = :forward(others) }
   }

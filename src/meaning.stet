@@ -1,6 +1,6 @@
 // What it means for mail to arrive, or to loop. These definitions are only for claims, and they
 // call none of the code that they judge.
-import ./directory { Directory, Recipient, Route }
+import ./directory { Directory, MailboxNumber, Recipient, Route }
 import ./names { Address, Domain, Name }
 
 // An address's own entry decides, and without one, the catch-all of its home domain does.
@@ -102,6 +102,36 @@ pub spec fn meets_catch_all(known: Directory, address: Address, hops: Int) -> Bo
 pub spec fn avoids_catch_alls(known: Directory) -> Bool {
   every address: Address, hops: Hops {
     if is_reserved(known, address) { not meets_catch_all(known, address, hops.count) }
+  }
+}
+
+// Returns the mailbox that has this address as its own.
+pub spec fn mailbox_at(known: Directory, address: Address) -> MailboxNumber? {
+  home = known.homes.get(address.domain) else return none
+  entry = known.entries.get(Address { name: address.name, domain: home }) else return none
+  if entry.route is :mailbox(number) { some(number) } else { none }
+}
+
+// A record isn't enough: one of the owner's addresses has to deliver to it.
+pub spec fn has_mailbox(known: Directory, number: MailboxNumber) -> Bool {
+  any address: Address { mailbox_at(known, address) == number }
+}
+
+pub spec fn keeps_mailboxes(before: Directory, after: Directory) -> Bool {
+  every address: Address {
+    if mailbox_at(before, address) is some(number) { has_mailbox(after, number) }
+  }
+}
+
+// Each mailbox still has all of its addresses, except the one at `deleted`.
+pub spec fn leaves_mailboxes(before: Directory, after: Directory, deleted: Address?) -> Bool {
+  every address: Address {
+    if mailbox_at(before, address) is some(number) {
+      mailbox_at(after, address) == number
+        or (deleted is some(named)
+          and named.name == address.name
+          and are_merged(before, named.domain, address.domain))
+    }
   }
 }
 

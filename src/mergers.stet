@@ -1,8 +1,13 @@
 // Folds one domain, the source, into another, the target. The source's entries move to the target,
 // and from then on each name means the same in both.
+part proofs/mergers
+
 import json { Json }
 import ./directory { Directory, Entry, Route }
-import ./meaning { behave_as_one, keeps_mergers, one_home_behaves_as_one, unites }
+import ./meaning {
+  behave_as_one, has_mailbox, keeps_mailboxes, mailbox_at, keeps_mergers, one_home_behaves_as_one,
+  unites,
+}
 import ./names { Address, Domain, Name }
 import ./refusals { refuse }
 
@@ -21,9 +26,11 @@ pub data Unanswered { clashes: List<Clash> }
 
 // The new name of each entry that's renamed, by its key before the merger.
 type Renames = Map<Address, Name>
+type Entries = Map<Address, Entry>
 
 pub fn Merger.applied_to(self, before: Directory) -> Directory {
   claim if succeeds { behave_as_one(result, @source, @target) }
+  claim if succeeds { keeps_mailboxes(before, result) }
   claim if succeeds {
     unites(before, result, @source, @target) and keeps_mergers(before, result)
   }
@@ -33,11 +40,52 @@ pub fn Merger.applied_to(self, before: Directory) -> Directory {
   renames = @checked_renames(before)
 
   // Each entry's record is rewritten first, wherever it is, and the two domains' are then folded.
-  var rewritten = Map<Address, Entry>()
-  for key, entry in before.entries { rewritten[key] = @rewrite(entry, before, renames) }
+  rewritten = @rewritten_entries(before, renames)
+  entries = @with_renamed(@folded(rewritten, answers), rewritten, renames)
 
-  var entries = Map<Address, Entry>()
+  after = Directory { ..before, homes: @merged_homes(before.homes), entries }
+  proof one_home_behaves_as_one(after)
+  prove every address: Address {
+    if mailbox_at(before, address) is some(number) { has_mailbox(after, number) }
+  } by {
+    spec key = Address { name: address.name, domain: before.homes[address.domain] }
+    if renames.get(key) is some(name) {
+      prove mailbox_at(after, Address { name, domain: @target }) == mailbox_at(before, address)
+    } else {
+      prove mailbox_at(after, address) == mailbox_at(before, address)
+    }
+  }
+
+  after
+}
+
+fn Merger.rewritten_entries(self, known: Directory, renames: Renames) -> Entries {
+  claim every key: Address { result.has(key) == known.entries.has(key) }
+  claim every key, entry in known.entries { entry.route is :forward(_) or result.get(key) == entry }
+
+  var rewritten = Entries()
+  for key, entry in known.entries { rewritten[key] = @rewrite(entry, known, renames) }
+  rewritten
+}
+
+// Moves the source's entries to the target. An entry that loses its name is left out.
+fn Merger.folded(self, rewritten: Entries, answers: Map<Name, Answer>) -> Entries {
+  proved require @source != @target
+  proved require every name, answer in answers { answer.name == name }
+  claim every key, entry in rewritten {
+    if holds_its_place(self, rewritten, answers, key) {
+      result.get(place_of(self, key))?.route == entry.route
+    }
+  }
+
+  var entries = Entries()
   for key, entry in rewritten {
+    invariant every done, was in rewritten {
+      if not _rest.has(done) and holds_its_place(self, rewritten, answers, done) {
+        entries.get(place_of(self, done))?.route == was.route
+      }
+    }
+
     if not @covers(key.domain) {
       entries[key] = entry
     } else if answers.get(key.name) is some(answer) {
@@ -47,14 +95,40 @@ pub fn Merger.applied_to(self, before: Directory) -> Directory {
     }
   }
 
+  entries
+}
+
+fn Merger.with_renamed(
+  self,
+  take folded: Entries,
+  rewritten: Entries,
+  renames: Renames,
+) -> Entries {
+  proved require are_distinct(renames)
+  claim every key, name in renames {
+    result.get(@in_target(name))?.route == rewritten.get(key)?.route
+  }
+
+  claim every key: Address {
+    result.get(key) == folded.get(key) or any _, name in renames { key == @in_target(name) }
+  }
+
+  var entries = folded
   for key, name in renames {
+    invariant every done, given in renames {
+      _rest.has(done) or entries.get(@in_target(given))?.route == rewritten.get(done)?.route
+    }
+
+    invariant every other: Address {
+      entries.get(other) == (old folded).get(other)
+        or any _, given in renames { other == @in_target(given) }
+    }
+
     route = rewritten[key].route
     entries[@in_target(name)] = Entry { route, is_reserved: route is :mailbox(_) }
   }
 
-  after = Directory { ..before, homes: @merged_homes(before.homes), entries }
-  proof one_home_behaves_as_one(after)
-  after
+  entries
 }
 
 // The source takes along the domains that were merged into it.
@@ -97,8 +171,18 @@ fn Merger.clash_at(self, known: Directory, name: Name) -> Clash? {
 
 // Returns the answers by name, once there's exactly one that fits for each clash.
 fn Merger.checked_answers(self, known: Directory) -> Map<Name, Answer> {
+  claim if succeeds {
+    every name, answer in result { fits(self, known, name, answer) }
+  }
+
+  claim if succeeds {
+    every name: Name { @clash_at(known, name) is none or result.has(name) }
+  }
+
   var answers = Map<Name, Answer>()
   for answer in @answers {
+    invariant every name, given in answers { fits(self, known, name, given) }
+
     (in_source, in_target) = (@in_source(answer.name), @in_target(answer.name))
     clash = @clash_at(known, answer.name) else fail refuse(:needless_answer, [in_target])
     if answers.put(answer.name, answer) is not none { fail refuse(:needless_answer, [in_target]) }
@@ -131,14 +215,34 @@ fn check_side(key: Address, route: Route, keep: Keep, side: Keep, rename: Name?)
 
 // A new name has to be one that neither domain has, even for a deleted mailbox.
 fn Merger.checked_renames(self, known: Directory) -> Renames {
+  claim if succeeds {
+    are_distinct(result) and every answer in @answers { has_renames_of(self, result, answer) }
+  }
+
+  claim if succeeds {
+    every _, name in result { is_free(self, known, name) }
+  }
+
   var renames = Renames()
-  for answer in @answers {
+  for at, answer in @answers {
+    invariant every done in @answers[..at] { has_renames_of(self, renames, done) }
+
     if answer.rename_source is some(name) { renames[@in_source(answer.name)] = name }
     if answer.rename_target is some(name) { renames[@in_target(answer.name)] = name }
   }
 
   var given = Set<Name>()
   for _, name in renames {
+    invariant every done, taken in renames {
+      _rest.has(done) or (given.has(taken) and is_free(self, known, taken))
+    }
+
+    invariant every first, taken in renames {
+      every second, other in renames {
+        _rest.has(first) or _rest.has(second) or first == second or taken != other
+      }
+    }
+
     if name.is_unknown() { fail refuse(:catch_all_only, [@in_target(name)]) }
     is_taken = known.entries.has(@in_source(name)) or known.entries.has(@in_target(name))
     if is_taken or not given.add(name) { fail refuse(:taken, [@in_target(name)]) }
@@ -159,7 +263,7 @@ fn Merger.rewrite(self, entry: Entry, known: Directory, renames: Renames) -> Ent
 }
 
 // Returns the entry that a clashing name has after the merger.
-fn Merger.settle(self, answer: Answer, entries: Map<Address, Entry>) -> Entry {
+fn Merger.settle(self, answer: Answer, entries: Entries) -> Entry {
   shared_address = @in_target(answer.name)
   (source, target) = (entries[@in_source(answer.name)], entries[shared_address])
   route = match answer.keep {

@@ -31,6 +31,7 @@ pub type Plan {
   claim if avoids_catch_alls(@before) { avoids_catch_alls(@after) }
   claim if @change is :delete_mailbox(deletion) { is_reserved(@after, deletion.address) }
   claim if @change is :merge(merger) { unites(@before, @after, merger.source, merger.target) }
+  claim changes.spares_mailboxes(@change, @before, @after)
   claim keeps_mergers(@before, @after) and merged_domains_are_one(@after)
   claim are_exact(@effects, @before, @after)
   claim @approval is not none or keeps_recipients(@before, @after)
