@@ -104,6 +104,8 @@ pub fn forward_to(targets: [Address]) -> Route { :forward(Set.of(targets).into_l
 
 // Returns each mailbox's address in its home domain.
 pub fn Directory.mailboxes(self) -> Map<MailboxNumber, Address> {
+  claim every number, key in result { @entries.get(key)?.route == :mailbox(number) }
+
   var found = Map<MailboxNumber, Address>()
   for key, entry in @entries {
     if entry.route is :mailbox(number) { found[number] = key }
@@ -114,6 +116,10 @@ pub fn Directory.mailboxes(self) -> Map<MailboxNumber, Address> {
 
 // Returns the keys whose entries were added, removed or changed.
 pub fn changed_keys(before: Directory, after: Directory) -> List<Address> {
+  claim every key: Address {
+    result.has(key) == (before.entries.get(key) != after.entries.get(key))
+  }
+
   keys = Set.of(before.entries.keys() + after.entries.keys()).into_list()
   keys.filter(key => before.entries.get(key) != after.entries.get(key))
 }

@@ -34,6 +34,8 @@ pub type Plan {
   claim changes.spares_mailboxes(@change, @before, @after)
   claim keeps_mergers(@before, @after) and merged_domains_are_one(@after)
   claim are_exact(@effects, @before, @after)
+  claim reports.shows_effects(@report.effects, @before, @after)
+  claim reports.shows_records(@report.records, @before, @after)
   claim @approval is not none or keeps_recipients(@before, @after)
   claim if @change is :merge(_) { @approval is not none }
 

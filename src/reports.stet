@@ -4,8 +4,9 @@ import json { Json }
 import sha256
 import sql { Row }
 import ./changes { Change }
-import ./directory { Directory, Entry, MailboxNumber, Recipient }
-import ./effects { Effects }
+import ./directory { Directory, Entry, MailboxNumber, Recipient, Route }
+import ./effects { Effects, are_exact, listed_as }
+import ./meaning { reaches }
 import ./names { Address }
 
 // `mailbox` tells apart two mailboxes that have the same address, one before and one after.
@@ -31,23 +32,108 @@ pub data Rewrite is Json { address: Address, before: ShownEntry?, after: ShownEn
 
 pub data Report is Json { effects: List<ShownEffect>, records: List<Rewrite> }
 
-pub fn Report.of(before: Directory, after: Directory, effects: Effects) -> Report {
-  (earlier, later) = (before.mailboxes(), after.mailboxes())
-  var shown = effects.map((address, effect) => ShownEffect {
-    address,
-    gains: show_recipients(effect.gains, later),
-    loses: show_recipients(effect.loses, earlier),
+// Each address in the owner's domains has exactly its gains and losses shown. Nothing is shown that
+// isn't so, and each mailbox is shown at the address that it has.
+pub spec fn shows_effects(shown: [ShownEffect], before: Directory, after: Directory) -> Bool {
+  (every address: Address, recipient: Recipient {
+    if before.homes.has(address.domain) {
+      listed = listed_as(before, after, address)
+      (any effect in shown { effect.address == listed and lists(effect.gains, recipient) })
+          == is_gained(before, after, address, recipient)
+        and (any effect in shown { effect.address == listed and lists(effect.loses, recipient) })
+          == is_gained(after, before, address, recipient)
+    }
+  }) and every effect in shown { is_true(effect, before, after) }
+}
+
+spec fn is_true(effect: ShownEffect, before: Directory, after: Directory) -> Bool {
+  not (effect.gains.is_empty() and effect.loses.is_empty())
+    and (every recipient: Recipient {
+      lists(effect.gains, recipient) == is_gained(before, after, effect.address, recipient)
+        and lists(effect.loses, recipient) == is_gained(after, before, effect.address, recipient)
+    })
+    and are_placed(effect.gains, after)
+    and are_placed(effect.loses, before)
+}
+
+spec fn is_gained(from: Directory, to: Directory, address: Address, recipient: Recipient) -> Bool {
+  reaches(to, address, recipient) and not reaches(from, address, recipient)
+}
+
+spec fn lists(shown: [ShownRecipient], recipient: Recipient) -> Bool {
+  any one in shown { stands_for(one) == recipient }
+}
+
+spec fn stands_for(shown: ShownRecipient) -> Recipient {
+  if shown.mailbox is some(number) { :mailbox(number) } else { :outside(shown.address) }
+}
+
+spec fn are_placed(shown: [ShownRecipient], known: Directory) -> Bool {
+  every one in shown {
+    if one.mailbox is some(number) { known.entries.get(one.address)?.route == :mailbox(number) }
+  }
+}
+
+// Just the records that differ are shown, each as it was and as it will be.
+pub spec fn shows_records(shown: [Rewrite], before: Directory, after: Directory) -> Bool {
+  (every key: Address {
+    (any record in shown { record.address == key })
+      == (before.entries.get(key) != after.entries.get(key))
   })
+    and every record in shown {
+      spells(record.before, before.entries.get(record.address)?.route)
+        and spells(record.after, after.entries.get(record.address)?.route)
+    }
+}
+
+spec fn spells(shown: ShownEntry?, route: Route?) -> Bool {
+  match route {
+    some(:mailbox(number)) => shown == ShownEntry { kind: :mailbox, mailbox: number }
+    some(:forward(targets)) => shown == ShownEntry { kind: :forward, to: targets }
+    some(:deleted) => shown == ShownEntry { kind: :deleted_mailbox }
+    none => shown is none
+  }
+}
+
+pub fn Report.of(before: Directory, after: Directory, effects: Effects) -> Report {
+  proved require are_exact(effects, before, after)
+  claim shows_effects(result.effects, before, after)
+  claim shows_records(result.records, before, after)
+
+  Report { effects: show_effects(before, after, effects), records: show_records(before, after) }
+}
+
+fn show_effects(before: Directory, after: Directory, effects: Effects) -> List<ShownEffect> {
+  proved require are_exact(effects, before, after)
+  claim shows_effects(result, before, after)
+
+  (earlier, later) = (before.mailboxes(), after.mailboxes())
+  var shown = List<ShownEffect>()
+  for address, effect in effects {
+    invariant every one in shown { is_true(one, before, after) }
+    invariant every done, _ in effects {
+      _rest.has(done) or any one in shown { one.address == done }
+    }
+
+    gains = show_recipients(effect.gains, later)
+    loses = show_recipients(effect.loses, earlier)
+    one = ShownEffect { address, gains, loses }
+    prove is_true(one, before, after)
+    shown.push(one)
+  }
 
   shown.sort_by(effect => effect.address)
+  shown
+}
 
-  records = directory.changed_keys(before, after).sorted().map(address => Rewrite {
+fn show_records(before: Directory, after: Directory) -> List<Rewrite> {
+  claim shows_records(result, before, after)
+
+  directory.changed_keys(before, after).sorted().map(address => Rewrite {
     address,
     before: before.entries.get(address).map(show_entry),
     after: after.entries.get(address).map(show_entry),
   })
-
-  Report { effects: shown, records }
 }
 
 // The code isn't a secret. It stops fitting once the change would do anything other than this.
@@ -67,6 +153,12 @@ fn show_recipients(
   recipients: Set<Recipient>,
   mailboxes: Map<MailboxNumber, Address>,
 ) -> List<ShownRecipient> {
+  claim every recipient: Recipient { lists(result, recipient) == recipients.has(recipient) }
+  claim result.is_empty() == recipients.is_empty()
+  claim every one in result {
+    if one.mailbox is some(number) { mailboxes.get(number) == one.address }
+  }
+
   var shown = recipients.map(recipient => match recipient {
     :mailbox(number) => ShownRecipient { address: mailboxes[number], mailbox: number }
     :outside(address) => ShownRecipient { address }
