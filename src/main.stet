@@ -24,6 +24,9 @@ claim before storage.save(_, owner, approved) inside db.change {
   }) and any hosted.refuse_loops(_, checked) returned _ { identical(checked, approved.plan.after) }
 }
 
+// Only the route that's given the owner's approval saves a plan.
+claim never uses storage.save except [routes.make_change]
+
 // Nothing else writes to the database.
 claim never uses Db.write except [
   storage.save,

@@ -8,7 +8,7 @@ import ./names { Address }
 import ./plain_changes { own_route }
 import ./plans { Plan }
 import ./refusals { Reason, Refusal }
-import ./reports { ShownRecipient }
+import ./reports { Report, ShownRecipient }
 import ./samples { at, domain, name_of }
 import ./traces { Trace }
 
@@ -174,8 +174,9 @@ fn needs_approval(before: Directory, after: Directory, world: [Address]) -> Bool
 
 const four_domains: [Str] = ["old", "new", "shop", "late"]
 
-// Counts each refusal by its code, and each change that's made by its type.
-fn walk(seed: u64, edit seen: Map<Text, Int>) {
+// Counts each refusal by its code, and each change that's made by its type. `approved` has what
+// each approval code has stood for.
+fn walk(seed: u64, edit seen: Map<Text, Int>, edit approved: Map<Text, (Change, Report)>) {
   var rng = random.new(seed), known = samples.directory_of(four_domains[..3])
   known.granted.add(domain("late"))
   var were_mailboxes = Set<Address>()
@@ -204,6 +205,10 @@ fn walk(seed: u64, edit seen: Map<Text, Int>) {
     expect plan.after == after
     expect (plan.approval is not none)
       == (change is :merge(_) or needs_approval(known, after, world))
+    if plan.approval is some(code) {
+      expect approved.get_or_insert(code, (change, plan.report)) == (change, plan.report)
+    }
+
     for address in world {
       if known.homes.has(address.domain) { expect_honest(plan, address) }
       if own_route(after, address) is some(:mailbox(_)) { were_mailboxes.add(address) }
@@ -223,8 +228,8 @@ fn walk(seed: u64, edit seen: Map<Text, Int>) {
 
 test "every plan and every refusal agrees with the plain model" {
   set_time_limit(240s)
-  var seen = Map<Text, Int>()
-  for seed in 0..1000 { walk(u64(seed), edit seen) }
+  var seen = Map<Text, Int>(), approved = Map<Text, (Change, Report)>()
+  for seed in 0..1000 { walk(u64(seed), edit seen, edit approved) }
 
   // The walks make each of the six kinds of change, and meet every refusal but a quota's.
   codes = Reason.all.map(reason => reason.name).filter(code => not code.starts_with("too_many"))

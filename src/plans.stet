@@ -38,6 +38,9 @@ pub type Plan {
   claim reports.shows_records(@report.records, @before, @after)
   claim @approval is not none or keeps_recipients(@before, @after)
   claim if @change is :merge(_) { @approval is not none }
+  claim if @approval is some(given) and @report.approval_code(@change) returns code {
+    given == code
+  }
 
 // Fails if the change can't be made, even with approval.
 pub fn Plan.of(take before: Directory, change: Change) -> Plan {

@@ -28,6 +28,15 @@ data Questions is Json { error: Text, code: Text, clashes: List<ShownClash> }
 
 // This takes the same body as a change, and ignores its approval.
 fn preview_change(owner: SignedIn<Text>, edit tx: Tx, proposal: Proposal) -> Response {
+  claim if succeeds {
+    any plan_for(_, _, change) returned outcome {
+      change == proposal.change and match outcome {
+        :planned(plan) => identical(result, http.json(200, json.encode(preview_of(plan))))
+        :refused(_) => result.status != 200
+      }
+    }
+  }
+
   match plan_for(owner, edit tx, proposal.change) {
     :planned(plan) => http.json(200, json.encode(preview_of(plan)))
     :refused(response) => response
@@ -35,6 +44,29 @@ fn preview_change(owner: SignedIn<Text>, edit tx: Tx, proposal: Proposal) -> Res
 }
 
 fn make_change(owner: SignedIn<Text>, edit tx: Tx, proposal: Proposal) -> Response {
+  // What's saved is the change that was asked for, and its code came from the owner.
+  claim before storage.save(_, saver, approved) {
+    saver.id == owner.id
+      and approved.plan.change == proposal.change
+      and approved.plan.approval == proposal.approval
+  }
+
+  // The reply is 200 just when the plan has been saved.
+  claim if succeeds { (result.status == 200) == (storage.save returned _) }
+
+  // A plan that has its approval is reported, and any other is sent back as a preview.
+  claim if succeeds {
+    any plan_for(_, _, _) returned outcome {
+      if outcome is :planned(plan) {
+        if plan.approval == proposal.approval {
+          identical(result, http.json(200, json.encode(plan.report)))
+        } else {
+          identical(result, unapproved(plan, proposal.approval))
+        }
+      }
+    }
+  }
+
   match plan_for(owner, edit tx, proposal.change) {
     :planned(plan) => {
       approved = plan.approve(proposal.approval) else return unapproved(plan, proposal.approval)
@@ -48,6 +80,9 @@ fn make_change(owner: SignedIn<Text>, edit tx: Tx, proposal: Proposal) -> Respon
 type Outcome = planned(Plan) | refused(Response)
 
 fn plan_for(owner: SignedIn<Text>, edit tx: Tx, change: Change) -> Outcome {
+  claim if succeeds and result is :planned(plan) { plan.change == change }
+  claim if succeeds and result is :refused(response) { response.status != 200 }
+
   before = storage.load(edit tx, owner)
   plan = Plan.of(before, change) catch e {
     return :refused(match e {
@@ -64,10 +99,16 @@ fn plan_for(owner: SignedIn<Text>, edit tx: Tx, change: Change) -> Outcome {
 }
 
 fn preview_of(plan: Plan) -> Preview {
+  claim result.approval == plan.approval and result.report.value == plan.report
+
   Preview { approval: plan.approval, report: format.Flat(plan.report) }
 }
 
 fn unapproved(plan: Plan, sent: Text?) -> Response {
+  claim any body: Unapproved {
+    body.preview.value == preview_of(plan) and identical(result, http.json(409, json.encode(body)))
+  }
+
   (code, message) = match sent {
     none => ("needs_approval", "this needs approval, so send it again with the code that's shown")
     some(_) => ("stale_approval", "that approval isn't for what this change would do now")
