@@ -3,6 +3,7 @@ import error
 import json
 import keys { FakeKeys }
 import random
+import sql
 import tasks
 import server/access_test { Customer }
 import server/db { Schema }
@@ -275,6 +276,118 @@ test "a merger asks about clashes, shows whose mail moves, and rewrites the reco
       sales@new.test forward ann@new.test
       """
     expect send(ann, add_mailbox("ANN2@old")).text_at("code") == "taken"
+  })
+}
+
+// A race is run in more orders if its scene is short, so these start from rows and not requests.
+const office_rows: Sql = """
+  insert into account values (2, 'ann', 'customer', sha256('ann'), 2), (3, 'bo', 'customer', sha256('bo'), 0);
+  insert into domain values
+    ('old.test', 2, 'old.test'), ('new.test', 2, 'new.test'), ('shop.test', 3, 'shop.test');
+  insert into entry values
+    (2, 'old.test', 'ann', 'mailbox', 1, array[]::text[], true),
+    (2, 'old.test', 'bo', 'mailbox', 2, array[]::text[], true),
+    (2, 'old.test', 'out', 'forward', null, array['in@shop.test'], false),
+    (2, 'old.test', 'sales', 'forward', null, array['ann@old.test'], false)
+  """
+
+fn office_in_rows() -> Directory {
+  samples.directory_of([
+    "new",
+    "old",
+    "ann@old #1",
+    "bo@old #2",
+    "out@old > in@shop",
+    "sales@old > ann@old",
+  ])
+}
+
+fn with_office(scene: fn()) {
+  test_db.run(main, database.Migrations.steps, inserts: [office_rows], scene)
+}
+
+// Returns each reply's code, or its report if the change is made, and the directory that's left.
+fn one_at_a_time(proposals: [routes.Proposal], order: [Int]) -> (List<Text>, Directory) {
+  var known = office_in_rows(), replies = List.filled(proposals.size, Text())
+  for i in order {
+    if model.refusals_for(known, proposals[i].change).first() is some(code) {
+      replies[i] = code
+      continue
+    }
+
+    plan = plans.Plan.of(known, proposals[i].change)
+    if plan.approval != proposals[i].approval {
+      replies[i] = if proposals[i].approval is none { "needs_approval" } else { "stale_approval" }
+      continue
+    }
+
+    replies[i] = json.encode(plan.report)
+    known = plain_changes.changed(known, proposals[i].change)
+  }
+
+  (replies, known)
+}
+
+// Both changes have the approval that was shown before either was made.
+fn race(approved: Change, rival: Change) {
+  proposals = [approved, rival].map(change => {
+    routes.Proposal { change, approval: plans.Plan.of(office_in_rows(), change).approval }
+  })
+
+  (if_first, if_second) = (one_at_a_time(proposals, [0, 1]), one_at_a_time(proposals, [1, 0]))
+  expect if_first.0[0].starts_with(`{"effects"`) and not if_second.0[0].starts_with(`{"effects"`)
+
+  with_office(() => {
+    ann = with_token("ann", "ann")
+    replies = simulate(only: [], () => tasks.map_index(2, i => {
+      reply = ann.post("/changes", json.encode(proposals[i]))
+      if reply.status() == 200 { reply.body } else { reply.text_at("code") }
+    }))
+
+    (expected, left) = if replies[0] == if_first.0[0] { if_first } else { if_second }
+    expect replies == expected
+    expect_stored(model.joined([left, samples.directory_of(["shop"])]))
+  })
+}
+
+test "an approved merger that races with another change does what was shown, or nothing" {
+  set_time_limit(5m)
+  race(
+    merge("old", "new"),
+    each(
+      add_mailbox("cy@old"),
+      add_mailbox("ann@new"),
+      set_forward("*@new", ["bo@old"]),
+      set_forward("sales@old", ["bo@old"]),
+      delete_mailbox("bo@old"),
+      merge("new", "old"),
+    ),
+  )
+}
+
+test "an approved deletion that races with another change does what was shown, or nothing" {
+  set_time_limit(5m)
+  race(
+    delete_mailbox("ann@old"),
+    each(
+      set_forward("all@new", ["ann@old"]),
+      set_forward("all@new", ["sales@old"]),
+      set_forward("sales@old", ["ann@old", "bo@old"]),
+      delete_mailbox("ann@old", forward_to: ["bo@old"]),
+      merge("old", "new"),
+    ),
+  )
+}
+
+test "a merger and another customer's forward can't close a loop between them" {
+  with_office(() => {
+    halves = [merge("old", "new"), set_forward("in@shop", ["out@new"])]
+    owners = [with_token("ann", "ann"), with_token("bo", "bo")]
+    codes = [plans.Plan.of(office_in_rows(), halves[0]).approval, none]
+    replies =
+      simulate(only: [], () => tasks.map_index(2, i => send(owners[i], halves[i], codes[i])))
+    refused = replies.filter(reply => reply.status() != 200)
+    expect refused.map(reply => reply.text_at("code")) == ["forwarding_loop"]
   })
 }
 
