@@ -11,6 +11,7 @@ import server/scenarios {
   Reply, TestClient, anonymous, as_user, becomes_true, day, kill, start, wait,
 }
 import server/test_db
+import server/two_worlds
 import ./changes { Change }
 import ./directory { Directory }
 import ./model
@@ -449,7 +450,14 @@ test "no kind of change reaches another customer's domains, even with their appr
 }
 
 fn set_up_customer(name: Str) -> Customer {
-  owner = add_customer(name, [name, "{name}-shop", "{name}-old"])
+  account = add_account(name, "customer")
+  owner = account.client
+  for short in [name, "{name}-shop", "{name}-old"] {
+    expect grant(admin(), "{short}.test", account.id).status() == 204
+    _ = preview(owner, samples.add_domain(short))
+    make(owner, [samples.add_domain(short)])
+  }
+
   make(owner, [add_mailbox("{name}@{name}"), set_forward("info@{name}", ["{name}@{name}"])])
   for change in [
     add_mailbox("spare@{name}"),
@@ -458,8 +466,10 @@ fn set_up_customer(name: Str) -> Customer {
     remove_forward("help@{name}"),
     merge("{name}-old", name),
   ] {
-    _ = preview(owner, change)
-    make(owner, [change])
+    shown = preview(owner, change)
+    approval = if shown.contains(`"approval"`) { some(shown.text_at("approval")) } else { none }
+    _ = owner.post("/previews", json.encode(routes.Proposal { change, approval }))
+    expect send(owner, change, approval).status() == 200
   }
 
   _ = owner.get("/traces/info@{name}.test")
@@ -476,6 +486,59 @@ fn set_up_customer(name: Str) -> Customer {
 test "each route keeps customers apart" {
   set_time_limit(5m)
   access_test.run(with_server, set_up_customer, [:untested("/accounts/*"), :untested("/grants/*")])
+}
+
+// Bo forwards to Ann's addresses, so each of his changes reads her rows to look for a loop. All
+// that he may learn of them is that his own mail would come back to him.
+test "another customer can't tell what an address is, even by forwarding to it" {
+  set_time_limit(5m)
+  secret = each(
+    add_mailbox("secret@old"),
+    set_forward("secret@old", ["till@shop", "pat@far"]),
+    set_forward("*@old", ["ann@old"]),
+    delete_mailbox("ann@old"),
+    merge("old", "new"),
+  )
+
+  two_worlds.run(with_server, worlds => {
+    (ann, bo) = (add_office(), add_customer("bo", ["shop"]))
+    make(bo, [add_mailbox("till@shop"), set_forward("to-ann@shop", ["ann@old", "secret@old"])])
+    code = plans.Plan.of(
+      samples.directory_of(["new", "old", "ann@old #1", "bo@old #2", "sales@old > ann@old"]),
+      secret,
+    ).approval
+    _ = worlds.secretly(owner: ann, outsiders: [bo, anonymous()], () => send(ann, secret, code))
+
+    for change in [
+      add_mailbox("secret@old"),
+      add_mailbox("cy@shop"),
+      set_forward("to-ann@shop", ["secret@old", "ann@new"]),
+      delete_mailbox("till@shop", forward_to: ["sales@old"]),
+      merge("old", "shop"),
+    ] {
+      _ = preview(bo, change)
+      _ = send(bo, change)
+    }
+
+    worlds.also_get([
+      "/traces/to-ann@shop.test", "/traces/secret@old.test", "/support/traces/secret@old.test",
+    ])
+  })
+}
+
+test "a refusal for a loop is the same whichever way the other customer sends the mail back" {
+  set_time_limit(5m)
+  two_worlds.run(with_server, worlds => {
+    (ann, bo) = (add_office(), add_customer("bo", ["shop"]))
+    make(ann, [set_forward("back@old", ["out@shop"]), set_forward("secret@old", ["back@old"])])
+    _ = worlds.secretly_either(
+      owner: ann,
+      outsiders: [bo],
+      () => send(ann, set_forward("in@old", ["out@shop"])),
+      () => send(ann, set_forward("in@old", ["secret@old"])),
+    )
+    expect send(bo, set_forward("out@shop", ["in@old"])).text_at("code") == "forwarding_loop"
+  })
 }
 
 test "support traces an address through every customer that it passes, and can't change it" {
