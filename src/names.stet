@@ -14,7 +14,12 @@ fn is_label(label: Str) -> Bool {
     and not label.ends_with("-")
 }
 
+spec fn is_lowered(spelling: [u8]) -> Bool {
+  every byte in spelling { byte is not 'A'..='Z' }
+}
+
 pub type Domain { spelling: Text }
+  claim is_lowered(@spelling)
 
 pub Domain is Equal, Ordered
 
@@ -35,6 +40,7 @@ pub Domain is FromText {
 
 // The part of an address before the @.
 pub type Name { spelling: Text }
+  claim is_lowered(@spelling)
 
 // The name `*` stands for each name that has no entry of its own. Its entry is the catch-all.
 pub fn Name.unknown() -> Name { Name { spelling: "*" } }
