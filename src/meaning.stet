@@ -171,16 +171,4 @@ pub spec fn unites(before: Directory, after: Directory, source: Domain, target: 
   }
 }
 
-pub proof fn one_home_behaves_as_one(known: Directory) {
-  claim merged_domains_are_one(known)
-
-  prove every first: Domain, second: Domain {
-    if are_merged(known, first, second) { behave_as_one(known, first, second) }
-  } by {
-    pair_behaves_as_one(known, first, second)
-  }
-}
-
-proof fn pair_behaves_as_one(known: Directory, first: Domain, second: Domain) {
-  claim if are_merged(known, first, second) { behave_as_one(known, first, second) }
-}
+pub proof fn one_home_behaves_as_one(known: Directory) { claim merged_domains_are_one(known) }

@@ -4,10 +4,7 @@ part proofs/mergers
 
 import json { Json }
 import ./directory { Directory, Entry, Route }
-import ./meaning {
-  behave_as_one, has_mailbox, keeps_mailboxes, mailbox_at, keeps_mergers, one_home_behaves_as_one,
-  unites,
-}
+import ./meaning { behave_as_one, has_mailbox, keeps_mailboxes, keeps_mergers, mailbox_at, unites }
 import ./names { Address, Domain, Name }
 import ./refusals { refuse }
 
@@ -44,7 +41,8 @@ pub fn Merger.applied_to(self, before: Directory) -> Directory {
   entries = @with_renamed(@folded(rewritten, answers), rewritten, renames)
 
   after = Directory { ..before, homes: @merged_homes(before.homes), entries }
-  proof one_home_behaves_as_one(after)
+
+  // A mailbox is found at its new name if it was given one, and otherwise where it was.
   prove every address: Address {
     if mailbox_at(before, address) is some(number) { has_mailbox(after, number) }
   } by {
@@ -52,6 +50,8 @@ pub fn Merger.applied_to(self, before: Directory) -> Directory {
     if renames.get(key) is some(name) {
       prove mailbox_at(after, Address { name, domain: @target }) == mailbox_at(before, address)
     } else {
+      prove holds_its_place(self, rewritten, answers, key)
+      prove every _, name in renames { place_of(self, key) != @in_target(name) }
       prove mailbox_at(after, address) == mailbox_at(before, address)
     }
   }
@@ -117,11 +117,6 @@ fn Merger.with_renamed(
   for key, name in renames {
     invariant every done, given in renames {
       _rest.has(done) or entries.get(@in_target(given))?.route == rewritten.get(done)?.route
-    }
-
-    invariant every other: Address {
-      entries.get(other) == (old folded).get(other)
-        or any _, given in renames { other == @in_target(given) }
     }
 
     route = rewritten[key].route

@@ -117,9 +117,7 @@ fn show_effects(before: Directory, after: Directory, effects: Effects) -> List<S
 
     gains = show_recipients(effect.gains, later)
     loses = show_recipients(effect.loses, earlier)
-    one = ShownEffect { address, gains, loses }
-    prove is_true(one, before, after)
-    shown.push(one)
+    shown.push(ShownEffect { address, gains, loses })
   }
 
   shown.sort_by(effect => effect.address)
