@@ -72,27 +72,32 @@ A merger needs an answer for each name that both domains have, including `*`. An
 ### Previews and approval
 A preview has `effects`, which are each address's `gains` and `loses`, and the `records` that would be rewritten. Among the effects, `*@domain` stands for every name that has no entry before or after. A mailbox has a number, and is the same recipient when its address changes.
 
-A merger, and any change that alters an existing address's recipients, also has an `approval` code. Sent without it, the change gets 409 `needs_approval`. The code stops fitting if the effects or the records would now be different, and the change then gets 409 `stale_approval`. Both replies have the current preview. Other refusals have an `error` and a `code`, such as `clashes` or `forwarding_loop`, and src/refusals.stet lists the rest.
+A merger, and any change that alters an existing address's recipients, also has an `approval` code. Sent without it, the change gets 409 `needs_approval`. The code stops fitting if the effects or the records would now be different, and the change then gets 409 `stale_approval`. Both replies have the current preview. Other refusals have an `error` and a `code`, such as `clashes`, `forwarding_loop` or `falls_into_catch_all`, and src/refusals.stet lists the rest.
 
 ### Quotas
 A customer has up to 100 domains, 20,000 addresses and 100,000 deliveries. A delivery is one final recipient of one target of a forward. Addresses and deliveries count once under each merged domain. A change has at most 250,000 gains and losses, and a body of 4 MiB. At those sizes a change takes about a second, for which it holds one of the server's cores.
 
 ## What's proved
-These hold for every directory, and are about the definitions in src/meaning.stet.
-- The final recipients that a change works out for an address are exactly those that its mail reaches.
-- The effects that it works out are exact for every address in the owner's domains, even one that nobody has used. Turning them into the reply is only tested.
-- A change is let through with no approval only if every existing address keeps its recipients. Otherwise it needs the plan's own code. That the code differs when the effects do is only tested.
-- A change is only saved in the transaction that loaded its addresses and looked for loops through other customers. Nothing else writes, apart from the admin's routes and the library.
-- After a merger, each name has the same final recipients in both domains.
+These hold for every directory and every change that's accepted, and are about the definitions in src/meaning.stet. The numbers are those of the rules in NOTES.md.
+- **Approval (1).** A change is let through with no approval only if it isn't a merger, and every existing address keeps its recipients. Otherwise the request has to carry the code of that change and its report. That the code differs when either does is only tested.
+- **What's shown (2).** A report has exactly the final recipients that each address in the owner's domains would gain and lose, even an address that nobody has used. It has exactly the records that would differ, as they are and as they'd be. A preview, a request for approval and the reply to a change each send that report. Writing it as JSON, and the order of its lists, are only tested.
+- **Saving.** Only `POST /changes` saves a change, and it answers 200 just when it has. It saves the one that was sent, in the transaction that loaded the owner's addresses and looked for loops through other customers. Nothing else writes, apart from the admin's routes and the library. What those statements do to the rows is only tested.
+- **Letter case (4).** No name or domain has a capital letter once it's read.
+- **Deleted mailboxes (5).** A deletion marks its address. If none of the owner's catch-alls took mail for a marked address before a change, none does after it, however many forwards lie between. That the mark stays is checked on every change.
+- **Mergers (6).** A merger joins its two domains, with all that were merged into either, and no others. Each name has the same final recipients in all of them, and no later change parts them.
+- **Mailboxes (6).** After a merger, each mailbox still has an address that delivers to it. After any other change each has all of its addresses, except the one that a deletion names.
 
 ## What's checked on every change
-- There's no loop among the owner's addresses. It's proved that this check misses none. The same check covers other customers' addresses, but fetching those is only tested.
-- Each address that has been a mailbox's keeps an entry, so it can't fall into the catch-all. It's proved that no plan drops such an address's mark. The database refuses that too, and a mailbox without the mark.
-- No mailbox is lost, except the one that a deletion names.
-- The database refuses an address that isn't in lower case, or that's there twice.
+- There's no loop among the owner's addresses (3). It's proved that this check misses none. The same check covers other customers' addresses, but fetching those and joining them to the owner's is only tested.
+- Each address that has been a mailbox's keeps an entry, with its mark (5). It's proved that this check misses none. The database refuses to drop the mark too, and refuses a mailbox without one.
+- The database refuses an address that isn't in lower case, or that's there twice (4).
 
 ## What's only tested
-Reading addresses, what each change does to the records, loading and saving, traces, and who may see and change what. Random changes are compared with a plain model, in memory and through the server. Other tests race changes against each other, and inject crashes and lost replies into a merger. test/largest.py runs the built server at its quotas.
+- **What each change does to the records, and that a valid one is accepted.** Random changes, valid or not, are compared with a plain model that shares no logic with them (src/plain_changes.tests). That's done in memory, and through the server with three customers, whose rows are read back after each change.
+- **Following mail through other customers (3).** That query is a second copy of how an address is routed. src/hosted.tests compares it, and the refusal of loops, with the model on four customers' random rows.
+- **Races and failures.** Approved mergers and deletions race changes that would alter their effects, and forwards race to close a loop. That's in simulations, which try only some orders, and on two real servers in test/races.py. Crashes and lost replies are injected into a merger.
+- **Who may see and change what (7).** Each route but the admin's is tried as another customer, and scenes cover the admin's and each kind of change. Other tests check that a customer's replies don't depend on another's addresses. The exception is that a refusal for a loop tells them that their own mail would come back.
+- Reading addresses, traces and the quotas. test/largest.py runs the built server at its quotas.
 
 ## Where things are
-In src/, changes.stet and mergers.stet edit a directory.stet. plans.stet keeps the rules, using loops.stet, deliveries.stet and effects.stet. storage.stet and hosted.stet have their SQL, access.stet says who reaches which rows, and routes.stet, lookups.stet and accounts.stet have the routes.
+In src/, changes.stet and mergers.stet edit a directory.stet. plans.stet keeps the rules, using loops.stet, catch_alls.stet, deliveries.stet and effects.stet, and reports.stet makes what the owner is shown. storage.stet and hosted.stet have their SQL, access.stet says who reaches which rows, and routes.stet, lookups.stet and accounts.stet have the routes.
