@@ -124,3 +124,11 @@ test "a directory that already leaks a deleted mailbox's mail can be mended a st
     addresses: [_],
   }
 }
+
+test "one deleted mailbox's leak doesn't let another's mail into the catch-all" {
+  known = succeeded_by_help(["*@old > pat@far", "help@old > x@old", "cy@old #3"])
+  expect Plan.of(known, samples.delete_mailbox("cy@old", forward_to: ["desk@old"])) fails Refusal {
+    reason: :falls_into_catch_all,
+    addresses: [_],
+  }
+}
