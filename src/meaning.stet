@@ -98,6 +98,21 @@ pub spec fn meets_catch_all(known: Directory, address: Address, hops: Int) -> Bo
       and any next in forwarded_to(known, address) { meets_catch_all(known, next, hops - 1) })
 }
 
+pub spec fn gets_caught(known: Directory, address: Address) -> Bool {
+  any hops: Hops { meets_catch_all(known, address, hops.count) }
+}
+
+// Whether this address has ever been a mailbox's, and a catch-all takes its mail.
+pub spec fn falls(known: Directory, address: Address) -> Bool {
+  is_reserved(known, address) and gets_caught(known, address)
+}
+
+pub spec fn adds_no_fall(before: Directory, after: Directory) -> Bool {
+  every address: Address {
+    if falls(after, address) { falls(before, address) }
+  }
+}
+
 // No catch-all takes mail for an address that has ever been a mailbox's.
 pub spec fn avoids_catch_alls(known: Directory) -> Bool {
   every address: Address, hops: Hops {

@@ -6,8 +6,8 @@ import ./deliveries { Deliveries }
 import ./directory { Directory, Recipient }
 import ./effects { Effects, are_exact, listed_as }
 import ./meaning {
-  avoids_catch_alls, exists, has_no_loop, is_reserved, keeps_mergers, merged_domains_are_one,
-  unites, keeps_recipients, keeps_reservations, reaches,
+  adds_no_fall, exists, has_no_loop, is_reserved, keeps_mergers, merged_domains_are_one, unites,
+  keeps_recipients, keeps_reservations, reaches,
 }
 import ./refusals { refuse }
 import ./reports { Report }
@@ -28,7 +28,7 @@ pub type Plan {
 }
   claim has_no_loop(@after)
   claim keeps_reservations(@before, @after)
-  claim if avoids_catch_alls(@before) { avoids_catch_alls(@after) }
+  claim adds_no_fall(@before, @after)
   claim if @change is :delete_mailbox(deletion) { is_reserved(@after, deletion.address) }
   claim if @change is :merge(merger) { unites(@before, @after, merger.source, merger.target) }
   claim changes.spares_mailboxes(@change, @before, @after)
