@@ -19,7 +19,7 @@
 - Every address is lowered, including one outside the service, and is shown that way.
 - Names and domains are ASCII, so an international domain is written in its `xn--` form. A name can't be quoted, and `+` in it means nothing special.
 - A new forward's targets in the owner's own domains must each be a mailbox or a forward. Removing a forward doesn't touch the forwards that name it.
-- If an earlier release already let a deleted mailbox's mail reach a catch-all through a successor, that owner's changes aren't refused with `falls_into_catch_all` until they've mended it.
+- If an earlier release already let a deleted mailbox's mail reach a catch-all through a successor, a change isn't refused for that address. It's refused if any other would join it, so its domain can't be merged until that's mended.
 - A mailbox that's deleted with no successor is taken off each forward that has other targets. One that has no other target stays, and its mail bounces.
 - A deleted mailbox's address can be used again, with approval. It counts toward the quota for good.
 - A merger can't be undone, and a domain can't be removed once it's added. A merged domain can't be merged again, but it follows its target into a later merger.

@@ -83,7 +83,7 @@ These hold for every directory and every change that's accepted, and are about t
 - **What's shown (2).** A report has exactly the final recipients that each address in the owner's domains would gain and lose, even an address that nobody has used. It has exactly the records that would differ, as they are and as they'd be. A preview, a request for approval and the reply to a change each send that report. Writing it as JSON, and the order of its lists, are only tested.
 - **Saving.** Only `POST /changes` saves a change, and it answers 200 just when it has. It saves the one that was sent, in the transaction that loaded the owner's addresses and looked for loops through other customers. Nothing else writes, apart from the admin's routes and the library. What those statements do to the rows is only tested.
 - **Letter case (4).** No name or domain has a capital letter once it's read.
-- **Deleted mailboxes (5).** A deletion marks its address. If none of the owner's catch-alls took mail for a marked address before a change, none does after it, however many forwards lie between. That the mark stays is checked on every change.
+- **Deleted mailboxes (5).** A deletion marks its address. No change lets one of the owner's catch-alls take mail for a marked address, however many of their own forwards lie between, unless one already took that address's. Mail that leaves their domains isn't followed, even if it comes back. That the mark stays is checked on every change.
 - **Mergers (6).** A merger joins its two domains, with all that were merged into either, and no others. Each name has the same final recipients in all of them, and no later change parts them.
 - **Mailboxes (6).** After a merger, each mailbox still has an address that delivers to it. After any other change each has all of its addresses, except the one that a deletion names.
 

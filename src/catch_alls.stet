@@ -1,53 +1,71 @@
 // Keeps a deleted mailbox's mail out of the catch-alls. Its address always has an entry, but if
 // that's a forward, it could lead to an address that has none.
 import graph
+import ./deliveries { Deliveries }
 import ./directory { Directory }
-import ./meaning { Hops, avoids_catch_alls, forwarded_to, is_caught, meets_catch_all }
+import ./meaning { Hops, adds_no_fall, falls, forwarded_to, gets_caught, meets_catch_all }
 import ./names { Address }
 import ./refusals { refuse }
 
-// A directory that an earlier release saved may have such a path already. Its changes aren't
-// refused for that, or its owner couldn't mend two paths one at a time.
-pub fn refuse_new_falls(before: Directory, after: Directory) {
-  claim fails == (avoids_catch_alls(before) and not avoids_catch_alls(after))
+// An earlier release may have let an address fall already. A change isn't refused for that one, or
+// its owner couldn't mend two of them one at a time.
+pub fn refuse_new_falls(before: Deliveries, after: Deliveries) {
+  claim fails == not adds_no_fall(before.known, after.known)
 
-  caught = caught_targets(after)
-  if not caught.is_empty() and caught_targets(before).is_empty() {
-    fail refuse(:falls_into_catch_all, caught)
+  falling = falling_addresses(after)
+  if falling.is_empty() { return }
+
+  added = falling.difference(falling_addresses(before))
+  if not added.is_empty() {
+    fail refuse(:falls_into_catch_all, caught_targets(after.known, added.into_list()))
   }
 }
 
-// Returns the addresses at which a catch-all takes mail that was sent to a reserved one.
-fn caught_targets(known: Directory) -> List<Address> {
-  claim result.is_empty() == avoids_catch_alls(known)
+// For each entry, whether a catch-all takes any of the mail that it forwards.
+type Leaks = Map<Address, Bool>
 
-  reserved = known.addresses().into_list().filter(address => known.is_reserved(address))
-  passed = graph.reachable(reserved, address => next_addresses(known, address))
-  caught = passed.keys().filter(address => {
-    known.entry_of(address) is none and known.hop(address) is :handled_by(_)
-  })
+spec fn are_right(known: Directory, leaks: Leaks) -> Bool {
+  every key, has_leak in leaks {
+    known.entries.get(key) is some(entry)
+      and has_leak == any target in entry.targets() { gets_caught(known, target) }
+  }
+}
 
-  if caught.is_empty() {
-    prove every address in passed {
-      every next in forwarded_to(known, address) { passed.has(next) }
-    }
+fn falling_addresses(deliveries: Deliveries) -> Set<Address> {
+  claim every address: Address { result.has(address) == falls(deliveries.known, address) }
 
-    prove every address: Address, hops: Hops {
-      if passed.has(address) { not meets_catch_all(known, address, hops.count) }
-    } by {
-      closed_set_is_clear(known, passed, address, hops.count)
-    }
-  } else {
-    prove if avoids_catch_alls(known) {
-      every at in 0..passed.keys().size { not is_caught(known, passed.keys()[at]) }
-    } by {
-      prove every at in 0..passed.keys().size { not is_caught(known, passed.keys()[at]) } by {
-        search_stays_clear(known, passed.keys(), at, Hops { count: 0 })
-      }
-    }
+  known = deliveries.known
+  var leaks = Leaks()
+  for key in deliveries.order {
+    invariant are_right(known, leaks)
+
+    leaks[key] = known.entries[key].targets().any(target => is_leaky(known, leaks, target))
   }
 
-  caught
+  var falling = Set<Address>()
+  for address in known.addresses() {
+    if known.is_reserved(address) and is_leaky(known, leaks, address) { falling.add(address) }
+  }
+
+  falling
+}
+
+// The address's own entry, if it has one, has to be in `leaks` already.
+fn is_leaky(known: Directory, leaks: Leaks, address: Address) -> Bool {
+  proved require are_right(known, leaks)
+  claim result == gets_caught(known, address)
+
+  proof one_hop(known, address)
+  :handled_by(key) = known.hop(address) else return false
+  known.entry_of(address) is none or leaks[key]
+}
+
+// Returns the addresses at which a catch-all takes mail that was sent to one of `starts`.
+fn caught_targets(known: Directory, starts: [Address]) -> List<Address> {
+  passed = graph.reachable(starts, address => next_addresses(known, address))
+  passed.keys().filter(address => {
+    known.entry_of(address) is none and known.hop(address) is :handled_by(_)
+  })
 }
 
 fn next_addresses(known: Directory, address: Address) -> List<Address> {
@@ -56,37 +74,36 @@ fn next_addresses(known: Directory, address: Address) -> List<Address> {
   if known.hop(address) is :handled_by(key) { copy known.entries[key].targets() } else { [] }
 }
 
-// Mail can't leave a set that has all of its members' targets.
-proof fn closed_set_is_clear(known: Directory, passed: Set<Address>, from: Address, hops: Int) {
-  require every address in passed {
-    not is_caught(known, address)
-      and every next in forwarded_to(known, address) { passed.has(next) }
+// Says whether mail gets caught in terms of the address's targets, with no count of hops.
+proof fn one_hop(known: Directory, address: Address) {
+  claim gets_caught(known, address)
+    == (meaning.is_caught(known, address)
+      or any next in forwarded_to(known, address) { gets_caught(known, next) })
+
+  caught_in(known, address, Hops { count: 0 })
+  prove every next in forwarded_to(known, address) {
+    if gets_caught(known, next) { gets_caught(known, address) }
+  } by {
+    prove every hops: Hops {
+      if meets_catch_all(known, next, hops.count) { gets_caught(known, address) }
+    } by {
+      caught_in(known, address, Hops { count: max(hops.count, 0) + 1 })
+    }
   }
 
-  claim if passed.has(from) { not meets_catch_all(known, from, hops) }
-  decreases hops
-
-  if hops > 0 and passed.has(from) {
-    prove every next in forwarded_to(known, from) {
-      not meets_catch_all(known, next, hops - 1)
+  prove every hops: Hops {
+    if meets_catch_all(known, address, hops.count) and not meaning.is_caught(known, address) {
+      any next in forwarded_to(known, address) { gets_caught(known, next) }
+    }
+  } by {
+    prove every next in forwarded_to(known, address) {
+      if meets_catch_all(known, next, hops.count - 1) { gets_caught(known, next) }
     } by {
-      closed_set_is_clear(known, passed, next, hops - 1)
+      caught_in(known, next, Hops { count: hops.count - 1 })
     }
   }
 }
 
-// If an address that the search found met a catch-all, so would the one that led to it.
-proof fn search_stays_clear(known: Directory, found: [Address], at: Int, hops: Hops) {
-  require avoids_catch_alls(known), 0 <= at < found.size, hops.count >= 0
-  require every i, address in found {
-    meaning.is_reserved(known, address)
-      or any earlier in 0..i { forwarded_to(known, found[earlier]).has(address) }
-  }
-
-  claim not meets_catch_all(known, found[at], hops.count)
-  decreases at
-
-  prove every earlier in 0..at { not meets_catch_all(known, found[earlier], hops.count + 1) } by {
-    search_stays_clear(known, found, earlier, Hops { count: hops.count + 1 })
-  }
+proof fn caught_in(known: Directory, address: Address, hops: Hops) {
+  claim if meets_catch_all(known, address, hops.count) { gets_caught(known, address) }
 }

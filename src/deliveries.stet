@@ -13,7 +13,13 @@ pub const max_deliveries = 100_000
 
 type RecipientsByKey = Map<Address, Set<Recipient>>
 
-pub type Deliveries { pub readonly known: Directory, by_key: RecipientsByKey }
+pub type Deliveries {
+  pub readonly known: Directory,
+
+  // The entries' keys, each after all of those that it forwards to.
+  pub readonly order: List<Address>,
+  by_key: RecipientsByKey,
+}
   claim has_no_loop(@known)
   claim is_right(@known, @by_key)
 
@@ -21,8 +27,9 @@ pub type Deliveries { pub readonly known: Directory, by_key: RecipientsByKey }
 pub fn Deliveries.of(take known: Directory, quota: Size = max_deliveries) -> Deliveries {
   claim if succeeds { identical(result.known, known) }
 
+  order = loops.forwarding_order(known)
   var by_key = RecipientsByKey(), used = 0
-  for key in loops.forwarding_order(known) {
+  for key in order {
     route = known.entries[key].route
     if route is :forward(targets) {
       spellings = known.homes.count((_, home) => home == key.domain)
@@ -33,7 +40,7 @@ pub fn Deliveries.of(take known: Directory, quota: Size = max_deliveries) -> Del
     by_key[key] = route_recipients(known, by_key, route)
   }
 
-  Deliveries { known, by_key }
+  Deliveries { known, order, by_key }
 }
 
 pub fn Deliveries.recipients(self, address: Address) -> Set<Recipient> {

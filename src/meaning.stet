@@ -113,13 +113,6 @@ pub spec fn adds_no_fall(before: Directory, after: Directory) -> Bool {
   }
 }
 
-// No catch-all takes mail for an address that has ever been a mailbox's.
-pub spec fn avoids_catch_alls(known: Directory) -> Bool {
-  every address: Address, hops: Hops {
-    if is_reserved(known, address) { not meets_catch_all(known, address, hops.count) }
-  }
-}
-
 // Returns the mailbox that has this address as its own.
 pub spec fn mailbox_at(known: Directory, address: Address) -> MailboxNumber? {
   home = known.homes.get(address.domain) else return none

@@ -52,7 +52,7 @@ pub fn Plan.of(take before: Directory, change: Change) -> Plan {
   if not are_mailboxes_kept(before, after, change) { panic("a mailbox was lost") }
 
   (was, now) = (Deliveries.of(before), Deliveries.of(after))
-  catch_alls.refuse_new_falls(was.known, now.known)
+  catch_alls.refuse_new_falls(was, now)
   found = effects.compare(was, now)
   report = Report.of(was.known, now.known, found)
 
