@@ -1,0 +1,81 @@
+"""Starts the built server for a script, and calls it."""
+import json
+import os
+import subprocess
+import time
+import urllib.error
+import urllib.request
+
+ADMIN = "the-admin-token-for-this-script"
+
+
+def call(token, path, body=None):
+    request = urllib.request.Request(
+        os.environ["URL"] + path,
+        None if body is None else json.dumps(body).encode(),
+        {"authorization": f"Bearer {token}", "content-type": "application/json"},
+    )
+    try:
+        reply = urllib.request.urlopen(request, timeout=60)
+    except urllib.error.HTTPError as refusal:
+        reply = refusal
+    return reply.status, json.loads(reply.read() or "null")
+
+
+def timed(label, status, token, path, body=None):
+    start = time.monotonic()
+    got, reply = call(token, path, body)
+    print(f"{label}: {time.monotonic() - start:.2f} s", flush=True)
+    assert got == status, (label, got, str(reply)[:300])
+    return reply
+
+
+def approve(label, token, change):
+    shown = timed(f"preview of {label}", 200, token, "/previews", {"change": change})
+    return timed(label, 200, token, "/changes", {"change": change, "approval": shown.get("approval")})
+
+
+def add_customer(*domains):
+    account = call(ADMIN, "/accounts", {"name": "a customer", "role": "customer"})[1]["id"]
+    token = call(ADMIN, f"/accounts/{account}/token", {})[1]["token"]
+    for domain in domains:
+        assert call(ADMIN, "/grants", {"domain": domain, "account_id": account})[0] == 204
+        assert call(token, "/changes", {"change": {"type": "add_domain", "domain": domain}})[0] == 200
+    return account, token
+
+
+def sql(statement):
+    subprocess.run(["psql", "-qXc", statement, os.environ["DATABASE_URL"]], check=True)
+
+
+def fill(account, domain, count, name, mailbox="null", targets="'{}'"):
+    """Adds an entry for each n in 1..count, faster than a request for each would."""
+    kind = "forward" if mailbox == "null" else "mailbox"
+    sql(f"""
+        insert into entry select {account}, '{domain}', {name}, '{kind}', {mailbox}, {targets},
+          {kind == "mailbox"} from generate_series(1, {count}) n;
+        update account set mailboxes_made = 100000 where id = {account}""")
+
+
+def long_domain(word):
+    return ".".join(["x" * 63] * 3 + [word.ljust(61, "x")])
+
+
+def wait_until_up():
+    for _ in range(300):
+        try:
+            return urllib.request.urlopen(os.environ["URL"] + "/healthz", timeout=5)
+        except OSError:
+            time.sleep(0.1)
+    raise SystemExit("the server didn't start")
+
+
+def run(*scenes):
+    server = subprocess.Popen([os.environ["PROGRAM"]], env={**os.environ, "ADMIN_TOKEN": ADMIN})
+    try:
+        wait_until_up()
+        for scene in scenes:
+            scene()
+    finally:
+        server.terminate()
+        server.wait()
