@@ -35,12 +35,25 @@ def approve(label, token, change):
     return timed(label, 200, token, "/changes", {"change": change, "approval": shown.get("approval")})
 
 
-def add_customer(*domains):
+def make(token, change):
+    """Makes a change, and approves it if it needs that."""
+    status, reply = call(token, "/changes", {"change": change})
+    if "approval" in reply:
+        status, reply = call(token, "/changes", {"change": change, "approval": reply["approval"]})
+    assert status == 200, reply
+
+
+def forward(address, targets):
+    return {"type": "set_forward", "address": address, "to": targets}
+
+
+def add_customer(*domains, only_granted=()):
     account = call(ADMIN, "/accounts", {"name": "a customer", "role": "customer"})[1]["id"]
     token = call(ADMIN, f"/accounts/{account}/token", {})[1]["token"]
-    for domain in domains:
+    for domain in [*domains, *only_granted]:
         assert call(ADMIN, "/grants", {"domain": domain, "account_id": account})[0] == 204
-        assert call(token, "/changes", {"change": {"type": "add_domain", "domain": domain}})[0] == 200
+    for domain in domains:
+        make(token, {"type": "add_domain", "domain": domain})
     return account, token
 
 

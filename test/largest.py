@@ -3,7 +3,7 @@
 import time
 from concurrent.futures import ThreadPoolExecutor
 
-from harness import ADMIN, add_customer, approve, call, fill, long_domain, run, timed
+from harness import ADMIN, add_customer, approve, call, fill, forward, long_domain, make, run, timed
 
 
 def merger_of_clashes():
@@ -65,6 +65,21 @@ def deep_chain():
     assert len(approve("a deletion", token, deletion)["effects"]) == 20000
 
 
+def list_into_catch_all():
+    """A list of 33,000 falls into a catch-all of 33,000, whose mail all bounces."""
+    _, token = add_customer("top.test", "net.test", only_granted=["mid.test", "end.test"])
+    make(token, {"type": "add_mailbox", "address": "ann@top.test"})
+    make(token, forward("all@top.test", [f"{n}@mid.test" for n in range(33000)]))
+    make(token, forward("*@net.test", [f"{n}@end.test" for n in range(33000)]))
+    for domain in ["mid.test", "end.test"]:
+        make(token, {"type": "add_domain", "domain": domain})
+    make(token, {"type": "merge", "source": "mid.test", "target": "net.test"})
+
+    deletion = {"type": "delete_mailbox", "address": "ann@top.test", "forward_to": ["all@top.test"]}
+    refusal = timed("a deletion into both", 409, token, "/previews", {"change": deletion})
+    assert refusal["code"] == "falls_into_catch_all" and len(refusal["addresses"]) == 33000
+
+
 def many_at_once():
     """Four customers each send 25 changes at once, and each mailbox gets a number of its own."""
     tokens = [add_customer(f"busy{n}.test")[1] for n in range(4)]
@@ -83,4 +98,4 @@ def many_at_once():
         assert sorted(numbers) == list(range(1, 26))
 
 
-run(many_at_once, merger_of_clashes, wide_list, long_list, deep_chain)
+run(many_at_once, merger_of_clashes, wide_list, long_list, deep_chain, list_into_catch_all)
