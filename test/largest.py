@@ -80,6 +80,37 @@ def list_into_catch_all():
     assert refusal["code"] == "falls_into_catch_all" and len(refusal["addresses"]) == 33000
 
 
+def one_list_into_another():
+    """However two long lists are joined, no request's work is their product, which would get 500."""
+    for way in ["aliases", "catch-all", "neighbor"]:
+        top, mid, end, spare = (f"{part}.{way}.test" for part in ["top", "mid", "end", "spare"])
+        own = [top, spare] if way == "neighbor" else [top, spare, mid, end]
+        account, token = add_customer(*own, only_granted=[f"late.{way}.test"])
+        mid_owner = add_customer(mid, end)[0] if way == "neighbor" else account
+
+        def numbered(domain, count):
+            return f"array(select m || '@{domain}' from generate_series(1, {count}) m)"
+
+        fill(account, top, 1, "'ann'", mailbox="1")
+        fill(account, top, 1, "'all'", targets=numbered(mid, 19000))
+        fill(mid_owner, mid, 1, "'big'" if way == "aliases" else "'*'", targets=numbered(end, 40000))
+        if way == "aliases":
+            fill(account, mid, 19000, "n::text", targets=f"array['big@{mid}']")
+
+        for change in [
+            {"type": "add_domain", "domain": f"late.{way}.test"},
+            {"type": "add_mailbox", "address": f"bo@{top}"},
+            forward(f"*@{spare}", [f"all@{top}"]),
+            {"type": "remove_forward", "address": f"all@{top}"},
+            {"type": "delete_mailbox", "address": f"ann@{top}", "forward_to": [f"all@{top}"]},
+            {"type": "merge", "source": top, "target": spare},
+        ]:
+            falls = way == "catch-all" and "forward_to" in change
+            timed(f"{change['type']} by {way}", 409 if falls else 200, token, "/previews", {"change": change})
+        for caller, path in [(token, "/traces/"), (ADMIN, "/support/traces/")]:
+            timed(f"{path} by {way}", 200, caller, f"{path}all@{top}")
+
+
 def many_at_once():
     """Four customers each send 25 changes at once, and each mailbox gets a number of its own."""
     tokens = [add_customer(f"busy{n}.test")[1] for n in range(4)]
@@ -98,4 +129,12 @@ def many_at_once():
         assert sorted(numbers) == list(range(1, 26))
 
 
-run(many_at_once, merger_of_clashes, wide_list, long_list, deep_chain, list_into_catch_all)
+run(
+    many_at_once,
+    merger_of_clashes,
+    wide_list,
+    long_list,
+    deep_chain,
+    one_list_into_another,
+    list_into_catch_all,
+)
