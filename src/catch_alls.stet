@@ -60,18 +60,17 @@ fn is_leaky(known: Directory, leaks: Leaks, address: Address) -> Bool {
   known.entry_of(address) is none or leaks[key]
 }
 
-// Returns the addresses at which a catch-all takes mail that was sent to one of `starts`.
+// Returns the addresses at which a catch-all first takes mail that was sent to one of `starts`.
+// Going on from each would read that catch-all's targets again, and no quota limits that product.
 fn caught_targets(known: Directory, starts: [Address]) -> List<Address> {
-  passed = graph.reachable(starts, address => next_addresses(known, address))
+  passed = graph.reachable(starts, address => own_targets(known, address))
   passed.keys().filter(address => {
     known.entry_of(address) is none and known.hop(address) is :handled_by(_)
   })
 }
 
-fn next_addresses(known: Directory, address: Address) -> List<Address> {
-  claim result == forwarded_to(known, address)
-
-  if known.hop(address) is :handled_by(key) { copy known.entries[key].targets() } else { [] }
+fn own_targets(known: Directory, address: Address) -> List<Address> {
+  if known.entry_of(address) is some(entry) { copy entry.targets() } else { [] }
 }
 
 // Says whether mail gets caught in terms of the address's targets, with no count of hops.
