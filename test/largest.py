@@ -129,7 +129,7 @@ def many_at_once():
         assert sorted(numbers) == list(range(1, 26))
 
 
-run(
+SCENES = [
     many_at_once,
     merger_of_clashes,
     wide_list,
@@ -137,4 +137,7 @@ run(
     deep_chain,
     one_list_into_another,
     list_into_catch_all,
-)
+]
+
+if __name__ == "__main__":
+    run(*SCENES)
