@@ -14,4 +14,4 @@ def many_small_accounts():
         analyze""")
 
 
-run(many_small_accounts, largest.deep_chain)
+run(many_small_accounts, *largest.SCENES)
