@@ -74,5 +74,16 @@ pub Migrations is db.Schema {
           where d.name = old.domain and e.name = old.name and e.is_reserved)
         """,
     ),
+
+    // Where most accounts are small, Postgres will look an address up in any index that begins with
+    // the account, and so read all of a large one. It can't use an index that has only mailboxes.
+    db.step(
+      "index_only_mailboxes",
+      """
+        alter table entry drop constraint entry_account_id_mailbox_key,
+          add exclude (account_id with =, mailbox with =) where (mailbox is not null)
+            deferrable initially deferred
+        """,
+    ).ignorable(),
   ]
 }

@@ -41,26 +41,30 @@ pub fn refuse_loops(edit tx: Tx, own: Directory) {
 fn reached_from(edit tx: Tx, starts: [Address]) -> Directory {
   (domains, entries) = (access.hosted_domains(), access.hosted_entries())
 
-  // The first row of `reached` names no entry, and stands for a forward to `starts`. The inner
-  // select finds the entry that handles a target, as Directory.hop does.
+  // The first row of `reached` names no entry, and stands for a forward to `starts`. Each other has
+  // the key that would handle a target: its own, or else its catch-all's, which may not be there.
+  //
+  // Every entry is fetched by its whole key, in a subquery of its own. Given a join or a choice of
+  // names, Postgres may read a whole domain for each target, or the whole table.
   rows = tx.all<EntryRow>("""
     with recursive reached (account_id, domain, name) as (
       select null::bigint, null::text, null::text
       union
-      select handler.account_id, handler.domain, handler.name
+      select d.account_id, d.home, coalesce(
+        (select e.name from {entries} e
+          where e.account_id = d.account_id and e.domain = d.home
+            and e.name = split_part(t.address, '@', 1)),
+        '*')
       from reached r
-      cross join unnest(coalesce(
+      cross join unnest(case when r.account_id is null then {starts}::text[] else
         (select f.targets from {entries} f
-          where f.account_id = r.account_id and f.domain = r.domain and f.name = r.name),
-        {starts}::text[])) as t (address)
+          where f.account_id = r.account_id and f.domain = r.domain and f.name = r.name)
+        end) as t (address)
       cross join lateral (
-        select e.account_id, e.domain, e.name
-        from {domains} d join {entries} e on e.account_id = d.account_id and e.domain = d.home
-        where d.name = split_part(t.address, '@', 2)
-          and e.name in (split_part(t.address, '@', 1), '*')
-        order by e.name = '*' limit 1) handler)
-    select e.* from reached r
-    join {entries} e on e.account_id = r.account_id and e.domain = r.domain and e.name = r.name
+        select * from {domains} d where d.name = split_part(t.address, '@', 2) limit 1) d)
+    select e.* from reached r cross join lateral (
+      select * from {entries} e
+      where e.account_id = r.account_id and e.domain = r.domain and e.name = r.name limit 1) e
     """)
 
   var known = Directory {}, named = Set.of(starts.map(start => start.domain))

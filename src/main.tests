@@ -200,6 +200,21 @@ test "the database refuses an address in a second letter case" {
   })
 }
 
+test "the database refuses a second mailbox with the same number" {
+  with_server(() => {
+    _ = add_office()
+    before = stored_entries()
+    with db.Pool = db.new_pool(), db.Db = test_db.of_scene() {
+      expect db.execute("update entry set mailbox = 1 where name = 'bo'") fails error.Error {
+        status: 409,
+        ..,
+      }
+    }
+
+    expect stored_entries() == before
+  })
+}
+
 test "deleting a mailbox shows who loses it, and its mail never reaches the catch-all" {
   with_server(() => {
     ann = add_office()
