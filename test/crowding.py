@@ -1,0 +1,56 @@
+#!/usr/bin/env python3
+"""Checks that customers who use the server at the same time don't keep each other from being served."""
+import itertools
+import threading
+from concurrent.futures import ThreadPoolExecutor
+from contextlib import contextmanager
+
+from harness import add_customer, approve, call, fill, forward, long_domain, run
+
+
+def heaviest_merger(word):
+    """Rewrites 90,000 targets, and takes 1,000 names from a catch-all of 240."""
+    old, new, shop = (long_domain(f"{word}-{part}") for part in ["old", "new", "shop"])
+    account, token = add_customer(old, new, shop)
+
+    def members(count, letter, domain):
+        return f"array(select lpad(m::text, 64, '{letter}') || '@{domain}' from generate_series(1, {count}) m)"
+
+    fill(account, old, 1000, "lpad(n::text, 64, 'a')", mailbox="n")
+    fill(account, new, 1000, "lpad(n::text, 64, 'b')", mailbox="1000 + n")
+    fill(account, new, 1, "'*'", targets=members(240, "b", new))
+    fill(account, shop, 15000, "lpad(n::text, 64, 'c')", targets=members(6, "a", old))
+    return token, {"type": "merge", "source": old, "target": new}
+
+
+@contextmanager
+def small_changes(word):
+    """Meanwhile, two other customers each add ten forwards a second, and all of those are made."""
+    stop = threading.Event()
+
+    def keep_changing(domain, token):
+        for n in itertools.count():
+            change = forward(f"{n}@{domain}", ["pat@far.test"])
+            status, reply = call(token, "/changes", {"change": change})
+            assert status == 200, reply
+            if stop.wait(0.1):
+                return
+
+    domains = [f"{word}{n}.test" for n in range(2)]
+    with ThreadPoolExecutor(len(domains)) as pool:
+        workers = [pool.submit(keep_changing, domain, add_customer(domain)[1]) for domain in domains]
+        try:
+            yield
+        finally:
+            stop.set()
+        for worker in workers:
+            worker.result()
+
+
+def merger_among_small_changes():
+    token, merger = heaviest_merger("busy")
+    with small_changes("busy"):
+        approve("a merger among small changes", token, merger)
+
+
+run(merger_among_small_changes)
