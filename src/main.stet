@@ -36,11 +36,14 @@ claim never uses Db.write except [
   accounts.withdraw_grant,
 ]
 
+// The most CPU time that a request for an owner's addresses may use.
+const max_work = 10s
+
 fn add_routes(edit router: http.Router<Text>) {
   accounts.add_routes(edit router)
 
   // Most of these work through all of an owner's addresses. test/largest.py shows what that takes.
-  router.with(http.Options { max_body: 4 << 20, cpu: 10s, memory: 1 << 30 }, group => {
+  router.with(http.Options { max_body: 4 << 20, cpu: max_work, memory: 1 << 30 }, group => {
     routes.add_routes(edit group)
     lookups.add_routes(edit group)
   })
@@ -66,6 +69,9 @@ fn main() {
   // Transactions behave as if they ran one at a time, across all copies of the server. So what a
   // handler has checked is still true when it commits.
   var opened = db.open_from_settings(db.all_serializable())
+
+  // A large change would lose every conflict with small ones, unless they waited for it.
+  opened.max_write_pause = max_work
   opened.migrate<database.Migrations>()
 
   // Up to four cores serve requests. They share what's created above, and the database's
