@@ -5,7 +5,7 @@ import threading
 from concurrent.futures import ThreadPoolExecutor
 from contextlib import contextmanager
 
-from harness import add_customer, approve, call, fill, forward, long_domain, run
+from harness import add_customer, approve, call, fill, forward, long_domain, run, timed
 
 
 def heaviest_merger(word):
@@ -20,6 +20,7 @@ def heaviest_merger(word):
     fill(account, new, 1000, "lpad(n::text, 64, 'b')", mailbox="1000 + n")
     fill(account, new, 1, "'*'", targets=members(240, "b", new))
     fill(account, shop, 15000, "lpad(n::text, 64, 'c')", targets=members(6, "a", old))
+    fill(account, shop, 1, "'pat'", targets="array['pat@far.test']")
     return token, {"type": "merge", "source": old, "target": new}
 
 
@@ -53,4 +54,16 @@ def merger_among_small_changes():
         approve("a merger among small changes", token, merger)
 
 
+def previews_on_one_core():
+    """Each transaction sits idle while its core works on the others."""
+    mergers = [heaviest_merger(f"core{n}") for n in range(3)]
+
+    def preview(token, merger):
+        timed("one of three previews", 200, token, "/previews", {"change": merger})
+
+    with ThreadPoolExecutor(len(mergers)) as pool:
+        list(pool.map(preview, *zip(*mergers)))
+
+
 run(merger_among_small_changes)
+run(previews_on_one_core, STET_CORES="1")

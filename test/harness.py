@@ -83,8 +83,8 @@ def wait_until_up():
     raise SystemExit("the server didn't start")
 
 
-def run(*scenes):
-    server = subprocess.Popen([os.environ["PROGRAM"]], env={**os.environ, "ADMIN_TOKEN": ADMIN})
+def run(*scenes, **settings):
+    server = subprocess.Popen([os.environ["PROGRAM"]], env={**os.environ, "ADMIN_TOKEN": ADMIN, **settings})
     try:
         wait_until_up()
         for scene in scenes:
