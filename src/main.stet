@@ -72,6 +72,9 @@ fn main() {
 
   // A large change would lose every conflict with small ones, unless they waited for it.
   opened.max_write_pause = max_work
+
+  // A transaction is idle while its change is planned, and while its core plans other changes.
+  opened.idle_transaction_timeout = 30s
   opened.migrate<database.Migrations>()
 
   // Up to four cores serve requests. They share what's created above, and the database's
