@@ -1,34 +1,58 @@
 #!/usr/bin/env python3
 """Checks that one customer's many requests can't take the server from the others."""
+import os
+import socket
+import subprocess
+import time
 from concurrent.futures import ThreadPoolExecutor
 
-from harness import add_customer, call, fill, forward, make, run
+from harness import add_customer, call, forward, make, run
 
 
 def flood_from_one_customer():
-    """Others' changes don't wait behind all of these, and each of them is answered too."""
-    account, token = add_customer("flood.test")
-    fill(account, "flood.test", 3000, "n::text", targets="array[n || '@far.test']")
-    neighbors = [(f"near{n}.test", add_customer(f"near{n}.test")[1]) for n in range(4)]
-    addition = {"change": {"type": "add_mailbox", "address": "ann@flood.test"}}
+    """A lock stands in for slow work, so that nothing depends on the machine's speed."""
+    (account, token), (_, neighbor) = add_customer("flood.test"), add_customer("near.test")
+    psql = subprocess.Popen(
+        ["psql", "-qXAt", os.environ["DATABASE_URL"]], stdin=subprocess.PIPE, stdout=subprocess.PIPE, text=True
+    )
 
-    def answered():
-        return sum(request.done() for request in flood)
+    def ask(query):
+        print(query, file=psql.stdin, flush=True)
+        return int(psql.stdout.readline())
 
-    def longest_wait(domain, neighbor):
-        waits = [0]
-        while (before := answered()) < len(flood):
-            make(neighbor, forward(f"{len(waits)}@{domain}", ["pat@far.test"]))
-            waits.append(answered() - before)
-        return max(waits)
+    def held():
+        return ask("""select count(*) from pg_locks join pg_stat_activity using (pid)
+            where not granted and datname = current_database();""")
 
-    with ThreadPoolExecutor(104) as pool:
-        flood = [pool.submit(call, token, "/previews", addition) for _ in range(100)]
-        waits = list(pool.map(longest_wait, *zip(*neighbors)))
+    def add(n):
+        make(token, {"type": "add_mailbox", "address": f"{n}@flood.test"})
 
-    print("others waited behind", waits, flush=True)
-    assert max(waits) < 15, waits
-    assert [request.result()[0] for request in flood] == [200] * 100
+    with ThreadPoolExecutor(40) as pool, psql:
+        ask(f"begin; select id from account where id = {account} for update;")
+        flood = pool.map(add, range(40))
+        time.sleep(3)
+        assert held() == 2, f"one customer holds {held()} connections"
+        make(neighbor, forward("pat@near.test", ["pat@far.test"]))
+
+    assert len(list(flood)) == len(call(token, "/addresses")[1]["items"]) == 40
 
 
-run(flood_from_one_customer)
+def stalled_request(token):
+    connection = socket.create_connection(("127.0.0.1", int(os.environ["PORT"])))
+    head = f"POST /previews HTTP/1.1\r\nhost: localhost\r\nauthorization: Bearer {token}\r\n"
+    connection.sendall(f"{head}content-type: application/json\r\ncontent-length: 99\r\n\r\n{{".encode())
+    return connection
+
+
+def no_turn_in_time():
+    """Two requests that never finish keep out that account's others, until they end."""
+    (_, token), (_, neighbor) = add_customer(), add_customer()
+    with stalled_request(token), stalled_request(token):
+        time.sleep(2)
+        assert call(neighbor, "/domains")[0] == 200
+        status, reply = call(token, "/domains")
+        assert (status, reply.get("code")) == (429, "busy"), reply
+    assert call(token, "/domains")[0] == 200
+
+
+run(flood_from_one_customer, no_turn_in_time)
