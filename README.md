@@ -75,7 +75,9 @@ A preview has `effects`, which are each address's `gains` and `loses`, and the `
 A merger, and any change that alters an existing address's recipients, also has an `approval` code. Sent without it, the change gets 409 `needs_approval`. The code stops fitting if the effects or the records would now be different, and the change then gets 409 `stale_approval`. Both replies have the current preview. Other refusals have an `error` and a `code`, such as `clashes`, `forwarding_loop` or `falls_into_catch_all`, and src/refusals.stet lists the rest.
 
 ### Quotas
-A customer has up to 100 domains, 20,000 addresses and 100,000 deliveries. A delivery is one final recipient of one target of a forward. Addresses and deliveries count once under each merged domain. A change has at most 250,000 gains and losses, and a body of 4 MiB. At those sizes a change takes about a second, for which it holds one of the server's cores.
+A customer has up to 100 domains, 20,000 addresses and 100,000 deliveries. A delivery is one final recipient of one target of a forward. Addresses and deliveries count once under each merged domain. A change has at most 250,000 gains and losses, and a body of 4 MiB. At those sizes a change takes up to about three seconds, for which it holds one of the server's cores. If it keeps conflicting with other customers' changes, they wait while it's made.
+
+Each copy of the server runs two of an account's requests at a time. The rest wait their turn, and get 429 `busy` after 15 s.
 
 ## What's proved
 These hold for every directory and every change that's accepted, and are about the definitions in src/meaning.stet. The numbers are those of the rules in NOTES.md.
@@ -100,4 +102,4 @@ These hold for every directory and every change that's accepted, and are about t
 - Reading addresses, traces and the quotas. test/largest.py runs the built server at its quotas.
 
 ## Where things are
-In src/, changes.stet and mergers.stet edit a directory.stet. plans.stet keeps the rules, using loops.stet, catch_alls.stet, deliveries.stet and effects.stet, and reports.stet makes what the owner is shown. storage.stet and hosted.stet have their SQL, access.stet says who reaches which rows, and routes.stet, lookups.stet and accounts.stet have the routes.
+In src/, changes.stet and mergers.stet edit a directory.stet. plans.stet keeps the rules, using loops.stet, catch_alls.stet, deliveries.stet and effects.stet, and reports.stet makes what the owner is shown. storage.stet and hosted.stet have their SQL, access.stet says who reaches which rows, turns.stet shares the server between accounts, and routes.stet, lookups.stet and accounts.stet have the routes.
