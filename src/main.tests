@@ -440,6 +440,17 @@ test "an owner lists their domains and addresses, and traces one" {
   })
 }
 
+test "an address that no path can hold is traced by a query" {
+  with_server(() => {
+    (ann, sue) = (add_office(), add_account("sue", "support").client)
+    make(ann, [add_mailbox("a/./b@old")])
+    expect ann.get("/traces?address=a/./b@old.test").json_at("recipients") == `["a/./b@old.test"]`
+    expect sue.get("/support/traces?address=a/./b@old.test").json_at("recipients")
+      == `["a/./b@old.test"]`
+    expect ann.get("/support/traces?address=a/./b@old.test").status() == 403
+  })
+}
+
 test "no kind of change reaches another customer's domains, even with their approval" {
   with_server(() => {
     (ann, bo) = (add_office(), add_customer("bo", ["shop"]))
