@@ -15,6 +15,7 @@ import server/two_worlds
 import ./changes { Change }
 import ./directory { Directory }
 import ./model
+import ./names { Address }
 import ./plain_changes
 import ./samples { add_mailbox, answer, delete_mailbox, merge, remove_forward, set_forward }
 import ./plans
@@ -448,6 +449,20 @@ test "an address that no path can hold is traced by a query" {
     expect sue.get("/support/traces?address=a/./b@old.test").json_at("recipients")
       == `["a/./b@old.test"]`
     expect ann.get("/support/traces?address=a/./b@old.test").status() == 403
+  })
+}
+
+test "whatever characters a valid name has, support's trace is of that address" {
+  with_server(() => {
+    sue = add_account("sue", "support").client
+    for byte in u8(33)..127 {
+      mark = Char(byte)
+      for name in ["{mark}", "{mark}2f", "{mark}.{mark}"] {
+        address = Address.read("{name}@far.test") else continue
+        traced = sue.get("/support/traces?address={"{name}@far.test".percent_encode()}")
+        expect traced.text_at("steps.0.address") == "{address}"
+      }
+    }
   })
 }
 
