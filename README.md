@@ -53,6 +53,7 @@ Each takes a bearer token. An account's role is `customer`, `support` or `admin`
 | `GET /domains`, `GET /addresses` | owner | Lists them. Pass a page's `next` as `?after=`. A domain's `home` is the one that has its entries, and is missing until it's added |
 | `GET /traces/:address` | owner | Follows mail as far as the edge of their own domains |
 | `GET /support/traces/:address` | support, admin | Follows mail through every customer, to its final `recipients`, with the `steps` on the way |
+| `GET /traces?address=`, `GET /support/traces?address=` | as above | The same, even for a name that no path can hold, such as `a/./b` |
 | `GET /healthz` | anyone, with no token | Says that the server is up |
 
 ### Changes

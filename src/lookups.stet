@@ -16,8 +16,10 @@ import ./traces { Trace }
 pub fn add_routes(edit router: http.Router<Text>) {
   router.read("GET /domains", list_domains)
   router.read("GET /addresses", list_addresses)
-  router.query("GET /traces/:address*", trace_own)
-  router.query("GET /support/traces/:address*", trace_any)
+  router.query("GET /traces", trace_own)
+  router.query("GET /traces/:address*", trace_own_by_path)
+  router.query("GET /support/traces", trace_any)
+  router.query("GET /support/traces/:address*", trace_any_by_path)
 }
 
 // Reads a list's `after` and `limit` from the query string.
@@ -40,18 +42,32 @@ fn list_addresses(owner: SignedIn<Text>, paging: Paging) -> Page<ListedAddress> 
 }
 
 // A name may have a slash in it.
-fn read_address(sent: http.WithSlashes) -> Address {
-  Address.read(sent.text) else fail error.bad_request("that isn't a mail address")
+fn in_path(sent: http.WithSlashes) -> Traced {
+  address = Address.read(sent.text) else fail error.bad_request("that isn't a mail address")
+  Traced { address }
 }
+
+// No path can hold a name such as a/./b, but a query can.
+data Traced is http.Query { address: Address }
 
 // This stops where mail leaves the owner's domains, even for another customer's.
-fn trace_own(owner: SignedIn<Text>, edit tx: Tx, address: http.WithSlashes) -> Trace {
-  start = read_address(address)
+fn trace_own(owner: SignedIn<Text>, edit tx: Tx, traced: Traced) -> Trace {
   known = storage.load(edit tx, owner)
-  if not known.homes.has(start.domain) { fail error.not_found("this account has no such domain") }
-  Trace.of(known, start)
+  if not known.homes.has(traced.address.domain) {
+    fail error.not_found("this account has no such domain")
+  }
+
+  Trace.of(known, traced.address)
 }
 
-fn trace_any(support: access.Support, edit tx: Tx, address: http.WithSlashes) -> Trace {
-  hosted.trace(edit tx, support, read_address(address))
+fn trace_own_by_path(owner: SignedIn<Text>, edit tx: Tx, address: http.WithSlashes) -> Trace {
+  trace_own(owner, edit tx, in_path(address))
+}
+
+fn trace_any(support: access.Support, edit tx: Tx, traced: Traced) -> Trace {
+  hosted.trace(edit tx, support, traced.address)
+}
+
+fn trace_any_by_path(support: access.Support, edit tx: Tx, address: http.WithSlashes) -> Trace {
+  trace_any(support, edit tx, in_path(address))
 }

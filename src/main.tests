@@ -514,12 +514,14 @@ fn set_up_customer(name: Str) -> Customer {
   }
 
   _ = owner.get("/traces/info@{name}.test")
+  _ = owner.get("/traces?address=info@{name}.test")
   for list in ["/domains", "/addresses"] {
     _ = owner.get("{list}?after={owner.get("{list}?limit=1").text_at("next")}")
   }
 
   support = add_account("support for {name}", "support").client
   _ = support.get("/support/traces/info@{name}.test")
+  _ = support.get("/support/traces?address=info@{name}.test")
   Customer { people: [owner], staff: [support], staff_only: ["/support/*"] }
 }
 
