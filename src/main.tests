@@ -103,6 +103,17 @@ test "only an admin hands out tokens and domains, and a new token ends the last 
   })
 }
 
+test "only an admin adds an account or withdraws a grant" {
+  with_server(() => {
+    (ann, bo) = (add_account("ann", each("customer", "support")), add_account("bo", "customer"))
+    expect grant(admin(), "old.test", bo.id).status() == 204
+    for (client, status) in [(ann.client, 403), (anonymous(), 401)] {
+      expect client.post("/accounts", `{"name":"me","role":"admin"}`).status() == status
+      expect client.delete("/grants/old.test").status() == status
+    }
+  })
+}
+
 test "a domain is granted to one customer, whatever its letter case" {
   with_server(() => {
     (ann, bo) = (add_account("ann", "customer"), add_account("bo", "customer"))
