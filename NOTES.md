@@ -3,7 +3,9 @@
 ## Open questions
 - **Whose approval counts when a forward crosses to another customer?** Each customer approves what happens inside their own domains. To them, an address anywhere else is a final recipient, even if it's hosted here, so its owner can redirect it without asking them. Loops are still refused across customers, and support's trace follows the mail all the way.
 - **What is an "existing" address?** One that has an entry (a deleted mailbox's counts), or whose mail a catch-all delivers. So a new mailbox under a catch-all needs approval, since it takes mail from someone. An address that only bounced can be given recipients without it.
-- **May a deleted mailbox's address ever reach the catch-all?** The spec only says "never silently". Here it never does, even through a successor that's later removed, so a change that would let it is refused with `falls_into_catch_all`. The owner can forward it to the same people by name. Another customer's catch-all doesn't count, since their address is a final recipient.
+- **May a deleted mailbox's address ever reach the catch-all?** The spec only says "never silently". Here it never does, even through a successor that's later removed, so a change that would let it is refused with `falls_into_catch_all`. The owner can forward it to the same people by name. Another customer's catch-all doesn't count, since their address is a final recipient. Nor does mail that they forward back into the owner's own catch-all, which nobody is warned of. Refusing that would tell them about the owner's addresses.
+- **Should there be a limit on how much of other customers' forwarding one address leads through?** There's none, and every change by its owner follows it all to look for loops. Each list of 100,000 long addresses on the way adds about 0.4 s, and support's trace gets 507 at six of them. A limit would let one customer's change be refused for what another has done.
+- **Should an admin be able to act as a customer?** They can issue a customer's token, and approve with it. A token that's issued for an admin's account, even the first, outlasts a new ADMIN_TOKEN until it's replaced.
 - **Who decides that a domain is a customer's?** An admin, who grants it. The service doesn't look at DNS.
 
 ## Rules that must always hold

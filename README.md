@@ -45,7 +45,7 @@ Each takes a bearer token. An account's role is `customer`, `support` or `admin`
 | Route | Who | What it does |
 |-|-|-|
 | `POST /accounts` | admin | Adds an account, from `name` and `role` |
-| `POST /accounts/:id/token` | admin | Gives it a new token, and ends the last |
+| `POST /accounts/:id/token` | admin | Gives it a new token, and ends the last. ADMIN_TOKEN isn't ended that way |
 | `POST /grants` | admin | Lets the customer `account_id` add `domain` |
 | `DELETE /grants/:domain` | admin | Withdraws a grant that hasn't been used |
 | `POST /previews` | owner | Shows what `change` would do, and saves nothing |
@@ -82,9 +82,9 @@ Each copy of the server runs two of an account's requests at a time. The rest wa
 
 ## What's proved
 These hold for every directory and every change that's accepted, and are about the definitions in src/meaning.stet. The numbers are those of the rules in NOTES.md.
-- **Approval (1).** A change is let through with no approval only if it isn't a merger, and every existing address keeps its recipients. Otherwise the request has to carry the code of that change and its report. That the code differs when either does is only tested.
+- **Approval (1).** A change is let through with no approval only if it isn't a merger, and every existing address in the owner's domains keeps its recipients. Another customer's address that forwards there isn't covered. Otherwise the request has to carry the code of that change and its report. That the code differs when either does is only tested.
 - **What's shown (2).** A report has exactly the final recipients that each address in the owner's domains would gain and lose, even an address that nobody has used. It has exactly the records that would differ, as they are and as they'd be. A preview, a request for approval and the reply to a change each send that report. Writing it as JSON, and the order of its lists, are only tested.
-- **Saving.** Only `POST /changes` saves a change, and it answers 200 just when it has. It saves the one that was sent, in the transaction that loaded the owner's addresses and looked for loops through other customers. Nothing else writes, apart from the admin's routes and the library. What those statements do to the rows is only tested.
+- **Saving.** Only `POST /changes` saves a change, and its handler answers 200 just when it has. A 5xx from a lost commit may still have been saved, and a repeat under an `idempotency-key` gets 409 `already_done`. It saves the one that was sent, in the transaction that loaded the owner's addresses and looked for loops through other customers. Nothing else writes, apart from the admin's routes and the library. What those statements do to the rows is only tested.
 - **Letter case (4).** No name or domain has a capital letter once it's read.
 - **Deleted mailboxes (5).** A deletion marks its address. No change lets one of the owner's catch-alls take mail for a marked address, however many of their own forwards lie between, unless one already took that address's. Mail that leaves their domains isn't followed, even if it comes back. That the mark stays is checked on every change.
 - **Mergers (6).** A merger joins its two domains, with all that were merged into either, and no others. Each name has the same final recipients in all of them, and no later change parts them.
@@ -100,7 +100,7 @@ These hold for every directory and every change that's accepted, and are about t
 - **Following mail through other customers (3).** That query is a second copy of how an address is routed. src/hosted.tests compares it, and the refusal of loops, with the model on four customers' random rows.
 - **Races and failures.** Approved mergers and deletions race changes that would alter their effects, and forwards race to close a loop. That's in simulations, which try only some orders, and on two real servers in test/races.py. Crashes and lost replies are injected into a merger.
 - **Who may see and change what (7).** Each route but the admin's is tried as another customer, and scenes cover the admin's and each kind of change. Other tests check that a customer's replies don't depend on another's addresses. The exception is that a refusal for a loop tells them that their own mail would come back.
-- Reading addresses, traces and the quotas. test/largest.py runs the built server at its quotas.
+- Reading addresses, traces and the quotas. test/largest.py runs the built server at its quotas, and test/planner.py does so among many small accounts. test/crowding.py and test/turns.py have customers compete for it.
 
 ## Where things are
 In src/, changes.stet and mergers.stet edit a directory.stet. plans.stet keeps the rules, using loops.stet, catch_alls.stet, deliveries.stet and effects.stet, and reports.stet makes what the owner is shown. storage.stet and hosted.stet have their SQL, access.stet says who reaches which rows, turns.stet shares the server between accounts, and routes.stet, lookups.stet and accounts.stet have the routes.
