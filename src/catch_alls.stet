@@ -17,6 +17,8 @@ pub fn refuse_new_falls(before: Deliveries, after: Deliveries) {
 
   added = falling.difference(falling_addresses(before))
   if not added.is_empty() {
+    // Naming one of them spares the prover a long search.
+    prove falls(after.known, added.keys()[0]) and not falls(before.known, added.keys()[0])
     fail refuse(:falls_into_catch_all, caught_targets(after.known, added.into_list()))
   }
 }
