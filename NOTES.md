@@ -1,12 +1,7 @@
 # Notes
 
 ## Open questions
-- **Whose approval counts when a forward crosses to another customer?** Each customer approves what happens inside their own domains. To them, an address anywhere else is a final recipient, even if it's hosted here, so its owner can redirect it without asking them. Loops are still refused across customers, and support's trace follows the mail all the way.
-- **What is an "existing" address?** One that has an entry (a deleted mailbox's counts), or whose mail a catch-all delivers. So a new mailbox under a catch-all needs approval, since it takes mail from someone. An address that only bounced can be given recipients without it.
-- **May a deleted mailbox's address ever reach the catch-all?** The spec only says "never silently". Here it never does, even through a successor that's later removed, so a change that would let it is refused with `falls_into_catch_all`. The owner can forward it to the same people by name. Another customer's catch-all doesn't count, since their address is a final recipient. Nor does mail that they forward back into the owner's own catch-all, which nobody is warned of. Refusing that would tell them about the owner's addresses.
-- **Should there be a limit on how much of other customers' forwarding one address leads through?** There's none, and every change by its owner follows it all to look for loops. Each list of 100,000 long addresses on the way adds about 0.4 s, and support's trace gets 507 at six of them. A limit would let one customer's change be refused for what another has done.
-- **Should an admin be able to act as a customer?** They can issue a customer's token, and approve with it. A token that's issued for an admin's account, even the first, outlasts a new ADMIN_TOKEN until it's replaced.
-- **Who decides that a domain is a customer's?** An admin, who grants it. The service doesn't look at DNS.
+- **Which "order of address" is meant?** It's been by name and then by domain, so pat@old comes before pat-old@new. The batch ticket's first case names its records the other way round, but asks for the usual order, so that's kept, for `deleted_mailboxes` too.
 
 ## Rules that must always hold
 1. None of my addresses gains or loses a final recipient unless I approved exactly that change.
@@ -16,8 +11,16 @@
 5. Mail for a mailbox that I deleted never falls into the catch-all.
 6. After a merger both domains behave as one, and I still have every mailbox.
 7. No other customer can see or change my addresses, and support can only look.
+8. A batch is made whole or not at all, even in a race or a crash, and no reply ever shows part of one. One that's made leaves exactly what its changes would, if they could be made one by one.
+9. Every rule that holds for one change holds from before a batch to after it. The only mailboxes that I lose are those that its deletions name, and its preview lists exactly those of mine that go.
 
 ## Other rules
+- Each customer approves only what happens in their own domains. To them, an address anywhere else is a final recipient, even if it's hosted here. Loops are still refused across customers, and support's trace follows the mail all the way.
+- An address "exists" if it has an entry (a deleted mailbox's counts), or a catch-all delivers its mail. So a new mailbox under a catch-all needs approval, and one at an address that only bounced doesn't.
+- A deleted mailbox's mail never reaches one of its owner's catch-alls, even with approval, or through a successor that's later removed. The owner can forward it to the same people by name. Mail that another customer forwards back isn't followed.
+- Nothing limits how much of other customers' forwarding an address leads through, since one customer's change would then be refused for what another has done.
+- An admin can issue a customer's token, and so act as them.
+- An admin's grant decides that a domain is a customer's.
 - Every address is lowered, including one outside the service, and is shown that way.
 - Names and domains are ASCII, so an international domain is written in its `xn--` form. A name can't be quoted, and `+` in it means nothing special.
 - A new forward's targets in the owner's own domains must each be a mailbox or a forward. Removing a forward doesn't touch the forwards that name it.
@@ -29,3 +32,6 @@
 - A forward follows an entry that a merger renames. If the entry is dropped, the forward keeps the name.
 - A catch-all that only one of two merged domains had serves both.
 - A refusal for a loop names only the owner's own addresses in it.
+- If a batch adds a domain that the owner already forwards to, that forward's recipient was an outside address until now. So the forward shows it as lost, and the batch needs approval.
+- Partway through a batch, two forwards may lead only to each other. If a merger has `both` keep their name, the list forwards to itself, and the batch is refused as a loop unless a later change mends that.
+- If a batch adds and deletes a mailbox at a forward's address, and leaves the same forward there, that record is still shown, since it's now a deleted mailbox's address.

@@ -80,6 +80,14 @@ A customer has up to 100 domains, 20,000 addresses and 100,000 deliveries. A del
 
 Each copy of the server runs two of an account's requests at a time. The rest wait their turn, and get 429 `busy` after 15 s.
 
+### Limits of the rules
+- You approve only what happens in your own domains. If you forward to another customer's address, they can delete or redirect it without asking you.
+- Mail that another customer forwards back to you isn't followed. So a deleted mailbox's mail can reach your catch-all that way, and nobody is warned. It can also reach theirs.
+- An address that only bounced can be given recipients without approval.
+- Every change follows all of the other customers' forwarding that your addresses lead through, to look for loops, and no quota limits that. Each list of 100,000 long addresses on the way adds about 0.4 s, and support's trace gets 507 at six of them.
+- An admin can issue your token, and approve with it. A token that's issued for an admin's account, even the first, outlasts a new ADMIN_TOKEN until it's replaced.
+- The service takes an admin's word for who has a domain, and doesn't look at DNS.
+
 ## What's proved
 These hold for every directory and every change that's accepted, and are about the definitions in src/meaning.stet. The numbers are those of the rules in NOTES.md.
 - **Approval (1).** A change is let through with no approval only if it isn't a merger, and every existing address in the owner's domains keeps its recipients. Another customer's address that forwards there isn't covered. Otherwise the request has to carry the code of that change and its report. That the code differs when either does is only tested.
