@@ -1,6 +1,7 @@
 // The changes that an owner can ask for, and what each does to a directory. Nothing here looks for
 // loops or asks for approval, since plans.stet does that for all of them.
 import json { Json }
+import ./departures { Departures }
 import ./directory { Directory, Entry, Route }
 import ./meaning
 import ./mergers { Merger }
@@ -42,16 +43,17 @@ pub fn Change.applied_to(self, before: Directory) -> Directory {
     meaning.is_reserved(result, deletion.address)
   }
 
-  var known = copy before
+  var known = copy before, departures = Departures()
   match self {
     :add_domain(new) => add_domain(edit known, new.domain)
     :add_mailbox(new) => add_mailbox(edit known, new.address)
-    :set_forward(forward) => set_forward(edit known, forward.address, forward.to)
+    :set_forward(forward) => set_forward(edit known, edit departures, forward.address, forward.to)
     :remove_forward(forward) => remove_forward(edit known, forward.address)
-    :delete_mailbox(deletion) => delete_mailbox(edit known, deletion.address, deletion.forward_to)
+    :delete_mailbox(deletion) => delete_mailbox(edit known, edit departures, deletion)
     :merge(merger) => known = merger.applied_to(before)
   }
 
+  departures.drop_from_lists(edit known)
   known
 }
 
@@ -79,13 +81,19 @@ fn is_in_use(known: Directory, address: Address) -> Bool {
   known.entry_of(address) is some(entry) and entry.route is not :deleted
 }
 
-fn set_forward(edit known: Directory, address: Address, targets: [Address]) {
+fn set_forward(
+  edit known: Directory,
+  edit departures: Departures,
+  address: Address,
+  targets: [Address],
+) {
   key = own_key(known, address)
   current: read Entry? = known.entries.get(key)
   if current?.route is some(:mailbox(_)) { fail refuse(:taken, [address]) }
 
   is_reserved = current?.is_reserved else false
   known.entries[key] = Entry { route: checked_forward(known, targets), is_reserved }
+  departures.spare(key)
 }
 
 // A mistyped target in the owner's own domain would bounce, or land in the catch-all, unnoticed.
@@ -115,34 +123,18 @@ fn remove_forward(edit known: Directory, address: Address) {
 }
 
 // The address keeps an entry, which rejects its mail or forwards it to the successors.
-fn delete_mailbox(edit known: Directory, address: Address, successors: List<Address>?) {
+fn delete_mailbox(edit known: Directory, edit departures: Departures, deletion: Deletion) {
+  address = deletion.address
   key = own_key(known, address)
   if known.entries.get(key)?.route is not some(:mailbox(_)) {
     fail refuse(:not_a_mailbox, [address])
   }
 
-  if successors is some(targets) {
+  if deletion.forward_to is some(targets) {
     known.entries[key] = Entry { route: checked_forward(known, targets), is_reserved: true }
+    departures.spare(key)
   } else {
     known.entries[key] = Entry { route: :deleted, is_reserved: true }
-    drop_from_lists(edit known, key)
-  }
-}
-
-// Otherwise each message to one of those lists would also get a bounce. A forward with no other
-// target is left as it is, since removing it would send its mail to the catch-all.
-fn drop_from_lists(edit known: Directory, deleted: Address) {
-  claim identical(known.homes, old known.homes)
-  claim every key, entry in old known.entries {
-    entry.route is :forward(_) or known.entries.get(key) == entry
-  }
-
-  for key in known.entries.keys() {
-    invariant every other, entry in old known.entries {
-      entry.route is :forward(_) or known.entries.get(other) == entry
-    }
-
-    others = known.entries[key].targets().filter(target => known.key_of(target) != deleted)
-    if not others.is_empty() { known.entries[key].route = :forward(others) }
+    departures.add(key)
   }
 }
