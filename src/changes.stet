@@ -4,9 +4,9 @@ import json { Json }
 import ./departures { Departures }
 import ./directory { Directory, Entry, Route }
 import ./meaning
-import ./mergers { Merger }
+import ./mergers { Merger, Unanswered }
 import ./names { Address, Domain }
-import ./refusals { refuse }
+import ./refusals { Refusal, refuse }
 
 pub type Change =
   | add_domain(OneDomain)
@@ -15,13 +15,49 @@ pub type Change =
   | remove_forward(OneAddress)
   | delete_mailbox(Deletion)
   | merge(Merger)
+  | batch(Batch)
 
 pub Change is Json { tag = :member("type") }
+
+// Any change but a batch, so that one batch can't hold another.
+pub type Step =
+  | add_domain(OneDomain)
+  | add_mailbox(OneAddress)
+  | set_forward(Forward)
+  | remove_forward(OneAddress)
+  | delete_mailbox(Deletion)
+  | merge(Merger)
+
+pub Step is Json { tag = :member("type") }
 
 pub data OneDomain { domain: Domain }
 pub data OneAddress { address: Address }
 pub data Forward { address: Address, to: List<Address> }
 pub data Deletion { address: Address, forward_to: List<Address>? = none }
+pub data Batch { changes: Steps }
+
+const max_steps = 1000
+const max_mergers = 10
+
+pub type Steps = List<Step>
+  where 1 <= it.size <= max_steps and it.count(step => step is :merge(_)) <= max_mergers,
+    "must have 1 to 1,000 changes, at most 10 of them mergers"
+
+pub fn Change.steps(self) -> List<Step> {
+  match self {
+    :add_domain(new) => [:add_domain(new)]
+    :add_mailbox(new) => [:add_mailbox(new)]
+    :set_forward(forward) => [:set_forward(forward)]
+    :remove_forward(forward) => [:remove_forward(forward)]
+    :delete_mailbox(deletion) => [:delete_mailbox(deletion)]
+    :merge(merger) => [:merge(merger)]
+    :batch(batch) => batch.changes
+  }
+}
+
+pub fn Change.has_merger(self) -> Bool {
+  self is :merge(_) or (self is :batch(batch) and batch.changes.any(step => step is :merge(_)))
+}
 
 // Only a merger moves a mailbox, and only a deletion takes one, which is the one that it names.
 pub spec fn spares_mailboxes(change: Change, before: Directory, after: Directory) -> Bool {
@@ -44,17 +80,33 @@ pub fn Change.applied_to(self, before: Directory) -> Directory {
   }
 
   var known = copy before, departures = Departures()
+  for at, step in @steps() {
+    step.apply(edit known, edit departures) catch e {
+      index: Size? = if self is :batch(_) { at } else { none }
+      match e {
+        Refusal(refusal) => fail Refusal { ..refusal, index }
+        Unanswered(unanswered) => fail Unanswered { ..unanswered, index }
+      }
+    }
+  }
+
+  departures.drop_from_lists(edit known)
+  known
+}
+
+// The lists in `known` may still name the mailboxes in `departures`. Only a merger reads them.
+fn Step.apply(self, edit known: Directory, edit departures: Departures) {
   match self {
     :add_domain(new) => add_domain(edit known, new.domain)
     :add_mailbox(new) => add_mailbox(edit known, new.address)
     :set_forward(forward) => set_forward(edit known, edit departures, forward.address, forward.to)
     :remove_forward(forward) => remove_forward(edit known, forward.address)
     :delete_mailbox(deletion) => delete_mailbox(edit known, edit departures, deletion)
-    :merge(merger) => known = merger.applied_to(before)
+    :merge(merger) => {
+      replace(edit departures, Departures()).drop_from_lists(edit known)
+      known = merger.applied_to(known)
+    }
   }
-
-  departures.drop_from_lists(edit known)
-  known
 }
 
 fn own_key(known: Directory, address: Address) -> Address {

@@ -17,7 +17,7 @@ import ./directory { Directory }
 import ./model
 import ./names { Address }
 import ./plain_changes
-import ./samples { add_mailbox, answer, delete_mailbox, merge, remove_forward, set_forward }
+import ./samples { add_mailbox, answer, batch, delete_mailbox, merge, remove_forward, set_forward }
 import ./plans
 
 with scenarios
@@ -720,5 +720,92 @@ test "a name with odd characters is saved, followed and removed like any other" 
       make(bo, [remove_forward("{name}@shop")])
       expect stored_entries() == ""
     }
+  })
+}
+
+// ## Batches
+
+fn refusal_in(reply: Reply) -> (Int, Text, Int?) {
+  (reply.status(), reply.text_at("code"), json.parse(reply.body).at("index").opt_int())
+}
+
+test "the first change that doesn't fit refuses a batch, which saves nothing and uses no number" {
+  with_server(() => {
+    ann = add_customer("ann", ["old", "new"])
+    (mailbox, alias) = (add_mailbox("a@old"), set_forward("b@old", ["a@old"]))
+    expect refusal_in(send(ann, batch([mailbox, alias, add_mailbox("A@old")]))) == (409, "taken", 2)
+    expect refusal_in(send(ann, batch([alias, mailbox]))) == (422, "unknown_target", 0)
+    expect refusal_in(send(ann, alias)) == (422, "unknown_target", none)
+
+    asked = send(ann, batch([mailbox, add_mailbox("a@new"), merge("old", "new")]))
+    expect refusal_in(asked) == (409, "clashes", 2)
+    expect asked.int_at("clashes.size") == 1 and asked.text_at("clashes.0.name") == "a"
+
+    expect stored_entries() == ""
+    expect send(ann, mailbox).int_at("records.0.after.mailbox") == 1
+  })
+}
+
+test "only a batch's outcome is judged for loops" {
+  with_server(() => {
+    ann = add_customer("ann", ["old", "new"])
+    make(ann, [set_forward("b@old", ["x@far"]), set_forward("a@old", ["b@old"])])
+    back = set_forward("b@old", ["a@old"])
+    expect refusal_in(send(ann, batch([back]))) == (409, "forwarding_loop", none)
+
+    done = send(ann, batch([back, set_forward("a@old", ["x@far"])]))
+    expect done.status() == 200
+    expect done.int_at("effects.size") == 0 and done.int_at("records.size") == 2
+  })
+}
+
+test "only a batch's outcome is judged for loops through other customers" {
+  with_server(() => {
+    (ann, bo) = (add_customer("ann", ["old"]), add_customer("bo", ["shop"]))
+    make(bo, [set_forward("in@shop", ["out@old"])])
+    out = set_forward("out@old", ["in@shop"])
+    expect refusal_in(send(ann, batch([out]))) == (409, "forwarding_loop", none)
+    expect send(ann, batch([out, set_forward("out@old", ["x@far"])])).status() == 200
+  })
+}
+
+test "only a batch's outcome is judged for a fall into the catch-all" {
+  with_server(() => {
+    ann = add_customer("ann", ["old", "new"])
+    make(
+      ann,
+      ["boss@old", "sam@old", "eve@old"].map(add_mailbox) + [
+        set_forward("*@old", ["boss@old"]),
+        set_forward("sales@old", ["sam@old"]),
+        delete_mailbox("eve@old", forward_to: ["sales@old"]),
+      ],
+    )
+
+    removal = remove_forward("sales@old")
+    expect refusal_in(send(ann, batch([removal]))) == (409, "falls_into_catch_all", none)
+
+    asked = send(ann, batch([removal, set_forward("eve@old", ["sam@old"])]))
+    expect refusal_in(asked) == (409, "needs_approval", none)
+    expect asked.json_at("effects")
+      == `[{"address":"sales@old.test","gains":[{"address":"boss@old.test","mailbox":1}],`
+        + `"loses":[{"address":"sam@old.test","mailbox":2}]}]`
+  })
+}
+
+fn batch_json(parts: [Text]) -> Text { `{"type":"batch","changes":[` + parts.join(",") + "]}" }
+
+test "a batch has 1 to 1,000 changes, at most 10 of them mergers, and no batch" {
+  with_server(() => {
+    ann = add_customer("ann", ["old", "new"])
+    path = each("/previews", "/changes")
+    mailboxes = List.filled_by(1001, n => json.encode(add_mailbox("m{n}@old")))
+    mergers = List.filled(11, json.encode(merge("old", "new")))
+    for parts in [[], mailboxes, mergers, [batch_json(mailboxes[..1])]] {
+      expect ann.post(path, `{"change":` + batch_json(parts) + "}").status() == 400
+    }
+
+    expect refusal_in(ann.post(path, `{"change":` + batch_json(mergers[..10]) + "}"))
+      == (409, "already_merged", 1)
+    expect ann.post(path, `{"change":` + batch_json(mailboxes[..1000]) + "}").status() == 200
   })
 }

@@ -18,8 +18,8 @@ pub data Answer { name: Name, keep: Keep, rename_source: Name? = none, rename_ta
 
 pub data Clash { name: Name, source: Entry, target: Entry }
 
-// The failure of a merger that has clashes with no answer.
-pub data Unanswered { clashes: List<Clash> }
+// The failure of a merger that has clashes with no answer. `index` is its place in a batch.
+pub data Unanswered { clashes: List<Clash>, index: Size? = none }
 
 // The new name of each entry that's renamed, by its key before the merger.
 type Renames = Map<Address, Name>
@@ -40,7 +40,7 @@ pub fn Merger.applied_to(self, before: Directory) -> Directory {
   rewritten = @rewritten_entries(before, renames)
   entries = @with_renamed(@folded(rewritten, answers), rewritten, renames)
 
-  after = Directory { ..before, homes: @merged_homes(before.homes), entries }
+  after = Directory { ..copy before, homes: @merged_homes(before.homes), entries }
 
   // A mailbox is found at its new name if it was given one, and otherwise where it was.
   prove every address: Address {

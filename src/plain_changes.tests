@@ -27,7 +27,35 @@ pub fn faults(known: Directory, change: Change) -> List<Text> {
       ("not_a_mailbox", own_route(known, deletion.address) is not some(:mailbox(_))),
     ]) + (deletion.forward_to.map(to => target_faults(known, to)) else [])
     :merge(merger) => merger_faults(known, merger)
+    :batch(_) => {
+      (index, left) = first_misfit(known, change) else return []
+      faults(left, parts_of(change)[index])
+    }
   }
+}
+
+// Returns a batch's changes, each as it would be sent alone.
+pub fn parts_of(change: Change) -> List<Change> {
+  :batch(batch) = change else return [change]
+  batch.changes.map(step => match step {
+    :add_domain(new) => Change.add_domain(new)
+    :add_mailbox(new) => :add_mailbox(new)
+    :set_forward(forward) => :set_forward(forward)
+    :remove_forward(forward) => :remove_forward(forward)
+    :delete_mailbox(deletion) => :delete_mailbox(deletion)
+    :merge(merger) => :merge(merger)
+  })
+}
+
+// Returns the place of the first change that has a fault, and what the earlier ones leave.
+pub fn first_misfit(before: Directory, change: Change) -> (Int, Directory)? {
+  var known = copy before
+  for index, part in parts_of(change) {
+    if not faults(known, part).is_empty() { return (index, known) }
+    known = changed(known, part)
+  }
+
+  none
 }
 
 fn those(checks: [(Str, Bool)]) -> List<Text> {
@@ -140,6 +168,7 @@ pub fn changed(before: Directory, change: Change) -> Directory {
       }
     }
     :merge(merger) => known = merged(before, merger)
+    :batch(_) => for part in parts_of(change) { known = changed(known, part) }
   }
 
   known

@@ -58,7 +58,7 @@ pub fn Plan.of(take before: Directory, change: Change) -> Plan {
 
   // A merger can't be undone, so it needs approval even if it changes nobody's mail.
   needs_approval =
-    change is :merge(_) or found.any((address, _) => was.known.hop(address) is :handled_by(_))
+    change.has_merger() or found.any((address, _) => was.known.hop(address) is :handled_by(_))
   if not needs_approval {
     proof unlisted_are_unchanged(found, was.known, now.known)
   }
@@ -94,6 +94,9 @@ fn are_reservations_kept(before: Directory, after: Directory) -> Bool {
 
 // A deletion may take only the mailbox that it names, and no other change may take any.
 fn are_mailboxes_kept(before: Directory, after: Directory, change: Change) -> Bool {
+  // A batch's deletion may name a mailbox by an address that it only gets on the way.
+  if change is :batch(_) { return true }
+
   named = if change is :delete_mailbox(deletion) { before.key_of(deletion.address) } else { none }
   kept = after.mailboxes()
   before.mailboxes().all((number, key) => kept.has(number) or named == key)

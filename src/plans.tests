@@ -122,6 +122,7 @@ test "a directory that already leaks a deleted mailbox's mail can be mended a st
   expect Plan.of(whole, remove_forward("y@old")) fails Refusal {
     reason: :falls_into_catch_all,
     addresses: [_],
+    index: none,
   }
 }
 
@@ -130,5 +131,38 @@ test "one deleted mailbox's leak doesn't let another's mail into the catch-all" 
   expect Plan.of(known, samples.delete_mailbox("cy@old", forward_to: ["desk@old"])) fails Refusal {
     reason: :falls_into_catch_all,
     addresses: [_],
+    index: none,
   }
+}
+
+test "a batch needs approval for a merger, or for its outcome, and not for its changes" {
+  (away, back) = (set_forward("sales@old", ["bo@old"]), set_forward("sales@old", ["ann@old"]))
+  undone = Plan.of(office(), samples.batch([away, back]))
+  expect undone.approval is none and undone.report.records.is_empty()
+  expect Plan.of(office(), samples.batch([back, away])).approval is not none
+
+  merged = samples.batch([add_mailbox("cy@old"), samples.merge("old", "new")])
+  expect Plan.of(office(["new"]), merged).approval is not none
+}
+
+test "an approval fits only the batch that was shown, even if another would do the same" {
+  away = set_forward("sales@old", ["bo@old"])
+  alike = [away, samples.batch([away]), samples.batch([away, away])]
+  expect Set.of(alike.filter_map(change => Plan.of(office(), change).approval)).size == 3
+}
+
+test "only a batch's outcome has to be within the quotas" {
+  var known = directory_of(["new", "spare@new > pat@far"])
+  for n in 1..max_domains { known.homes[domain("old{n}")] = domain("new") }
+  for n in 1..max_addresses / max_domains { known = add_mailbox("m{n}@new").applied_to(known) }
+
+  one_more = add_mailbox("last@new")
+  expect Plan.of(known, samples.batch([one_more])) fails Refusal {
+    reason: :too_many_addresses,
+    index: none,
+    ..,
+  }
+
+  expect Plan.of(known, samples.batch([one_more, remove_forward("spare@new")])).report.records.size
+    == 2
 }

@@ -25,7 +25,8 @@ pub table Reason       | status: u16 | message: Str {
   nothing_to_share     | 422         | "a deleted mailbox has no recipients, so keep one side or the other"
 }
 
-pub data Refusal { reason: Reason, addresses: List<Address> = [] }
+// `index` says which of a batch's changes didn't fit. A refusal of its outcome has none.
+pub data Refusal { reason: Reason, addresses: List<Address> = [], index: Size? = none }
 
 pub fn refuse(reason: Reason, addresses: [Address] = []) -> Refusal {
   Refusal { reason, addresses: copy addresses }

@@ -22,9 +22,9 @@ pub data Proposal is Json { change: Change, approval: Text? = none }
 
 data Preview is Json { approval: Text?, report: format.Flat<Report> }
 data Unapproved is Json { error: Text, code: Text, preview: format.Flat<Preview> }
-data Refused is Json { error: Text, code: Text, addresses: List<Address> }
+data Refused is Json { error: Text, code: Text, addresses: List<Address>, index: Size? }
 data ShownClash { name: Name, source: ShownEntry, target: ShownEntry }
-data Questions is Json { error: Text, code: Text, clashes: List<ShownClash> }
+data Questions is Json { error: Text, code: Text, clashes: List<ShownClash>, index: Size? }
 
 // This takes the same body as a change, and ignores its approval.
 fn preview_change(owner: SignedIn<Text>, edit tx: Tx, proposal: Proposal) -> Response {
@@ -123,7 +123,13 @@ fn unapproved(plan: Plan, sent: Text?) -> Response {
 
 fn refused(refusal: Refusal) -> Response {
   reason = refusal.reason
-  body = Refused { error: reason.message, code: reason.name, addresses: refusal.addresses }
+  body = Refused {
+    error: reason.message,
+    code: reason.name,
+    addresses: refusal.addresses,
+    index: refusal.index,
+  }
+
   http.json(reason.status, json.encode(body))
 }
 
@@ -135,5 +141,6 @@ fn questions(unanswered: Unanswered) -> Response {
   })
 
   message = "both domains have these names, so send an answer for each"
-  http.json(409, json.encode(Questions { error: message, code: "clashes", clashes }))
+  body = Questions { error: message, code: "clashes", clashes, index: unanswered.index }
+  http.json(409, json.encode(body))
 }

@@ -55,6 +55,10 @@ pub fn delete_mailbox(address: Str, forward_to: [Str] = []) -> Change {
   :delete_mailbox(changes.Deletion { address: at(address), forward_to: successors })
 }
 
+pub fn batch(parts: [Change]) -> Change {
+  :batch(changes.Batch { changes: parts.flat_map(part => part.steps()) })
+}
+
 pub fn answer(name: Str, keep: Keep, source: Str? = none, target: Str? = none) -> Answer {
   Answer {
     name: name_of(name),
