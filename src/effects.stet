@@ -1,7 +1,7 @@
 // Compares where mail goes before a change and after it.
 import ./deliveries { Deliveries }
 import ./directory { Directory, Recipient }
-import ./meaning { Hops, has_own_entry, reaches, reaches_within }
+import ./meaning { Hops, delivers, has_own_entry, reaches, reaches_within }
 import ./names { Address, Name, catch_all_of }
 import ./refusals { refuse }
 
@@ -29,17 +29,17 @@ spec fn describes(
 ) -> Bool {
   every recipient: Recipient {
     (effects.get(listed) is some(effect) and effect.gains.has(recipient))
-        == (reaches(after, address, recipient) and not reaches(before, address, recipient))
+        == (delivers(after, address, recipient) and not delivers(before, address, recipient))
       and (effects.get(listed) is some(effect) and effect.loses.has(recipient))
-        == (reaches(before, address, recipient) and not reaches(after, address, recipient))
+        == (delivers(before, address, recipient) and not delivers(after, address, recipient))
   }
 }
 
-// Every address that could be written in one of the earlier domains has its gains and losses
-// listed, and nothing is listed that isn't so.
+// Every address that could be written in one of the owner's domains, even a new one, has its gains
+// and losses listed, and nothing is listed that isn't so.
 pub spec fn are_exact(effects: Effects, before: Directory, after: Directory) -> Bool {
   every address: Address {
-    (if before.homes.has(address.domain) {
+    (if after.homes.has(address.domain) {
       describes(effects, listed_as(before, after, address), before, after, address)
     })
       and if effects.get(address) is some(effect) {
@@ -72,7 +72,7 @@ pub fn compare(before: Deliveries, after: Deliveries, limit: Size = max_differen
   }
 
   prove every address: Address {
-    if before.known.homes.has(address.domain) {
+    if after.known.homes.has(address.domain) {
       describes(
         effects,
         listed_as(before.known, after.known, address),
@@ -93,38 +93,45 @@ pub fn compare(before: Deliveries, after: Deliveries, limit: Size = max_differen
 fn effect_on(before: Deliveries, after: Deliveries, address: Address) -> Effect {
   claim every recipient: Recipient {
     result.gains.has(recipient)
-      == (reaches(after.known, address, recipient)
-        and not reaches(before.known, address, recipient))
+      == (delivers(after.known, address, recipient)
+        and not delivers(before.known, address, recipient))
   }
 
   claim every recipient: Recipient {
     result.loses.has(recipient)
-      == (reaches(before.known, address, recipient)
-        and not reaches(after.known, address, recipient))
+      == (delivers(before.known, address, recipient)
+        and not delivers(after.known, address, recipient))
   }
 
-  (was, now) = (before.recipients(address), after.recipients(address))
+  (was, now) = (own_recipients(before, address), own_recipients(after, address))
   Effect { gains: now.difference(was), loses: was.difference(now) }
 }
 
-// A domain that's being added is left out, since it wasn't the customer's before.
+// An address in a domain that's being added counts as having bounced until now.
+fn own_recipients(deliveries: Deliveries, address: Address) -> Set<Recipient> {
+  claim every recipient: Recipient {
+    result.has(recipient) == delivers(deliveries.known, address, recipient)
+  }
+
+  if deliveries.known.homes.has(address.domain) { deliveries.recipients(address) } else { Set() }
+}
+
 fn addresses_to_compare(before: Directory, after: Directory) -> Set<Address> {
   claim every address: Address {
-    if before.homes.has(address.domain) { result.has(listed_as(before, after, address)) }
+    if after.homes.has(address.domain) { result.has(listed_as(before, after, address)) }
   }
 
   var addresses = before.addresses().union(after.addresses())
-  addresses.retain(address => before.homes.has(address.domain))
-  for domain, _ in before.homes {
+  for domain, _ in after.homes {
     invariant every address: Address {
-      if before.homes.has(address.domain) {
+      if after.homes.has(address.domain) {
         if has_own_entry(before, address) or has_own_entry(after, address) {
           addresses.has(address)
         }
       }
     }
 
-    invariant every done, _ in before.homes { _rest.has(done) or addresses.has(catch_all_of(done)) }
+    invariant every done, _ in after.homes { _rest.has(done) or addresses.has(catch_all_of(done)) }
 
     addresses.add(catch_all_of(domain))
   }

@@ -19,6 +19,7 @@ import ./names { Address }
 import ./plain_changes
 import ./samples { add_mailbox, answer, batch, delete_mailbox, merge, remove_forward, set_forward }
 import ./plans
+import ./reports
 
 with scenarios
 
@@ -807,5 +808,35 @@ test "a batch has 1 to 1,000 changes, at most 10 of them mergers, and no batch" 
     expect refusal_in(ann.post(path, `{"change":` + batch_json(mergers[..10]) + "}"))
       == (409, "already_merged", 1)
     expect ann.post(path, `{"change":` + batch_json(mailboxes[..1000]) + "}").status() == 200
+  })
+}
+
+// Returns a line for each effect, as in "all@old +ann@old#1 -pat@far".
+fn effects_in(reply: Reply) -> List<Text> {
+  json.decode<List<reports.ShownEffect>>(reply.json_at("effects")).map(effect => {
+    words =
+      effect.gains.map(gain => "+{in_short(gain)}") + effect.loses.map(loss => "-{in_short(loss)}")
+    "{effect.address} {words.join(" ")}".replace(".test", "")
+  })
+}
+
+fn in_short(recipient: reports.ShownRecipient) -> Text {
+  "{recipient.address}{recipient.mailbox.map(number => "#{number}") else ""}"
+}
+
+test "the addresses of a domain that a batch adds had bounced until now" {
+  with_server(() => {
+    ann = add_account("ann", "customer")
+    expect grant(admin(), "shop.test", ann.id).status() == 204
+    done = send(ann.client, batch([
+      samples.add_domain("shop"),
+      add_mailbox("boss@shop"),
+      set_forward("*@shop", ["boss@shop"]),
+      add_mailbox("kim@shop"),
+    ]))
+
+    expect done.status() == 200
+    expect effects_in(done)
+      == ["*@shop +boss@shop#1", "boss@shop +boss@shop#1", "kim@shop +kim@shop#2"]
   })
 }

@@ -54,6 +54,11 @@ pub spec fn reaches(known: Directory, address: Address, recipient: Recipient) ->
   any hops: Hops { reaches_within(known, address, recipient, hops.count) }
 }
 
+// The same, as the owner is shown it: a domain that isn't theirs yet counts as bouncing its mail.
+pub spec fn delivers(known: Directory, address: Address, recipient: Recipient) -> Bool {
+  known.homes.has(address.domain) and reaches(known, address, recipient)
+}
+
 pub spec fn has_own_entry(known: Directory, address: Address) -> Bool {
   known.homes.get(address.domain) is some(home)
     and known.entries.has(Address { name: address.name, domain: home })

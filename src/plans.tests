@@ -166,3 +166,15 @@ test "only a batch's outcome has to be within the quotas" {
   expect Plan.of(known, samples.batch([one_more, remove_forward("spare@new")])).report.records.size
     == 2
 }
+
+test "a forward into a domain that a batch adds loses its outside recipient, so it needs approval" {
+  var known = office(["pat@old > pat@shop"])
+  known.granted.add(domain("shop"))
+  plan = Plan.of(known, samples.batch([samples.add_domain("shop"), add_mailbox("pat@shop")]))
+  gains = Set.of([Recipient.mailbox(3)])
+  expect plan.approval is not none
+  expect plan.effects == Map.of_pairs([
+    (at("pat@old"), effects.Effect { gains, loses: Set.of([Recipient.outside(at("pat@shop"))]) }),
+    (at("pat@shop"), effects.Effect { gains, loses: Set() }),
+  ])
+}

@@ -6,7 +6,7 @@ import sql { Row }
 import ./changes { Change }
 import ./directory { Directory, Entry, MailboxNumber, Recipient, Route }
 import ./effects { Effects, are_exact, listed_as }
-import ./meaning { reaches }
+import ./meaning { delivers }
 import ./names { Address }
 
 // `mailbox` tells apart two mailboxes that have the same address, one before and one after.
@@ -36,7 +36,7 @@ pub data Report is Json { effects: List<ShownEffect>, records: List<Rewrite> }
 // isn't so, and each mailbox is shown at the address that it has.
 pub spec fn shows_effects(shown: [ShownEffect], before: Directory, after: Directory) -> Bool {
   (every address: Address, recipient: Recipient {
-    if before.homes.has(address.domain) {
+    if after.homes.has(address.domain) {
       listed = listed_as(before, after, address)
       (any effect in shown { effect.address == listed and lists(effect.gains, recipient) })
           == is_gained(before, after, address, recipient)
@@ -57,7 +57,7 @@ spec fn is_true(effect: ShownEffect, before: Directory, after: Directory) -> Boo
 }
 
 spec fn is_gained(from: Directory, to: Directory, address: Address, recipient: Recipient) -> Bool {
-  reaches(to, address, recipient) and not reaches(from, address, recipient)
+  delivers(to, address, recipient) and not delivers(from, address, recipient)
 }
 
 spec fn lists(shown: [ShownRecipient], recipient: Recipient) -> Bool {
