@@ -1,4 +1,5 @@
 // A customer's domains and addresses, and what one step of delivery does with a message.
+import ./meaning
 import ./names { Address, Domain, Name, catch_all_of }
 
 // A mailbox keeps its number when its address changes, and a customer's are never used again.
@@ -109,6 +110,18 @@ pub fn Directory.mailboxes(self) -> Map<MailboxNumber, Address> {
   var found = Map<MailboxNumber, Address>()
   for key, entry in @entries {
     if entry.route is :mailbox(number) { found[number] = key }
+  }
+
+  found
+}
+
+// Returns the mailboxes that some address delivers to.
+pub fn Directory.mailboxes_in_reach(self) -> Set<MailboxNumber> {
+  claim every number: MailboxNumber { result.has(number) == meaning.has_mailbox(self, number) }
+
+  var found = Set<MailboxNumber>()
+  for address in @addresses() {
+    if @entry_of(address)?.route is some(:mailbox(number)) { found.add(number) }
   }
 
   found

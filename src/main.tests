@@ -757,6 +757,7 @@ test "only a batch's outcome is judged for loops" {
     done = send(ann, batch([back, set_forward("a@old", ["x@far"])]))
     expect done.status() == 200
     expect done.int_at("effects.size") == 0 and done.int_at("records.size") == 2
+    expect done.json_at("deleted_mailboxes") == "[]"
   })
 }
 
@@ -838,5 +839,69 @@ test "the addresses of a domain that a batch adds had bounced until now" {
     expect done.status() == 200
     expect effects_in(done)
       == ["*@shop +boss@shop#1", "boss@shop +boss@shop#1", "kim@shop +kim@shop#2"]
+  })
+}
+
+test "a merger and the deletion that finishes it have one preview and one approval" {
+  with_server(() => {
+    ann = add_customer("ann", ["old", "new"])
+    make(ann, [
+      add_mailbox("pat@old"),
+      add_mailbox("pat@new"),
+      set_forward("team@old", ["pat@old"]),
+    ])
+    job = batch([
+      merge("old", "new", [answer("pat", :target, source: "pat-old")]),
+      delete_mailbox("pat-old@new", forward_to: ["pat@new"]),
+    ])
+
+    shown = preview(ann, job)
+    expect effects_in(shown) == [
+      "pat@old +pat@new#2 -pat@old#1",
+      "pat-old@new +pat@new#2",
+      "pat-old@old +pat@new#2",
+      "team@new +pat@new#2",
+      "team@old +pat@new#2 -pat@old#1",
+    ]
+
+    records = json.decode<List<reports.Rewrite>>(shown.json_at("records"))
+    expect records.map(record => record.address)
+      == ["pat@old", "pat-old@new", "team@new", "team@old"].map(samples.at)
+    expect shown.json_at("deleted_mailboxes") == `[{"address":"pat@old.test","mailbox":1}]`
+
+    expect refusal_in(send(ann, job)) == (409, "needs_approval", none)
+    done = send(ann, job, shown.text_at("approval"))
+    expect done.status() == 200
+    expect done.json_at("deleted_mailboxes") == shown.json_at("deleted_mailboxes")
+    expect ann.get("/traces/team@old.test").json_at("recipients") == `["pat@new.test"]`
+  })
+}
+
+test "a batch that replaces a mailbox lists it as deleted, and its approval can go stale" {
+  with_server(() => {
+    ann = add_customer("ann", ["old", "new"])
+    make(ann, [add_mailbox("eve@old")])
+    job = batch([delete_mailbox("eve@old"), add_mailbox("eve@old")])
+    shown = preview(ann, job)
+    expect effects_in(shown) == ["eve@old +eve@old#2 -eve@old#1"]
+    expect shown.json_at("deleted_mailboxes") == `[{"address":"eve@old.test","mailbox":1}]`
+
+    make(ann, [set_forward("info@old", ["eve@old"])])
+    stale = send(ann, job, shown.text_at("approval"))
+    expect refusal_in(stale) == (409, "stale_approval", none)
+    expect effects_in(stale) == ["eve@old +eve@old#2 -eve@old#1", "info@old +eve@old#2 -eve@old#1"]
+    expect stored_entries().lines().has("eve@old.test mailbox 1")
+    expect not preview(ann, delete_mailbox("eve@old")).contains("deleted_mailboxes")
+  })
+}
+
+test "a mailbox that a batch adds and deletes leaves its address behind, and isn't listed" {
+  with_server(() => {
+    ann = add_customer("ann", ["old"])
+    done = send(ann, batch([add_mailbox("eve@old"), delete_mailbox("eve@old")]))
+    expect done.status() == 200 and done.json_at("deleted_mailboxes") == "[]"
+    expect done.int_at("effects.size") == 0 and done.int_at("records.size") == 1
+    expect stored_entries() == "eve@old.test deleted_mailbox"
+    expect send(ann, add_mailbox("bo@old")).int_at("records.0.after.mailbox") == 2
   })
 }

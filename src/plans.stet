@@ -36,6 +36,10 @@ pub type Plan {
   claim are_exact(@effects, @before, @after)
   claim reports.shows_effects(@report.effects, @before, @after)
   claim reports.shows_records(@report.records, @before, @after)
+  claim if @change is :batch(_) {
+    @report.deleted_mailboxes is some(shown) and reports.shows_deleted(shown, @before, @after)
+  }
+
   claim @approval is not none or keeps_recipients(@before, @after)
   claim if @change is :merge(_) { @approval is not none }
   claim if @approval is some(given) and @report.approval_code(@change) returns code {
@@ -54,7 +58,7 @@ pub fn Plan.of(take before: Directory, change: Change) -> Plan {
   (was, now) = (Deliveries.of(before), Deliveries.of(after))
   catch_alls.refuse_new_falls(was, now)
   found = effects.compare(was, now)
-  report = Report.of(was.known, now.known, found)
+  report = Report.of(change, was.known, now.known, found)
 
   // A merger can't be undone, so it needs approval even if it changes nobody's mail.
   needs_approval =

@@ -6,7 +6,7 @@ import sql { Row }
 import ./changes { Change }
 import ./directory { Directory, Entry, MailboxNumber, Recipient, Route }
 import ./effects { Effects, are_exact, listed_as }
-import ./meaning { delivers }
+import ./meaning { delivers, has_mailbox }
 import ./names { Address }
 
 // `mailbox` tells apart two mailboxes that have the same address, one before and one after.
@@ -30,7 +30,15 @@ pub data ShownEntry is Json {
 // A record that's added has no `before`, and one that's removed has no `after`.
 pub data Rewrite is Json { address: Address, before: ShownEntry?, after: ShownEntry? }
 
-pub data Report is Json { effects: List<ShownEffect>, records: List<Rewrite> }
+pub data ShownMailbox { address: Address, mailbox: MailboxNumber }
+
+pub data Report is Json {
+  effects: List<ShownEffect>,
+  records: List<Rewrite>,
+
+  // Only a batch's report has this.
+  deleted_mailboxes: List<ShownMailbox>? = none,
+}
 
 // Each address in the owner's domains has exactly its gains and losses shown. Nothing is shown that
 // isn't so, and each mailbox is shown at the address that it has.
@@ -95,12 +103,27 @@ spec fn spells(shown: ShownEntry?, route: Route?) -> Bool {
   }
 }
 
-pub fn Report.of(before: Directory, after: Directory, effects: Effects) -> Report {
+// Just the mailboxes that no address would deliver to any more are shown, each where it is now.
+pub spec fn shows_deleted(shown: [ShownMailbox], before: Directory, after: Directory) -> Bool {
+  every one: ShownMailbox {
+    shown.has(one)
+      == (before.entries.get(one.address)?.route == :mailbox(one.mailbox)
+        and not has_mailbox(after, one.mailbox))
+  }
+}
+
+pub fn Report.of(change: Change, before: Directory, after: Directory, effects: Effects) -> Report {
   proved require are_exact(effects, before, after)
   claim shows_effects(result.effects, before, after)
   claim shows_records(result.records, before, after)
+  claim (result.deleted_mailboxes is not none) == (change is :batch(_))
+  claim if result.deleted_mailboxes is some(shown) { shows_deleted(shown, before, after) }
 
-  Report { effects: show_effects(before, after, effects), records: show_records(before, after) }
+  Report {
+    effects: show_effects(before, after, effects),
+    records: show_records(before, after),
+    deleted_mailboxes: if change is :batch(_) { some(show_deleted(before, after)) } else { none },
+  }
 }
 
 fn show_effects(before: Directory, after: Directory, effects: Effects) -> List<ShownEffect> {
@@ -132,6 +155,21 @@ fn show_records(before: Directory, after: Directory) -> List<Rewrite> {
     before: before.entries.get(address).map(show_entry),
     after: after.entries.get(address).map(show_entry),
   })
+}
+
+fn show_deleted(before: Directory, after: Directory) -> List<ShownMailbox> {
+  claim shows_deleted(result, before, after)
+
+  kept = after.mailboxes_in_reach()
+  var shown = List<ShownMailbox>()
+  for address, entry in before.entries {
+    if entry.route is :mailbox(mailbox) and not kept.has(mailbox) {
+      shown.push(ShownMailbox { address, mailbox })
+    }
+  }
+
+  shown.sort_by(one => one.address)
+  shown
 }
 
 // The code isn't a secret. It stops fitting once the change would do anything other than this.
