@@ -905,3 +905,15 @@ test "a mailbox that a batch adds and deletes leaves its address behind, and isn
     expect send(ann, add_mailbox("bo@old")).int_at("records.0.after.mailbox") == 2
   })
 }
+
+test "two forwards that lead only to each other are still a loop once they're merged into one" {
+  with_server(() => {
+    ann = add_customer("ann", ["old", "new"])
+    make(ann, [set_forward("a@new", ["x@far"]), set_forward("a@old", ["a@new"])])
+    looped = [set_forward("a@new", ["a@old"]), merge("old", "new", [answer("a", :both)])]
+    expect refusal_in(send(ann, batch(looped))) == (409, "forwarding_loop", none)
+
+    make(ann, [batch(looped + [set_forward("a@new", ["y@far"])])])
+    expect stored_entries() == "a@new.test forward y@far.test"
+  })
+}

@@ -268,7 +268,9 @@ fn Merger.settle(self, answer: Answer, entries: Entries) -> Entry {
       members = @members(source, answer.rename_source) + @members(target, answer.rename_target)
 
       // If one side forwarded to the other, the list already has that side's members.
-      directory.forward_to(members.filter(member => member != shared_address))
+      // Partway through a batch, each may lead only to the other. That stays a loop.
+      others = members.filter(member => member != shared_address)
+      directory.forward_to(if others.is_empty() { members } else { others })
     }
   }
 

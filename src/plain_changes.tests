@@ -223,7 +223,8 @@ fn merged(before: Directory, merger: Merger) -> Directory {
   }
 
   for place, all in members {
-    put(edit after, place, list_of(all.filter(one => one != place)))
+    is_loop = all.all(one => one == place)
+    put(edit after, place, list_of(all.filter(one => is_loop or one != place)))
   }
 
   for key, entry in before.entries {
