@@ -8,7 +8,7 @@ import ./names { Address }
 import ./plain_changes { own_route }
 import ./plans { Plan }
 import ./refusals { Reason, Refusal }
-import ./reports { Report, ShownRecipient }
+import ./reports { Report, ShownMailbox, ShownRecipient }
 import ./samples { at, domain, name_of }
 import ./traces { Trace }
 
@@ -44,6 +44,21 @@ pub fn any_change(edit rng: Rng, known: Directory, own: [Str], others: [Str]) ->
     18 => samples.add_domain(any_domain(edit rng, own, others))
     else => any_merger(edit rng, known, any_domain(edit rng, own, others), pick(edit rng, own))
   }
+}
+
+// Returns up to 20 changes, each made for what the earlier ones leave. Nearly all of them fit, or
+// few batches would be accepted. They may make loops on the way.
+pub fn any_batch(edit rng: Rng, before: Directory, own: [Str], others: [Str]) -> Change {
+  var known = copy before, parts = List<Change>()
+  size = 1 + rng.below(if rng.below(3) == 0 { 20 } else { 5 })
+  while parts.size < size {
+    part = any_change(edit rng, known, own, others)
+    fits = plain_changes.faults(known, part).is_empty()
+    if fits { known = plain_changes.changed(known, part) }
+    if fits or rng.below(25) == 0 { parts.push(part) }
+  }
+
+  samples.batch(parts)
 }
 
 fn any_domain(edit rng: Rng, own: [Str], others: [Str]) -> Text {
@@ -124,7 +139,8 @@ fn without(ends: [ShownRecipient], others: [ShownRecipient]) -> List<ShownRecipi
 }
 
 fn expect_honest(plan: Plan, address: Address) {
-  (was, now) = (ends_of(plan.before, address), ends_of(plan.after, address))
+  was = if plan.before.homes.has(address.domain) { ends_of(plan.before, address) } else { [] }
+  now = ends_of(plan.after, address)
   is_known =
     own_route(plan.before, address) is not none or own_route(plan.after, address) is not none
   listed = if is_known { address } else { Address { ..address, name: name_of("*") } }
@@ -176,21 +192,38 @@ const four_domains: [Str] = ["old", "new", "shop", "late"]
 
 // Counts each refusal by its code, and each change that's made by its type. `approved` has what
 // each approval code has stood for.
-fn walk(seed: u64, edit seen: Map<Text, Int>, edit approved: Map<Text, (Change, Report)>) {
+fn walk(
+  seed: u64,
+  has_batches: Bool,
+  edit seen: Map<Text, Int>,
+  edit approved: Map<Text, (Change, Report)>,
+) {
   var rng = random.new(seed), known = samples.directory_of(four_domains[..3])
   known.granted.add(domain("late"))
   var were_mailboxes = Set<Address>()
   world = addresses_in(four_domains)
-  for _ in 0..80 {
-    change = any_change(edit rng, known, four_domains, ["far"])
-    refusals = refusals_for(known, change)
+  for _ in 0..if has_batches { 20 } else { 80 } {
+    change = if has_batches {
+      any_batch(edit rng, known, four_domains, ["far"])
+    } else {
+      any_change(edit rng, known, four_domains, ["far"])
+    }
+
+    (refusals, parts) = (refusals_for(known, change), plain_changes.parts_of(change))
+    misfit = plain_changes.first_misfit(known, change)
+    index = if has_batches { misfit.map(found => found.0) } else { none }
     plan = Plan.of(known, change) catch e {
       code = match e {
-        Refusal(refusal) => refusal.reason.name
+        Refusal(refusal) => {
+          expect refusal.index == index
+          refusal.reason.name
+        }
         Unanswered(asked) => {
-          :merge(merger) = change else panic("only a merger asks")
+          (place, left) = misfit else panic("only a change that doesn't fit asks")
+          :merge(merger) = parts[place] else panic("only a merger asks")
+          expect asked.index == index
           expect asked.clashes.map(clash => clash.name).sorted()
-            == plain_changes.unanswered_names(known, merger)
+            == plain_changes.unanswered_names(left, merger)
           "clashes"
         }
       }
@@ -204,23 +237,41 @@ fn walk(seed: u64, edit seen: Map<Text, Int>, edit approved: Map<Text, (Change, 
     after = plain_changes.changed(known, change)
     expect plan.after == after
     expect (plan.approval is not none)
-      == (change is :merge(_) or needs_approval(known, after, world))
+      == (parts.any(part => part is :merge(_)) or needs_approval(known, after, world))
     if plan.approval is some(code) {
       expect approved.get_or_insert(code, (change, plan.report)) == (change, plan.report)
     }
 
     for address in world {
-      if known.homes.has(address.domain) { expect_honest(plan, address) }
-      if own_route(after, address) is some(:mailbox(_)) { were_mailboxes.add(address) }
+      if after.homes.has(address.domain) { expect_honest(plan, address) }
+    }
+
+    expect plan.report.records.map(record => record.address)
+      == world.filter(key => known.entries.get(key) != after.entries.get(key)).sorted()
+
+    // The mailboxes that the deletions name, each at its turn.
+    var named = Set<Int>(), between = copy known
+    for part in parts {
+      if part is :delete_mailbox(deletion)
+          and own_route(between, deletion.address) is some(:mailbox(number)) {
+        named.add(number)
+      }
+
+      between = plain_changes.changed(between, part)
+      were_mailboxes.extend(
+        world.filter(address => own_route(between, address) is some(:mailbox(_)))
+      )
     }
 
     for address in were_mailboxes {
       expect own_route(after, address) is not none and not meets_catch_all(after, address)
     }
 
-    lost = if change is :delete_mailbox(_) { 1 } else { 0 }
-    expect Set.of(known.mailboxes().keys()).difference(Set.of(after.mailboxes().keys())).size
-      == lost
+    had = known.mailboxes().map((mailbox, address) => ShownMailbox { address, mailbox })
+    lost = had.filter(one => not after.mailboxes().has(one.mailbox)).sorted_by(one => one.address)
+    expect lost == had.filter(one => named.has(one.mailbox)).sorted_by(one => one.address)
+    expect plan.report.deleted_mailboxes == if has_batches { some(lost) } else { none }
+    if parts.count(part => part is :merge(_)) > 1 { seen.increment("several mergers") }
     seen.increment(json.parse(json.encode(change)).at("type").text())
     known = after
   }
@@ -229,10 +280,54 @@ fn walk(seed: u64, edit seen: Map<Text, Int>, edit approved: Map<Text, (Change, 
 test "every plan and every refusal agrees with the plain model" {
   set_time_limit(240s)
   var seen = Map<Text, Int>(), approved = Map<Text, (Change, Report)>()
-  for seed in 0..1000 { walk(u64(seed), edit seen, edit approved) }
+  for seed in 0..1000 {
+    walk(u64(seed), has_batches: false, edit seen, edit approved)
+  }
 
   // The walks make each of the six kinds of change, and meet every refusal but a quota's.
   codes = Reason.all.map(reason => reason.name).filter(code => not code.starts_with("too_many"))
   expect codes.all(code => seen.has(code)) and seen.has("clashes")
   expect seen.size == codes.size + 1 + 6 and seen["merge"] >= 300
+}
+
+test "every batch's plan or refusal agrees with the plain model, which makes its changes one by one" {
+  set_time_limit(240s)
+  var seen = Map<Text, Int>(), approved = Map<Text, (Change, Report)>()
+  for seed in 0..1000 { walk(u64(seed), has_batches: true, edit seen, edit approved) }
+
+  codes = Reason.all.map(reason => reason.name).filter(code => not code.starts_with("too_many"))
+  expect codes.all(code => seen.has(code)) and seen.has("clashes")
+  expect seen["batch"] >= 5000 and seen["several mergers"] >= 100
+}
+
+// The walks seldom delete several members of one list, or use an address again in between.
+test "a batch of many deletions leaves the lists as the plain model does" {
+  set_time_limit(240s)
+  for seed in 0..2000 {
+    var rng = random.new(u64(seed)), parts = List<Change>()
+    before = samples.directory_of(["new", "shop", "old = new"])
+    var known = copy before
+    for _ in 0..60 {
+      drawn = List.filled_by(
+        2 + rng.below(4),
+        _ => "{pick(edit rng, common_names)}@{pick(edit rng, four_domains[..3])}",
+      )
+      targets = drawn[1..].map(target => target[..])
+      part = match rng.below(30) {
+        0..=10 => samples.add_mailbox(drawn[0])
+        11..=18 => samples.delete_mailbox(drawn[0])
+        19 => samples.delete_mailbox(drawn[0], forward_to: targets)
+        20 => samples.set_forward(drawn[0], targets)
+        21..=22 => samples.remove_forward(drawn[0])
+        23..=28 => samples.set_forward("list{rng.below(3)}@new", targets)
+        else => any_merger(edit rng, known, "shop", "new")
+      }
+
+      if not plain_changes.faults(known, part).is_empty() { continue }
+      known = plain_changes.changed(known, part)
+      parts.push(part)
+    }
+
+    expect samples.batch(parts).applied_to(before) == known
+  }
 }
