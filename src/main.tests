@@ -488,6 +488,7 @@ test "no kind of change reaches another customer's domains, even with their appr
       remove_forward("sales@old"),
       delete_mailbox("ann@old"),
       merge("old", "new"),
+      batch([add_mailbox("cy@old"), delete_mailbox("ann@old")]),
     ] {
       code = json.parse(preview(ann, change).body).at("approval").opt_text()
       expect preview(bo, change).text_at("code") == "unknown_domain"
@@ -518,6 +519,7 @@ fn set_up_customer(name: Str) -> Customer {
     delete_mailbox("spare@{name}", forward_to: ["info@{name}"]),
     remove_forward("help@{name}"),
     merge("{name}-old", name),
+    batch([add_mailbox("temp@{name}"), set_forward("info@{name}", ["temp@{name}"])]),
   ] {
     shown = preview(owner, change)
     approval = if shown.contains(`"approval"`) { some(shown.text_at("approval")) } else { none }
@@ -570,6 +572,7 @@ test "another customer can't tell what an address is, even by forwarding to it" 
       set_forward("to-ann@shop", ["secret@old", "ann@new"]),
       delete_mailbox("till@shop", forward_to: ["sales@old"]),
       merge("old", "shop"),
+      batch([set_forward("desk@shop", ["secret@old"]), add_mailbox("secret@old")]),
     ] {
       _ = preview(bo, change)
       _ = send(bo, change)
@@ -657,11 +660,16 @@ test "three customers' random changes leave what the plain model expects" (seed:
     owners = customers_domains.map(own => add_customer(own[0], own))
     every_domain = customers_domains.flat_map(own => copy own)
     var held = customers_domains.map(own => samples.directory_of(own))
-    for _ in 0..120 {
+    for round in 0..150 {
       who = rng.below(owners.size)
       own = customers_domains[who]
       others = every_domain.filter(short => not own.has(short))
-      change = model.any_change(edit rng, held[who], own, others)
+      change = if round % 5 == 4 {
+        model.any_batch(edit rng, held[who], own, others)
+      } else {
+        model.any_change(edit rng, held[who], own, others)
+      }
+
       var refusals = model.refusals_for(held[who], change), next = copy held
       if plain_changes.faults(held[who], change).is_empty() {
         next[who] = plain_changes.changed(held[who], change)
@@ -915,5 +923,92 @@ test "two forwards that lead only to each other are still a loop once they're me
 
     make(ann, [batch(looped + [set_forward("a@new", ["y@far"])])])
     expect stored_entries() == "a@new.test forward y@far.test"
+  })
+}
+
+test "a batch that adds a domain and merges twice is saved with its deleted mailboxes' addresses" {
+  with_office(() => {
+    expect grant(admin(), "late.test", 2).status() == 204
+    make(with_token("ann", "ann"), [
+      batch([
+        delete_mailbox("bo@old"),
+        merge("old", "new"),
+        samples.add_domain("late"),
+        add_mailbox("ann@late"),
+        merge("new", "late", [answer("ann", :target, source: "ann1")]),
+      ]),
+    ])
+
+    expect_stored(samples.directory_of([
+      "late",
+      "new = late",
+      "old = late",
+      "shop",
+      "ann1@late #1",
+      "ann@late #3",
+      "bo@late gone",
+      "out@late > in@shop",
+      "sales@late > ann1@late",
+    ]))
+  })
+}
+
+// Saving this writes to each of the three tables, and adds, changes and removes entries.
+fn move_out() -> Change {
+  batch([
+    add_mailbox("cy@new"),
+    merge("old", "new"),
+    delete_mailbox("ann@new", forward_to: ["cy@new"]),
+  ])
+}
+
+test "an approved batch that races with another change does what was shown, or nothing" {
+  set_time_limit(5m)
+  race(
+    move_out(),
+    each(
+      add_mailbox("cy@old"),
+      add_mailbox("di@old"),
+      set_forward("all@new", ["ann@old"]),
+      merge("new", "old"),
+      batch([delete_mailbox("ann@old"), add_mailbox("ann@old")]),
+      move_out(),
+    ),
+  )
+}
+
+test "a batch is saved whole or not at all, whatever fails" {
+  set_time_limit(5m)
+  with_office(() => {
+    (ann, others) = (with_token("ann", "ann"), samples.directory_of(["shop"]))
+    (before, code) = (stored_entries(), preview(ann, move_out()).text_at("approval"))
+    first = simulate(() => send(ann, move_out(), code))
+
+    is_saved = stored_entries() != before
+    if first.end is :status(200) { expect is_saved }
+    if not is_saved {
+      expect_stored(model.joined([office_in_rows(), others]))
+      expect send(ann, move_out(), code).status() == 200
+    }
+
+    expect_stored(model.joined([plain_changes.changed(office_in_rows(), move_out()), others]))
+    expect send(ann, add_mailbox("di@new")).int_at("records.0.after.mailbox") == 4
+  })
+}
+
+test "a reply that's made during a batch shows all of it or none" {
+  set_time_limit(5m)
+  path = each("/addresses", "/traces/sales@old.test", "/support/traces/sales@old.test")
+  with_office(() => {
+    ann = with_token("ann", "ann")
+    reader = if path.starts_with("/support") { admin() } else { ann }
+    (before, code) = (reader.get(path).body, preview(ann, move_out()).text_at("approval"))
+    replies = simulate(only: [], () => tasks.map_index(2, i => {
+      if i == 0 { [send(ann, move_out(), code)] } else { List.filled_by(3, _ => reader.get(path)) }
+    }))
+
+    after = reader.get(path).body
+    expect replies[0][0].status() == 200 and after != before
+    expect replies[1].all(reply => reply.body == before or reply.body == after)
   })
 }

@@ -81,6 +81,27 @@ def merger_and_new_clash(n):
     assert ends in (["made", "taken"], ["clashes", "made"]), ends
 
 
+def two_batches_and_a_reader(n):
+    """Both want the last name, so only one is made. No list of addresses has part of either."""
+    domain = f"batch{n}.test"
+    token = add_customer(domain)
+    jobs = [[f"{name}@{domain}" for name in [*(f"{side}{m}" for m in range(100)), "last"]] for side in "ab"]
+    batches = [{"type": "batch", "changes": [{"type": "add_mailbox", "address": one} for one in job]} for job in jobs]
+
+    def listed():
+        return {item["address"] for item in call(token, "/addresses", port=PORTS[1])[1]["items"]}
+
+    with ThreadPoolExecutor(1) as pool:
+        racing, seen = pool.submit(race, *[(token, batch) for batch in batches]), []
+        while not racing.done():
+            seen.append(listed())
+
+    ends = racing.result()
+    assert sorted(ends) == ["made", "taken"], ends
+    made = set(jobs[ends.index("made")])
+    assert listed() == made and all(one in (set(), made) for one in seen)
+
+
 def ring_of_three_customers(n):
     domains = [f"{letter}{n}.test" for letter in "abc"]
     tokens = [add_customer(domain) for domain in domains]
@@ -105,7 +126,7 @@ try:
     for port in PORTS:
         wait_until_up(port)
     for n in range(ROUNDS):
-        for scene in [deletion_and_new_alias, merger_and_new_clash, ring_of_three_customers]:
+        for scene in [deletion_and_new_alias, merger_and_new_clash, two_batches_and_a_reader, ring_of_three_customers]:
             scene(n)
 finally:
     for server in servers:
