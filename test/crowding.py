@@ -1,11 +1,8 @@
 #!/usr/bin/env python3
 """Checks that customers who use the server at the same time don't keep each other from being served."""
-import itertools
-import threading
 from concurrent.futures import ThreadPoolExecutor
-from contextlib import contextmanager
 
-from harness import add_customer, approve, call, fill, forward, long_domain, run, timed
+from harness import add_customer, approve, fill, long_domain, run, small_changes, timed
 
 
 def heaviest_merger(word):
@@ -22,30 +19,6 @@ def heaviest_merger(word):
     fill(account, shop, 15000, "lpad(n::text, 64, 'c')", targets=members(6, "a", old))
     fill(account, shop, 1, "'pat'", targets="array['pat@far.test']")
     return token, {"type": "merge", "source": old, "target": new}
-
-
-@contextmanager
-def small_changes(word):
-    """Meanwhile, two other customers each add ten forwards a second, and all of those are made."""
-    stop = threading.Event()
-
-    def keep_changing(domain, token):
-        for n in itertools.count():
-            change = forward(f"{n}@{domain}", ["pat@far.test"])
-            status, reply = call(token, "/changes", {"change": change})
-            assert status == 200, reply
-            if stop.wait(0.1):
-                return
-
-    domains = [f"{word}{n}.test" for n in range(2)]
-    with ThreadPoolExecutor(len(domains)) as pool:
-        workers = [pool.submit(keep_changing, domain, add_customer(domain)[1]) for domain in domains]
-        try:
-            yield
-        finally:
-            stop.set()
-        for worker in workers:
-            worker.result()
 
 
 def merger_among_small_changes():

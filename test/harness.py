@@ -1,10 +1,14 @@
 """Starts the built server for a script, and calls it."""
+import itertools
 import json
 import os
 import subprocess
+import threading
 import time
 import urllib.error
 import urllib.request
+from concurrent.futures import ThreadPoolExecutor
+from contextlib import contextmanager
 
 ADMIN = "the-admin-token-for-this-script"
 
@@ -72,6 +76,30 @@ def fill(account, domain, count, name, mailbox="null", targets="'{}'"):
 
 def long_domain(word):
     return ".".join(["x" * 63] * 3 + [word.ljust(61, "x")])
+
+
+@contextmanager
+def small_changes(word):
+    """Meanwhile, two other customers each add ten forwards a second, and all of those are made."""
+    stop = threading.Event()
+
+    def keep_changing(domain, token):
+        for n in itertools.count():
+            change = forward(f"{n}@{domain}", ["pat@far.test"])
+            status, reply = call(token, "/changes", {"change": change})
+            assert status == 200, reply
+            if stop.wait(0.1):
+                return
+
+    domains = [f"{word}{n}.test" for n in range(2)]
+    with ThreadPoolExecutor(len(domains)) as pool:
+        workers = [pool.submit(keep_changing, domain, add_customer(domain)[1]) for domain in domains]
+        try:
+            yield
+        finally:
+            stop.set()
+        for worker in workers:
+            worker.result()
 
 
 def wait_until_up():
