@@ -1,12 +1,13 @@
 // The changes that an owner can ask for, and what each does to a directory. Nothing here looks for
 // loops or asks for approval, since plans.stet does that for all of them.
 import json { Json }
+import ./batches { Batch }
 import ./departures { Departures }
 import ./directory { Directory, Entry, Route }
 import ./meaning
-import ./mergers { Merger, Unanswered }
+import ./mergers { Merger }
 import ./names { Address, Domain }
-import ./refusals { Refusal, refuse }
+import ./refusals { refuse }
 
 pub type Change =
   | add_domain(OneDomain)
@@ -34,26 +35,6 @@ pub data OneDomain { domain: Domain }
 pub data OneAddress { address: Address }
 pub data Forward { address: Address, to: List<Address> }
 pub data Deletion { address: Address, forward_to: List<Address>? = none }
-pub data Batch { changes: Steps }
-
-const max_steps = 1000
-const max_mergers = 10
-
-pub type Steps = List<Step>
-  where 1 <= it.size <= max_steps and it.count(step => step is :merge(_)) <= max_mergers,
-    "must have 1 to 1,000 changes, at most 10 of them mergers"
-
-pub fn Change.steps(self) -> List<Step> {
-  match self {
-    :add_domain(new) => [:add_domain(new)]
-    :add_mailbox(new) => [:add_mailbox(new)]
-    :set_forward(forward) => [:set_forward(forward)]
-    :remove_forward(forward) => [:remove_forward(forward)]
-    :delete_mailbox(deletion) => [:delete_mailbox(deletion)]
-    :merge(merger) => [:merge(merger)]
-    :batch(batch) => batch.changes
-  }
-}
 
 pub fn Change.has_merger(self) -> Bool {
   self is :merge(_) or (self is :batch(batch) and batch.changes.any(step => step is :merge(_)))
@@ -79,23 +60,24 @@ pub fn Change.applied_to(self, before: Directory) -> Directory {
     meaning.is_reserved(result, deletion.address)
   }
 
-  var known = copy before, departures = Departures()
-  for at, step in @steps() {
-    step.apply(edit known, edit departures) catch e {
-      index: Size? = if self is :batch(_) { at } else { none }
-      match e {
-        Refusal(refusal) => fail Refusal { ..refusal, index }
-        Unanswered(unanswered) => fail Unanswered { ..unanswered, index }
-      }
-    }
+  step: Step = match self {
+    :add_domain(new) => :add_domain(new)
+    :add_mailbox(new) => :add_mailbox(new)
+    :set_forward(forward) => :set_forward(forward)
+    :remove_forward(forward) => :remove_forward(forward)
+    :delete_mailbox(deletion) => :delete_mailbox(deletion)
+    :merge(merger) => :merge(merger)
+    :batch(batch) => return batch.applied_to(before)
   }
 
+  var known = copy before, departures = Departures()
+  step.apply(edit known, edit departures)
   departures.drop_from_lists(edit known)
   known
 }
 
 // The lists in `known` may still name the mailboxes in `departures`. Only a merger reads them.
-fn Step.apply(self, edit known: Directory, edit departures: Departures) {
+pub fn Step.apply(self, edit known: Directory, edit departures: Departures) {
   match self {
     :add_domain(new) => add_domain(edit known, new.domain)
     :add_mailbox(new) => add_mailbox(edit known, new.address)

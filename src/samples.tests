@@ -1,4 +1,6 @@
 // Short ways to write a directory in a test. `ann@old` stands for ann@old.test.
+import json
+import ./batches { Batch }
 import ./changes { Change }
 import ./directory { Directory, Entry, Route }
 import ./mergers { Answer, Keep }
@@ -56,7 +58,9 @@ pub fn delete_mailbox(address: Str, forward_to: [Str] = []) -> Change {
 }
 
 pub fn batch(parts: [Change]) -> Change {
-  :batch(changes.Batch { changes: parts.flat_map(part => part.steps()) })
+  steps = json.try_decode<List<changes.Step>>(json.encode(copy parts))
+    else panic("a batch holds no batch")
+  :batch(Batch { changes: steps })
 }
 
 pub fn answer(name: Str, keep: Keep, source: Str? = none, target: Str? = none) -> Answer {

@@ -1,0 +1,31 @@
+// Several changes that are made as one. Each applies to what the earlier ones leave, and plans.stet
+// then judges only the outcome.
+import ./changes { Step }
+import ./departures { Departures }
+import ./directory { Directory }
+import ./mergers { Unanswered }
+import ./refusals { Refusal }
+
+const max_steps = 1000
+const max_mergers = 10
+
+pub type Steps = List<Step>
+  where 1 <= it.size <= max_steps and it.count(step => step is :merge(_)) <= max_mergers,
+    "must have 1 to 1,000 changes, at most 10 of them mergers"
+
+pub data Batch { changes: Steps }
+
+pub fn Batch.applied_to(self, before: Directory) -> Directory {
+  var known = copy before, departures = Departures()
+  for index, step in @changes {
+    step.apply(edit known, edit departures) catch e {
+      match e {
+        Refusal(refusal) => fail Refusal { ..refusal, index }
+        Unanswered(unanswered) => fail Unanswered { ..unanswered, index }
+      }
+    }
+  }
+
+  departures.drop_from_lists(edit known)
+  known
+}
