@@ -3,8 +3,10 @@
 import ./changes { Step }
 import ./departures { Departures }
 import ./directory { Directory }
+import ./meaning { keeps_mergers }
 import ./mergers { Unanswered }
 import ./refusals { Refusal }
+import ./step_meaning { joins_domains, places_domains, places_mailboxes }
 
 const max_steps = 1000
 const max_mergers = 10
@@ -16,8 +18,18 @@ pub type Steps = List<Step>
 pub data Batch { changes: Steps }
 
 pub fn Batch.applied_to(self, before: Directory) -> Directory {
+  claim if succeeds { places_mailboxes(@changes, before, result) }
+  claim if succeeds { places_domains(@changes, before, result) }
+  claim if succeeds {
+    joins_domains(@changes, result) and keeps_mergers(before, result)
+  }
+
   var known = copy before, departures = Departures()
   for index, step in @changes {
+    invariant places_domains(@changes[..index], before, known)
+    invariant places_mailboxes(@changes[..index], before, known)
+    invariant joins_domains(@changes[..index], known) and keeps_mergers(before, known)
+
     step.apply(edit known, edit departures) catch e {
       match e {
         Refusal(refusal) => fail Refusal { ..refusal, index }

@@ -8,6 +8,9 @@ import ./meaning
 import ./mergers { Merger }
 import ./names { Address, Domain }
 import ./refusals { refuse }
+import ./step_meaning {
+  joins_domains, moves_domains, moves_mailboxes, places_domains, places_mailboxes,
+}
 
 pub type Change =
   | add_domain(OneDomain)
@@ -45,6 +48,7 @@ pub spec fn spares_mailboxes(change: Change, before: Directory, after: Directory
   match change {
     :merge(_) => meaning.keeps_mailboxes(before, after)
     :delete_mailbox(deletion) => meaning.leaves_mailboxes(before, after, deletion.address)
+    :batch(batch) => places_mailboxes(batch.changes, before, after)
     else => meaning.leaves_mailboxes(before, after, none)
   }
 }
@@ -58,6 +62,10 @@ pub fn Change.applied_to(self, before: Directory) -> Directory {
 
   claim if succeeds and self is :delete_mailbox(deletion) {
     meaning.is_reserved(result, deletion.address)
+  }
+
+  claim if succeeds and self is :batch(batch) {
+    places_domains(batch.changes, before, result) and joins_domains(batch.changes, result)
   }
 
   step: Step = match self {
@@ -78,6 +86,17 @@ pub fn Change.applied_to(self, before: Directory) -> Directory {
 
 // The lists in `known` may still name the mailboxes in `departures`. Only a merger reads them.
 pub fn Step.apply(self, edit known: Directory, edit departures: Departures) {
+  claim if succeeds { moves_mailboxes(self, old known, known) }
+  claim if succeeds { moves_domains(self, old known, known) }
+  claim if succeeds { meaning.keeps_mergers(old known, known) }
+  claim if succeeds and self is :merge(merger) {
+    meaning.unites(old known, known, merger.source, merger.target)
+  }
+
+  claim if succeeds and self is :delete_mailbox(deletion) {
+    meaning.is_reserved(known, deletion.address)
+  }
+
   match self {
     :add_domain(new) => add_domain(edit known, new.domain)
     :add_mailbox(new) => add_mailbox(edit known, new.address)

@@ -4,6 +4,7 @@
 // That means reading every list, so it's done once for any number of deletions. Each list ends as
 // it would have if it had been done after each of them.
 import ./directory { Directory }
+import ./meaning { is_reserved, mailbox_at }
 import ./names { Address }
 
 // The deletions that the lists haven't caught up with. Each has a turn, counted from 0.
@@ -34,10 +35,24 @@ pub fn Departures.drop_from_lists(self, edit known: Directory) {
     entry.route is :forward(_) or known.entries.get(key) == entry
   }
 
+  claim every address: Address {
+    is_reserved(known, address) == is_reserved(old known, address)
+  }
+
+  claim every address: Address { mailbox_at(known, address) == mailbox_at(old known, address) }
+
   if @turns.is_empty() { return }
   for key in known.entries.keys() {
     invariant every other, entry in old known.entries {
       entry.route is :forward(_) or known.entries.get(other) == entry
+    }
+
+    invariant every address: Address {
+      is_reserved(known, address) == is_reserved(old known, address)
+    }
+
+    invariant every address: Address {
+      mailbox_at(known, address) == mailbox_at(old known, address)
     }
 
     // A list keeps the targets that last longest, even if they're deleted too. Removing it would

@@ -120,7 +120,17 @@ pub fn Directory.mailboxes_in_reach(self) -> Set<MailboxNumber> {
   claim every number: MailboxNumber { result.has(number) == meaning.has_mailbox(self, number) }
 
   var found = Set<MailboxNumber>()
-  for address in @addresses() {
+  addresses = @addresses()
+  for address in addresses {
+    invariant every number in found { meaning.has_mailbox(self, number) }
+    invariant every done in addresses {
+      if not _rest.has(done) and meaning.mailbox_at(self, done) is some(number) {
+        found.has(number)
+      }
+    }
+
+    prove (@entry_of(address)?.route is some(:mailbox(_)))
+      == (meaning.mailbox_at(self, address) is not none)
     if @entry_of(address)?.route is some(:mailbox(number)) { found.add(number) }
   }
 

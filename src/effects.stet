@@ -39,9 +39,7 @@ spec fn describes(
 // and losses listed, and nothing is listed that isn't so.
 pub spec fn are_exact(effects: Effects, before: Directory, after: Directory) -> Bool {
   every address: Address {
-    (if after.homes.has(address.domain) {
-      describes(effects, listed_as(before, after, address), before, after, address)
-    })
+    describes(effects, listed_as(before, after, address), before, after, address)
       and if effects.get(address) is some(effect) {
         describes(effects, address, before, after, address)
           and not (effect.gains.is_empty() and effect.loses.is_empty())

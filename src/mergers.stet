@@ -7,6 +7,7 @@ import ./directory { Directory, Entry, Route }
 import ./meaning { behave_as_one, has_mailbox, keeps_mailboxes, keeps_mergers, mailbox_at, unites }
 import ./names { Address, Domain, Name }
 import ./refusals { refuse }
+import ./step_meaning { moves_domains, moves_mailboxes }
 
 pub data Merger is Json { source: Domain, target: Domain, answers: List<Answer> = [] }
 
@@ -25,9 +26,22 @@ pub data Unanswered { clashes: List<Clash>, index: Size? = none }
 type Renames = Map<Address, Name>
 type Entries = Map<Address, Entry>
 
+// Returns the new name that `answers` give the entry at `key`, if they give it one.
+pub spec fn name_given(merger: Merger, answers: [Answer], key: Address) -> Name? {
+  last = answers.last() else return none
+  if last.name == key.name {
+    if key.domain == merger.source and last.rename_source is some(name) { return name }
+    if key.domain == merger.target and last.rename_target is some(name) { return name }
+  }
+
+  name_given(merger, answers[..answers.size - 1], key)
+}
+
 pub fn Merger.applied_to(self, before: Directory) -> Directory {
   claim if succeeds { behave_as_one(result, @source, @target) }
   claim if succeeds { keeps_mailboxes(before, result) }
+  claim if succeeds { moves_mailboxes(:merge(self), before, result) }
+  claim if succeeds { moves_domains(:merge(self), before, result) }
   claim if succeeds {
     unites(before, result, @source, @target) and keeps_mergers(before, result)
   }
@@ -44,7 +58,11 @@ pub fn Merger.applied_to(self, before: Directory) -> Directory {
 
   // A mailbox is found at its new name if it was given one, and otherwise where it was.
   prove every address: Address {
-    if mailbox_at(before, address) is some(number) { has_mailbox(after, number) }
+    if mailbox_at(before, address) is some(number) {
+      name = renames.get(Address { name: address.name, domain: before.homes[address.domain] })
+        else address.name
+      mailbox_at(after, Address { name, domain: address.domain }) == number
+    }
   } by {
     spec key = Address { name: address.name, domain: before.homes[address.domain] }
     if renames.get(key) is some(name) {
@@ -210,6 +228,11 @@ fn check_side(key: Address, route: Route, keep: Keep, side: Keep, rename: Name?)
 
 // A new name has to be one that neither domain has, even for a deleted mailbox.
 fn Merger.checked_renames(self, known: Directory) -> Renames {
+  proved require @source != @target
+  claim if succeeds {
+    every key: Address { result.get(key) == name_given(self, @answers, key) }
+  }
+
   claim if succeeds {
     are_distinct(result) and every answer in @answers { has_renames_of(self, result, answer) }
   }
@@ -221,6 +244,7 @@ fn Merger.checked_renames(self, known: Directory) -> Renames {
   var renames = Renames()
   for at, answer in @answers {
     invariant every done in @answers[..at] { has_renames_of(self, renames, done) }
+    invariant every key: Address { renames.get(key) == name_given(self, @answers[..at], key) }
 
     if answer.rename_source is some(name) { renames[@in_source(answer.name)] = name }
     if answer.rename_target is some(name) { renames[@in_target(answer.name)] = name }

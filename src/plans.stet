@@ -1,7 +1,7 @@
 // Every change becomes a Plan, which is where the rules are kept. Only an Approved one can be
 // saved.
 import ./catch_alls
-import ./changes { Change }
+import ./changes { Change, Step }
 import ./deliveries { Deliveries }
 import ./directory { Directory, Recipient }
 import ./effects { Effects, are_exact, listed_as }
@@ -11,6 +11,7 @@ import ./meaning {
 }
 import ./refusals { refuse }
 import ./reports { Report }
+import ./step_meaning { joins_domains, marks_deletions, places_domains }
 
 // A customer's quotas. An address counts once for each domain that shares it.
 const max_domains = 100
@@ -31,6 +32,12 @@ pub type Plan {
   claim adds_no_fall(@before, @after)
   claim if @change is :delete_mailbox(deletion) { is_reserved(@after, deletion.address) }
   claim if @change is :merge(merger) { unites(@before, @after, merger.source, merger.target) }
+  claim if @change is :batch(batch) {
+    places_domains(batch.changes, @before, @after)
+      and joins_domains(batch.changes, @after)
+      and marks_deletions(batch.changes, @after)
+  }
+
   claim changes.spares_mailboxes(@change, @before, @after)
   claim keeps_mergers(@before, @after) and merged_domains_are_one(@after)
   claim are_exact(@effects, @before, @after)
@@ -42,6 +49,10 @@ pub type Plan {
 
   claim @approval is not none or keeps_recipients(@before, @after)
   claim if @change is :merge(_) { @approval is not none }
+  claim if @change is :batch(batch) and any step in batch.changes { step is :merge(_) } {
+    @approval is not none
+  }
+
   claim if @approval is some(given) and @report.approval_code(@change) returns code {
     given == code
   }
@@ -53,6 +64,10 @@ pub fn Plan.of(take before: Directory, change: Change) -> Plan {
   after = change.applied_to(before)
   check_quotas(after)
   if not are_reservations_kept(before, after) { panic("a mailbox's address lost its entry") }
+  if change is :batch(batch) and not are_deletions_marked(batch.changes, after) {
+    panic("a deleted mailbox's address lost its entry")
+  }
+
   if not are_mailboxes_kept(before, after, change) { panic("a mailbox was lost") }
 
   (was, now) = (Deliveries.of(before), Deliveries.of(after))
@@ -96,9 +111,17 @@ fn are_reservations_kept(before: Directory, after: Directory) -> Bool {
   before.addresses().all(address => not before.is_reserved(address) or after.is_reserved(address))
 }
 
+// A mailbox that a batch adds and deletes had no address to keep before it.
+fn are_deletions_marked(steps: [Step], after: Directory) -> Bool {
+  claim if result { marks_deletions(steps, after) }
+
+  steps.all(step => step is not :delete_mailbox(deletion) or after.is_reserved(deletion.address))
+}
+
 // A deletion may take only the mailbox that it names, and no other change may take any.
 fn are_mailboxes_kept(before: Directory, after: Directory, change: Change) -> Bool {
-  // A batch's deletion may name a mailbox by an address that it only gets on the way.
+  // A batch's deletion may name a mailbox by an address that it only gets on the way, so a
+  // batch relies on its proof.
   if change is :batch(_) { return true }
 
   named = if change is :delete_mailbox(deletion) { before.key_of(deletion.address) } else { none }
@@ -108,6 +131,7 @@ fn are_mailboxes_kept(before: Directory, after: Directory, change: Change) -> Bo
 
 proof fn unlisted_are_unchanged(found: Effects, before: Directory, after: Directory) {
   require are_exact(found, before, after)
+  require every domain, _ in before.homes { after.homes.has(domain) }
   require every address, _ in found { not exists(before, address) }
   claim keeps_recipients(before, after)
 }

@@ -178,3 +178,9 @@ test "a forward into a domain that a batch adds loses its outside recipient, so 
     (at("pat@shop"), effects.Effect { gains, loses: Set() }),
   ])
 }
+
+test "the check of a batch's deletions refuses an address that isn't marked" {
+  :batch(batch) = samples.batch([samples.delete_mailbox("cy@old")]) else panic("not a batch")
+  expect are_deletions_marked(batch.changes, office(["cy@old gone"]))
+  expect not are_deletions_marked(batch.changes, each(office(), office(["cy@old > ann@old"])))
+}

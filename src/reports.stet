@@ -44,7 +44,7 @@ pub data Report is Json {
 // isn't so, and each mailbox is shown at the address that it has.
 pub spec fn shows_effects(shown: [ShownEffect], before: Directory, after: Directory) -> Bool {
   (every address: Address, recipient: Recipient {
-    if after.homes.has(address.domain) {
+    if before.homes.has(address.domain) or after.homes.has(address.domain) {
       listed = listed_as(before, after, address)
       (any effect in shown { effect.address == listed and lists(effect.gains, recipient) })
           == is_gained(before, after, address, recipient)
@@ -163,6 +163,13 @@ fn show_deleted(before: Directory, after: Directory) -> List<ShownMailbox> {
   kept = after.mailboxes_in_reach()
   var shown = List<ShownMailbox>()
   for address, entry in before.entries {
+    invariant every one: ShownMailbox {
+      shown.has(one)
+        == (not _rest.has(one.address)
+          and before.entries.get(one.address)?.route == :mailbox(one.mailbox)
+          and not kept.has(one.mailbox))
+    }
+
     if entry.route is :mailbox(mailbox) and not kept.has(mailbox) {
       shown.push(ShownMailbox { address, mailbox })
     }
