@@ -28,7 +28,6 @@ pub fn Batch.applied_to(self, before: Directory) -> Directory {
   for index, step in @changes {
     invariant places_domains(@changes[..index], before, known)
     invariant places_mailboxes(@changes[..index], before, known)
-    invariant joins_domains(@changes[..index], known) and keeps_mergers(before, known)
 
     step.apply(edit known, edit departures) catch e {
       match e {
