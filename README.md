@@ -39,6 +39,41 @@ call $ann /changes '{"change": '"$change"', "approval": "'$(echo "$shown" | fiel
 call $ADMIN_TOKEN /support/traces/info@old.test
 ```
 
+## A merger and a deletion, as one batch
+Pat has a mailbox in each domain, and wants to keep just one. On an empty database, with `call` and `field` from above:
+
+```sh
+id=$(call $ADMIN_TOKEN /accounts '{"name": "Pat", "role": "customer"}' | field id)
+pat=$(call $ADMIN_TOKEN /accounts/$id/token '{}' | field token)
+for d in old.test new.test; do call $ADMIN_TOKEN /grants '{"domain": "'$d'", "account_id": '$id'}'; done
+
+# Setting up is one batch. It changes nobody's mail, so it needs no approval.
+call $pat /changes '{"change": {"type": "batch", "changes": [
+  {"type": "add_domain", "domain": "old.test"},
+  {"type": "add_domain", "domain": "new.test"},
+  {"type": "add_mailbox", "address": "pat@old.test"},
+  {"type": "add_mailbox", "address": "pat@new.test"},
+  {"type": "set_forward", "address": "team@old.test", "to": ["pat@old.test"]}]}}'
+
+# The deletion uses the name that the merger gives.
+job='{"type": "batch", "changes": [
+  {"type": "merge", "source": "old.test", "target": "new.test",
+   "answers": [{"name": "pat", "keep": "target", "rename_source": "pat-old"}]},
+  {"type": "delete_mailbox", "address": "pat-old@new.test", "forward_to": ["pat@new.test"]}]}'
+shown=$(call $pat /previews '{"change": '"$job"'}'); echo "$shown"
+
+# One approval makes both, and team@old.test then goes to pat@new.test alone.
+call $pat /changes '{"change": '"$job"', "approval": "'$(echo "$shown" | field approval)'"}'
+call $pat /traces/team@old.test
+```
+
+The preview has these effects, and its `deleted_mailboxes` is `[{"address": "pat@old.test", "mailbox": 1}]`.
+
+| Address | Gains | Loses |
+|-|-|-|
+| pat@old.test, team@old.test | pat@new.test (mailbox 2) | pat@old.test (mailbox 1) |
+| pat-old@new.test, pat-old@old.test, team@new.test | pat@new.test (mailbox 2) | |
+
 ## Routes
 Each takes a bearer token. An account's role is `customer`, `support` or `admin`.
 
@@ -67,6 +102,7 @@ An alias is a forward with one target, and a list has several. A catch-all is th
 | `remove_forward` | `address` |
 | `delete_mailbox` | `address`, and optionally a list `forward_to`. Without that, its mail bounces |
 | `merge` | `source`, `target` and `answers`. The source's entries move to the target, and every name then works in both |
+| `batch` | `changes`, a list of 1 to 1,000 of the other six types, with at most 10 mergers |
 
 A merger needs an answer for each name that both domains have, including `*`. An answer has the `name`, and says who is to `keep` it: `source`, `target`, or `both`, which makes it a list. A side that doesn't keep the name to itself can move to a free one, by `rename_source` or `rename_target`. A mailbox has to, since a merger never deletes one.
 
@@ -75,8 +111,15 @@ A preview has `effects`, which are each address's `gains` and `loses`, and the `
 
 A merger, and any change that alters an existing address's recipients, also has an `approval` code. Sent without it, the change gets 409 `needs_approval`. The code stops fitting if the effects or the records would now be different, and the change then gets 409 `stale_approval`. Both replies have the current preview. Other refusals have an `error` and a `code`, such as `clashes`, `forwarding_loop` or `falls_into_catch_all`, and src/refusals.stet lists the rest.
 
+### Batches
+A batch is made whole or not at all. Its changes apply in order, each to what the earlier ones leave. The first that doesn't fit refuses the batch, with its usual refusal and its `index`, counted from 0. Loops, `falls_into_catch_all` and the quotas are judged only on the outcome, and those refusals have no `index`.
+
+Its `effects` and `records` compare now with the outcome. An address in a domain that it adds counts as having bounced until now. Its report also has `deleted_mailboxes`, which has the present `address` and the `mailbox` number of each one that would go. It needs one approval if it has a merger, or if an existing address would end with different recipients, and otherwise none.
+
 ### Quotas
 A customer has up to 100 domains, 20,000 addresses and 100,000 deliveries. A delivery is one final recipient of one target of a forward. Addresses and deliveries count once under each merged domain. A change has at most 250,000 gains and losses, and a body of 4 MiB. At those sizes a change takes up to about three seconds, for which it holds one of the server's cores. If it keeps conflicting with other customers' changes, they wait while it's made.
+
+A full batch has the same quotas, and also takes up to about three seconds. If it keeps conflicting, it's tried three times. That came to 9.6 s for the largest, whose addresses were all as long as they can be, and to 12 s when it followed straight on another like it.
 
 Each copy of the server runs two of an account's requests at a time. The rest wait their turn, and get 429 `busy` after 15 s.
 
@@ -89,26 +132,27 @@ Each copy of the server runs two of an account's requests at a time. The rest wa
 - The service takes an admin's word for who has a domain, and doesn't look at DNS.
 
 ## What's proved
-These hold for every directory and every change that's accepted, and are about the definitions in src/meaning.stet. The numbers are those of the rules in NOTES.md.
-- **Approval (1).** A change is let through with no approval only if it isn't a merger, and every existing address in the owner's domains keeps its recipients. Another customer's address that forwards there isn't covered. Otherwise the request has to carry the code of that change and its report. That the code differs when either does is only tested.
-- **What's shown (2).** A report has exactly the final recipients that each address in the owner's domains would gain and lose, even an address that nobody has used. It has exactly the records that would differ, as they are and as they'd be. A preview, a request for approval and the reply to a change each send that report. Writing it as JSON, and the order of its lists, are only tested.
+These hold for every directory and every change that's accepted, and are about the definitions in src/meaning.stet and src/step_meaning.stet. A batch counts as one change, from before it to after it (9). The numbers are those of the rules in NOTES.md.
+- **Approval (1).** A change is let through with no approval only if it has no merger, and every existing address in the owner's domains keeps its recipients. Another customer's address that forwards there isn't covered. Otherwise the request has to carry the code of that change and its report. That the code differs when either does is only tested.
+- **What's shown (2).** A report has exactly the final recipients that each address in the owner's domains would gain and lose, even an address that nobody has used, or one in a domain that's being added. It has exactly the records that would differ, as they are and as they'd be. A batch's report also has exactly the mailboxes that no address would deliver to any more. A preview, a request for approval and the reply to a change each send that report. Writing it as JSON, and the order of its lists, are only tested.
 - **Saving.** Only `POST /changes` saves a change, and its handler answers 200 just when it has. A 5xx from a lost commit may still have been saved, and a repeat under an `idempotency-key` gets 409 `already_done`. It saves the one that was sent, in the transaction that loaded the owner's addresses and looked for loops through other customers. Nothing else writes, apart from the admin's routes and the library. What those statements do to the rows is only tested.
 - **Letter case (4).** No name or domain has a capital letter once it's read.
-- **Deleted mailboxes (5).** A deletion marks its address. No change lets one of the owner's catch-alls take mail for a marked address, however many of their own forwards lie between, unless one already took that address's. Mail that leaves their domains isn't followed, even if it comes back. That the mark stays is checked on every change.
-- **Mergers (6).** A merger joins its two domains, with all that were merged into either, and no others. Each name has the same final recipients in all of them, and no later change parts them.
-- **Mailboxes (6).** After a merger, each mailbox still has an address that delivers to it. After any other change each has all of its addresses, except the one that a deletion names.
+- **Deleted mailboxes (5).** A deletion that's sent alone marks its address. No change lets one of the owner's catch-alls take mail for a marked address, however many of their own forwards lie between, unless one already took that address's. Mail that leaves their domains isn't followed, even if it comes back. That the mark stays is checked on every change.
+- **Mergers (6).** A merger joins its two domains, with all that were merged into either, and no others. Each name has the same final recipients in all of them, and no later change parts them. After a batch, each domain is where its mergers send it, in their order.
+- **Mailboxes (6).** After a merger, each mailbox still has an address that delivers to it. After any other single change each has all of its addresses, except the one that a deletion names. After a batch, each that no deletion names is at its address, or at the one that the mergers gave it (9). That the named ones do go is only tested.
 
 ## What's checked on every change
 - There's no loop among the owner's addresses (3). It's proved that this check misses none. The same check covers other customers' addresses, but fetching those and joining them to the owner's is only tested.
-- Each address that has been a mailbox's keeps an entry, with its mark (5). It's proved that this check misses none. The database refuses to drop the mark too, and refuses a mailbox without one.
+- Each address that has been a mailbox's keeps an entry, with its mark (5). So does each that a batch's deletions name. It's proved that these checks miss none. The database refuses to drop the mark too, and refuses a mailbox without one.
 - The database refuses an address that isn't in lower case, or that's there twice (4).
 
 ## What's only tested
 - **What each change does to the records, and that a valid one is accepted.** Random changes, valid or not, are compared with a plain model that shares no logic with them (src/plain_changes.tests). That's done in memory, and through the server with three customers, whose rows are read back after each change.
+- **That a batch leaves what its changes would, one by one (8).** Random batches are compared with that model in the same ways, along with each refusal's `index`, and that no approval is asked for needlessly.
 - **Following mail through other customers (3).** That query is a second copy of how an address is routed. src/hosted.tests compares it, and the refusal of loops, with the model on four customers' random rows.
-- **Races and failures.** Approved mergers and deletions race changes that would alter their effects, and forwards race to close a loop. That's in simulations, which try only some orders, and on two real servers in test/races.py. Crashes and lost replies are injected into a merger.
+- **Races and failures.** Approved mergers, deletions and batches race changes that would alter their effects, and forwards race to close a loop. That's in simulations, which try only some orders, and on two real servers in test/races.py. Crashes and lost replies are injected into a merger and a batch, and lists and traces are read while a batch is saved (8).
 - **Who may see and change what (7).** Each route but the admin's is tried as another customer, and scenes cover the admin's and each kind of change. Other tests check that a customer's replies don't depend on another's addresses. The exception is that a refusal for a loop tells them that their own mail would come back.
-- Reading addresses, traces and the quotas. test/largest.py runs the built server at its quotas, and test/planner.py does so among many small accounts. test/crowding.py and test/turns.py have customers compete for it.
+- Reading addresses, traces and the quotas. test/largest.py runs the built server at its quotas, and test/planner.py does so among many small accounts. test/batches.py times full batches. test/crowding.py and test/turns.py have customers compete for it.
 
 ## Where things are
-In src/, changes.stet and mergers.stet edit a directory.stet. plans.stet keeps the rules, using loops.stet, catch_alls.stet, deliveries.stet and effects.stet, and reports.stet makes what the owner is shown. storage.stet and hosted.stet have their SQL, access.stet says who reaches which rows, turns.stet shares the server between accounts, and routes.stet, lookups.stet and accounts.stet have the routes.
+In src/, changes.stet, batches.stet, mergers.stet and departures.stet edit a directory.stet. plans.stet keeps the rules, using loops.stet, catch_alls.stet, deliveries.stet and effects.stet, and reports.stet makes what the owner is shown. storage.stet and hosted.stet have their SQL, access.stet says who reaches which rows, turns.stet shares the server between accounts, and routes.stet, lookups.stet and accounts.stet have the routes.
