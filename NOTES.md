@@ -1,7 +1,7 @@
 # Notes
 
 ## Open questions
-- **Which "order of address" is meant?** It's been by name and then by domain, so pat@old comes before pat-old@new. The batch ticket's first case names its records the other way round, but asks for the usual order, so that's kept, for `deleted_mailboxes` too.
+- **When does an entry "serve", for a clash that needs no answer?** It's taken to mean that after the merger no mailbox is lost, there's no loop or fall into a catch-all, and the name's mail still goes to the same people. So the source's entry is kept if the target's forwards to a name that an answer sends elsewhere, and the source's doesn't.
 
 ## Rules that must always hold
 1. None of my addresses gains or loses a final recipient unless I approved exactly that change.
@@ -13,6 +13,8 @@
 7. No other customer can see or change my addresses, and support can only look.
 8. A batch is made whole or not at all, even in a race or a crash, and no reply ever shows part of one. One that's made leaves exactly what its changes would, if they could be made one by one.
 9. Every rule that holds for one change holds from before a batch to after it. The only mailboxes that I lose are those that its deletions name, and its preview lists exactly those of mine that go.
+10. A name whose final recipients differ between two domains is never settled without my answer.
+11. A merger that answers every clash does just what its answers say, whether or not they were needed.
 
 ## Other rules
 - Each customer approves only what happens in their own domains. To them, an address anywhere else is a final recipient, even if it's hosted here. Loops are still refused across customers, and support's trace follows the mail all the way.
@@ -21,6 +23,8 @@
 - Nothing limits how much of other customers' forwarding an address leads through, since one customer's change would then be refused for what another has done.
 - An admin can issue a customer's token, and so act as them.
 - An admin's grant decides that a domain is a customer's.
+- Addresses are in order of name and then of domain, so pat@old comes before pat-old@new.
+- A batch's 10 seconds are for one that meets no conflict.
 - Every address is lowered, including one outside the service, and is shown that way.
 - Names and domains are ASCII, so an international domain is written in its `xn--` form. A name can't be quoted, and `+` in it means nothing special.
 - A new forward's targets in the owner's own domains must each be a mailbox or a forward. Removing a forward doesn't touch the forwards that name it.
@@ -29,6 +33,8 @@
 - A deleted mailbox's address can be used again, with approval. It counts toward the quota for good.
 - A merger can't be undone, and a domain can't be removed once it's added. A merged domain can't be merged again, but it follows its target into a later merger.
 - A deleted mailbox clashes with a mailbox or a forward of the same name, but not with another deleted one.
+- A clash needs no answer if the name has the same final recipients in both domains just before the merger. Another customer's address is a final recipient here too. Partway through a batch, a name that leads into a loop has the recipients that its mail can reach, which may be none.
+- Such a name keeps the target's entry, unless only the source's serves. If neither keeps its recipients, it keeps the target's too, unless that loops or falls. If several of the target's entries serve alone but not together, enough of those names keep the source's, and the same records always give the same choice. In a batch, the choice doesn't look at later changes.
 - A forward follows an entry that a merger renames. If the entry is dropped, the forward keeps the name.
 - A catch-all that only one of two merged domains had serves both.
 - A refusal for a loop names only the owner's own addresses in it.
