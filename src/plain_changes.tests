@@ -1,7 +1,7 @@
 // What each change should do to the records, and when it should be refused, as README.md and
 // NOTES.md tell it. This is slow and obvious, and calls nothing that it judges.
 import ./changes { Change }
-import ./directory { Directory, Entry, Route }
+import ./directory { Directory, Entry, Recipient, Route }
 import ./mergers { Answer, Keep, Merger }
 import ./names { Address, Domain, Name }
 import ./samples { name_of }
@@ -68,6 +68,32 @@ fn at_home(known: Directory, address: Address) -> Address {
 
 pub fn own_route(known: Directory, address: Address) -> Route? {
   known.entries.get(Address { ..address, domain: try known.homes.get(address.domain) })?.route
+}
+
+fn next_stops(known: Directory, address: Address) -> List<Address> {
+  route = own_route(known, address) else own_route(known, Address { ..address, name: name_of("*") })
+  if route is some(:forward(targets)) { targets } else { [] }
+}
+
+// Returns each address that mail for `address` is forwarded to on its way, even around a loop.
+fn all_stops(known: Directory, address: Address) -> List<Address> {
+  var stops = next_stops(known, address), done = 0
+  while done < stops.size {
+    for stop in next_stops(known, stops[done]) { stops.push_unique(stop) }
+    done += 1
+  }
+
+  stops
+}
+
+pub fn final_recipients(known: Directory, address: Address) -> Set<Recipient> {
+  var ends = Set<Recipient>()
+  for stop in [address] + all_stops(known, address) {
+    if not known.homes.has(stop.domain) { ends.add(:outside(stop)) }
+    if own_route(known, stop) is some(:mailbox(number)) { ends.add(:mailbox(number)) }
+  }
+
+  ends
 }
 
 fn takes_mail(route: Route?) -> Bool { route is some(:mailbox(_) | :forward(_)) }

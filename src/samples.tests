@@ -1,5 +1,6 @@
 // Short ways to write a directory in a test. `ann@old` stands for ann@old.test.
 import json
+import random { Rng }
 import ./batches { Batch }
 import ./changes { Change }
 import ./directory { Directory, Entry, Route }
@@ -32,6 +33,39 @@ pub fn directory_of(lines: [Str]) -> Directory {
         made.mailboxes_made += 1
       }
       else => panic("not a line of a directory")
+    }
+  }
+
+  made
+}
+
+// Returns any records for old and new, as a batch might leave them on its way. They have so few
+// recipients that many names share theirs, and some have loops.
+pub fn any_directory(edit rng: Rng) -> Directory {
+  (names, domains) = (["a", "b", "c", "d", "e", "*"], ["old", "new"])
+  var made = directory_of(domains)
+  for short in domains {
+    for name in names {
+      targets = List.filled_by(1 + rng.below(3) / 2, _ => match rng.below(20) {
+        0 => at("y@far")
+        1..=8 => at("x@far")
+        else => at("{names[rng.below(5)]}@{domains[rng.below(2)]}")
+      })
+
+      key = at("{name}@{short}")
+      can_be_reserved = name != "*"
+      match rng.below(20) {
+        0..=3 => {}
+        4 if can_be_reserved => made.entries[key] = Entry { route: :deleted, is_reserved: true }
+        5 if can_be_reserved => {
+          made.mailboxes_made += 1
+          made.entries[key] = Entry { route: :mailbox(made.mailboxes_made), is_reserved: true }
+        }
+        else => {
+          is_reserved = can_be_reserved and rng.below(8) == 0
+          made.entries[key] = Entry { route: directory.forward_to(targets), is_reserved }
+        }
+      }
     }
   }
 
