@@ -1012,3 +1012,125 @@ test "a reply that's made during a batch shows all of it or none" {
     expect replies[1].all(reply => reply.body == before or reply.body == after)
   })
 }
+
+// ## Clashes that need no answer
+
+fn records_in(reply: Reply) -> List<Text> {
+  json.decode<List<reports.Rewrite>>(reply.json_at("records"))
+    .map(record => "{record.address}".replace(".test", ""))
+}
+
+fn clashes_in(reply: Reply) -> List<Text> {
+  List.filled_by(reply.int_at("clashes.size"), i => reply.text_at("clashes.{i}.name"))
+}
+
+test "a merger doesn't ask about a name that both domains forward to one mailbox" {
+  with_server(() => {
+    ann = add_customer("ann", ["old", "new"])
+    make(ann, [
+      add_mailbox("boss@old"),
+      set_forward("postmaster@old", ["boss@old"]),
+      set_forward("postmaster@new", ["boss@old"]),
+    ])
+    shown = preview(ann, merge("old", "new"))
+    expect shown.status() == 200 and effects_in(shown) == ["boss@new +boss@new#1"]
+    expect records_in(shown) == ["boss@new", "boss@old", "postmaster@new", "postmaster@old"]
+
+    expect send(ann, merge("old", "new"), shown.text_at("approval")).status() == 200
+    expect stored_entries().lines().has("postmaster@new.test forward boss@new.test")
+    expect ann.get("/traces/postmaster@old.test").json_at("recipients") == `["boss@new.test"]`
+  })
+}
+
+fn add_team() -> TestClient {
+  ann = add_customer("ann", ["old", "new"])
+  make(ann, [
+    add_mailbox("ann@new"),
+    add_mailbox("bob@new"),
+    set_forward("team@new", ["ann@new", "bob@new"]),
+    set_forward("all@new", ["team@new"]),
+    set_forward("all@old", ["bob@new", "ann@new"]),
+  ])
+  ann
+}
+
+test "a name that reaches the same people by two routes keeps the target's" {
+  with_server(() => {
+    ann = add_team()
+    asked = send(ann, merge("old", "new"))
+    expect refusal_in(asked) == (409, "needs_approval", none)
+
+    done = send(ann, merge("old", "new"), asked.text_at("approval"))
+    expect done.status() == 200 and records_in(done) == ["all@old"]
+    expect effects_in(done)
+      == ["ann@old +ann@new#1", "bob@old +bob@new#2", "team@old +ann@new#1 +bob@new#2"]
+    expect stored_entries().lines().filter(line => line.starts_with("all@"))
+      == ["all@new.test forward team@new.test"]
+  })
+}
+
+test "an answer that isn't needed is still followed" {
+  with_server(() => {
+    (ann, change) = (add_team(), merge("old", "new", [answer("all", :source)]))
+    expect send(ann, change, preview(ann, change).text_at("approval")).status() == 200
+    expect stored_entries().lines().has("all@new.test forward bob@new.test ann@new.test")
+  })
+}
+
+test "a merger asks only about the names whose recipients differ" {
+  with_server(() => {
+    ann = add_customer("ann", ["old", "new"])
+    make(ann, ["abuse@old", "abuse@new", "info@old"].map(from => set_forward(from, ["x@far"])))
+    make(ann, [
+      set_forward("info@new", ["x@far", "y@far"]),
+      add_mailbox("pat@old"),
+      add_mailbox("pat@new"),
+    ])
+    asked = send(ann, merge("old", "new"))
+    expect refusal_in(asked) == (409, "clashes", none) and clashes_in(asked) == ["info", "pat"]
+
+    answers = [answer("info", :both), answer("pat", :target, source: "pat-old")]
+    expect preview(ann, merge("old", "new", answers)).status() == 200
+  })
+}
+
+test "two catch-alls need no answer until they differ" {
+  with_server(() => {
+    ann = add_customer("ann", ["old", "new"])
+    make(ann, [set_forward("*@old", ["x@far"]), set_forward("*@new", ["x@far"])])
+    shown = send(ann, merge("old", "new"))
+    expect refusal_in(shown) == (409, "needs_approval", none)
+    expect effects_in(shown) == [] and records_in(shown) == ["*@old"]
+
+    make(ann, [set_forward("*@new", ["y@far"])])
+    asked = send(ann, merge("old", "new"), shown.text_at("approval"))
+    expect refusal_in(asked) == (409, "clashes", none) and clashes_in(asked) == ["*"]
+  })
+}
+
+test "a batch's earlier change can leave a clash with no need of an answer" {
+  with_server(() => {
+    ann = add_customer("ann", ["old", "new"])
+    make(ann, [set_forward("info@old", ["x@far"]), set_forward("info@new", ["y@far"])])
+    shown = preview(ann, batch([set_forward("info@new", ["x@far"]), merge("old", "new")]))
+    expect shown.status() == 200 and effects_in(shown) == ["info@new +x@far -y@far"]
+  })
+}
+
+test "a batch's earlier change can make a clash need an answer" {
+  with_server(() => {
+    ann = add_customer("ann", ["old", "new"])
+    make(ann, [set_forward("info@old", ["x@far"]), set_forward("info@new", ["x@far"])])
+    asked = send(ann, batch([set_forward("info@new", ["y@far"]), merge("old", "new")]))
+    expect refusal_in(asked) == (409, "clashes", 1) and clashes_in(asked) == ["info"]
+  })
+}
+
+test "whether a name needs an answer doesn't depend on another customer's forwards" {
+  with_server(() => {
+    (ann, bo) = (add_customer("ann", ["old", "new"]), add_customer("bo", ["shop"]))
+    make(bo, [set_forward("desk@shop", ["x@far"])])
+    make(ann, [set_forward("info@old", ["x@far"]), set_forward("info@new", ["desk@shop"])])
+    expect clashes_in(preview(ann, merge("old", "new"))) == ["info"]
+  })
+}

@@ -4,6 +4,7 @@ part proofs/mergers
 
 import json { Json }
 import ./directory { Directory, Entry, Route }
+import ./flows { Flows }
 import ./meaning { behave_as_one, has_mailbox, keeps_mailboxes, keeps_mergers, mailbox_at, unites }
 import ./names { Address, Domain, Name }
 import ./refusals { refuse }
@@ -19,7 +20,7 @@ pub data Answer { name: Name, keep: Keep, rename_source: Name? = none, rename_ta
 
 pub data Clash { name: Name, source: Entry, target: Entry }
 
-// The failure of a merger that has clashes with no answer. `index` is its place in a batch.
+// The failure of a merger whose clashes need answers. `index` is its place in a batch.
 pub data Unanswered { clashes: List<Clash>, index: Size? = none }
 
 // The new name of each entry that's renamed, by its key before the merger.
@@ -182,7 +183,8 @@ fn Merger.clash_at(self, known: Directory, name: Name) -> Clash? {
   Clash { name, source, target }
 }
 
-// Returns the answers by name, once there's exactly one that fits for each clash.
+// Returns an answer for each clash, by name. The owner's have to fit, and may leave out a moot
+// clash, which is one whose name has the same final recipients in both domains.
 fn Merger.checked_answers(self, known: Directory) -> Map<Name, Answer> {
   claim if succeeds {
     every name, answer in result { fits(self, known, name, answer) }
@@ -212,8 +214,29 @@ fn Merger.checked_answers(self, known: Directory) -> Map<Name, Answer> {
     }
   })
 
-  if not clashes.is_empty() { fail Unanswered { clashes } }
+  @require_moot(known, clashes)
+  for clash in clashes {
+    keep: Keep = if clash.source.route is :mailbox(_) { :source } else { :target }
+    answers[clash.name] = Answer { name: clash.name, keep }
+  }
+
   answers
+}
+
+fn Merger.require_moot(self, known: Directory, clashes: [Clash]) {
+  if clashes.is_empty() { return }
+
+  (mail, nodes) = Flows.of(known)
+  is_moot = mail.are_alike(clashes.map(clash => {
+    (nodes[@in_source(clash.name)], nodes[@in_target(clash.name)])
+  }))
+
+  var asked = List<Clash>()
+  for at, clash in clashes {
+    if not is_moot[at] { asked.push(clash) }
+  }
+
+  if not asked.is_empty() { fail Unanswered { clashes: asked } }
 }
 
 fn check_side(key: Address, route: Route, keep: Keep, side: Keep, rename: Name?) {

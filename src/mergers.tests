@@ -27,8 +27,8 @@ test "entries move to the target, and forwards in any of the owner's domains are
   expect after.homes == directory_of(["new", "shop", "old = new", "older = new"]).homes
 }
 
-test "each clash that has no answer is asked about, including catch-alls and deleted mailboxes" {
-  lines = ["a@old #1", "a@new #2", "b@old gone", "b@new #3", "*@old > x@far", "*@new > x@far"]
+test "each clash that needs an answer is asked about, including catch-alls and deleted mailboxes" {
+  lines = ["a@old #1", "a@new #2", "b@old gone", "b@new #3", "*@old > x@far", "*@new > y@far"]
   _ = merged(lines, [answer("a", :target, source: "z")]) catch Unanswered(asked) {
     expect asked.clashes.map(clash => clash.name) == ["b", "*"].map(name_of)
     return
@@ -113,4 +113,24 @@ test "only two separate domains of the owner's can be merged" {
     reason: :unknown_domain,
     ..,
   }
+}
+
+// ## Clashes that need no answer
+
+test "a mailbox keeps its name if the other side only leads to it" {
+  lines = each(["pat@old #1", "pat@new > pat@old"], ["pat@new #1", "pat@old > pat@new"])
+  expect merged(lines).entries == entries(["pat@new #1"])
+}
+
+test "a name that bounces in both domains needs no answer, and stays reserved" {
+  expect merged(["bo@old > ghost@old", "bo@new gone"]).entries == entries(["bo@new gone"])
+  expect merged(["bo@old gone", "bo@new > ghost@new"]).entries
+    == entries(["bo@new > ghost@new"], reserved: ["bo@new"])
+}
+
+test "an answer that wasn't needed still has to fit" {
+  lines = ["pat@old #1", "pat@new > pat@old"]
+  expect merged(lines, [answer("pat", :target)]) fails Refusal { reason: :mailbox_needs_name, .. }
+  expect merged(lines, [answer("pat", :target, "z")]).entries
+    == entries(["z@new #1", "pat@new > z@new"], reserved: ["pat@new"])
 }

@@ -76,6 +76,8 @@ fn any_merger(edit rng: Rng, known: Directory, source: Str, target: Str) -> Chan
   var free = all_names.filter(name => name.starts_with("n")).map(name_of)
   free.retain(name => plain_changes.sides(known, merger, name).is_empty())
   for name in plain_changes.clashing_names(known, merger) {
+    if not plain_changes.needs_answer(known, merger, name) and rng.below(4) > 0 { continue }
+
     var answer = Answer { name, keep: Keep.all[rng.below(3)] }
     for i, route in plain_changes.sides(known, merger, name) {
       wants_name = route is :mailbox(_) or (route is :forward(_) and rng.below(2) == 0)
@@ -223,7 +225,7 @@ fn walk(
           :merge(merger) = parts[place] else panic("only a merger asks")
           expect asked.index == index
           expect asked.clashes.map(clash => clash.name).sorted()
-            == plain_changes.unanswered_names(left, merger)
+            == plain_changes.asked_names(left, merger)
           "clashes"
         }
       }

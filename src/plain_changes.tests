@@ -127,6 +127,15 @@ pub fn unanswered_names(known: Directory, merger: Merger) -> List<Name> {
   clashing_names(known, merger).filter(name => not merger.answers.any(given => given.name == name))
 }
 
+pub fn needs_answer(known: Directory, merger: Merger, name: Name) -> Bool {
+  final_recipients(known, Address { name, domain: merger.source })
+    != final_recipients(known, Address { name, domain: merger.target })
+}
+
+pub fn asked_names(known: Directory, merger: Merger) -> List<Name> {
+  unanswered_names(known, merger).filter(name => needs_answer(known, merger, name))
+}
+
 fn merger_faults(known: Directory, merger: Merger) -> List<Text> {
   domains = [merger.source, merger.target]
   var found = those([
@@ -150,7 +159,7 @@ fn merger_faults(known: Directory, merger: Merger) -> List<Text> {
 
   given = merger.answers.flat_map(a => [a.rename_source, a.rename_target].filter_map(name => name))
   found + those([
-    ("clashes", not unanswered_names(known, merger).is_empty()),
+    ("clashes", not asked_names(known, merger).is_empty()),
     ("catch_all_only", given.has(name_of("*"))),
     ("taken", given.any(name => not sides(known, merger, name).is_empty())),
     ("taken", Set.of(given).size < given.size),
@@ -193,7 +202,7 @@ pub fn changed(before: Directory, change: Change) -> Directory {
         }
       }
     }
-    :merge(merger) => known = merged(before, merger)
+    :merge(merger) => known = merged(before, completed(before, merger))
     :batch(_) => for part in parts_of(change) { known = changed(known, part) }
   }
 
@@ -211,6 +220,18 @@ fn list_of(targets: [Address]) -> Route {
   var once = List<Address>()
   for target in targets { once.push_unique(target) }
   :forward(once)
+}
+
+// Answers each clash that needs no answer. A mailbox has to keep its name.
+fn completed(before: Directory, merger: Merger) -> Merger {
+  more = unanswered_names(before, merger).map(name => {
+    Answer {
+      name,
+      keep: if sides(before, merger, name)[0] is :mailbox(_) { :source } else { :target },
+    }
+  })
+
+  Merger { ..merger, answers: merger.answers + more }
 }
 
 // Returns the address that a forward to `address` names after the merger.
