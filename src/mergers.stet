@@ -6,6 +6,7 @@ import json { Json }
 import ./directory { Directory, Entry, Route }
 import ./flows { Flows }
 import ./meaning { behave_as_one, has_mailbox, keeps_mailboxes, keeps_mergers, mailbox_at, unites }
+import ./moot { Spare }
 import ./names { Address, Domain, Name }
 import ./refusals { refuse }
 import ./step_meaning { moves_domains, moves_mailboxes }
@@ -55,7 +56,7 @@ pub fn Merger.applied_to(self, before: Directory) -> Directory {
   rewritten = @rewritten_entries(before, renames)
   entries = @with_renamed(@folded(rewritten, answers), rewritten, renames)
 
-  after = Directory { ..copy before, homes: @merged_homes(before.homes), entries }
+  var after = Directory { ..copy before, homes: @merged_homes(before.homes), entries }
 
   // A mailbox is found at its new name if it was given one, and otherwise where it was.
   prove every address: Address {
@@ -75,7 +76,33 @@ pub fn Merger.applied_to(self, before: Directory) -> Directory {
     }
   }
 
+  @choose_for_moot(edit after, before, answers, rewritten)
   after
+}
+
+// Each moot clash with no mailbox has kept the target's entry so far, which may not serve.
+fn Merger.choose_for_moot(
+  self,
+  edit after: Directory,
+  before: Directory,
+  answers: Map<Name, Answer>,
+  rewritten: Entries,
+) {
+  claim identical(after.homes, old after.homes)
+  claim every address: Address { mailbox_at(after, address) == mailbox_at(old after, address) }
+
+  answered = Set.of(@answers.map(answer => answer.name))
+  spares = answers.keys()
+    .filter(name => not answered.has(name))
+    .sorted()
+    .map(name => {
+      Spare { key: @in_target(name), route: rewritten[@in_source(name)].route }
+    })
+    .filter(spare => after.entries[spare.key].route is not :mailbox(_))
+
+  for spare in moot.needed_spares(before, after, spares) {
+    after.entries[spare.key].route = spare.route
+  }
 }
 
 fn Merger.rewritten_entries(self, known: Directory, renames: Renames) -> Entries {

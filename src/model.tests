@@ -71,7 +71,21 @@ fn any_target(edit rng: Rng, known: Directory, domains: [Str]) -> Text {
   tries.first_where(target => own_route(known, at(target)) is not none) else tries[0]
 }
 
+// A walk has to know the outcome, so this draws again if the rules leave a choice of entries open.
+// moot.tests has those mergers.
 fn any_merger(edit rng: Rng, known: Directory, source: Str, target: Str) -> Change {
+  loop {
+    var merger = fitting_merger(edit rng, known, source, target)
+    if rng.below(4) == 0 { spoil(edit rng, edit merger.answers) }
+    if not plain_changes.faults(known, :merge(merger)).is_empty()
+        or plain_changes.best_choices(known, merger).size == 1 {
+      return :merge(merger)
+    }
+  }
+}
+
+// Answers each clash that needs it, and some that don't.
+pub fn fitting_merger(edit rng: Rng, known: Directory, source: Str, target: Str) -> Merger {
   var merger = Merger { source: domain(source), target: domain(target) }
   var free = all_names.filter(name => name.starts_with("n")).map(name_of)
   free.retain(name => plain_changes.sides(known, merger, name).is_empty())
@@ -88,8 +102,7 @@ fn any_merger(edit rng: Rng, known: Directory, source: Str, target: Str) -> Chan
     merger.answers.push(answer)
   }
 
-  if rng.below(4) == 0 { spoil(edit rng, edit merger.answers) }
-  :merge(merger)
+  merger
 }
 
 fn spoil(edit rng: Rng, edit answers: List<Answer>) {

@@ -202,7 +202,10 @@ pub fn changed(before: Directory, change: Change) -> Directory {
         }
       }
     }
-    :merge(merger) => known = merged(before, completed(before, merger))
+    :merge(merger) => {
+      [only] = best_choices(before, merger) else panic("the rules leave the choice open")
+      known = only.after
+    }
     :batch(_) => for part in parts_of(change) { known = changed(known, part) }
   }
 
@@ -222,16 +225,49 @@ fn list_of(targets: [Address]) -> Route {
   :forward(once)
 }
 
-// Answers each clash that needs no answer. A mailbox has to keep its name.
-fn completed(before: Directory, merger: Merger) -> Merger {
-  more = unanswered_names(before, merger).map(name => {
-    Answer {
-      name,
-      keep: if sides(before, merger, name)[0] is :mailbox(_) { :source } else { :target },
-    }
-  })
+// One way to answer the clashes that need no answer, and what comes of it. `sources` keep the
+// source's entry, and `moved` end with other recipients.
+pub data Choice { sources: Set<Name>, after: Directory, loops: Bool, falls: Bool, moved: Set<Name> }
 
-  Merger { ..merger, answers: merger.answers + more }
+// Tries each way that drops no mailbox.
+pub fn choices(before: Directory, merger: Merger) -> List<Choice> {
+  open = unanswered_names(before, merger)
+  var found = List<Choice>()
+  for bits in 0..1 << open.size {
+    more = List.filled_by(open.size, i => Answer { name: open[i], keep: Keep.all[(bits >> i) & 1] })
+    full = Merger { ..merger, answers: merger.answers + more }
+    if not merger_faults(before, full).is_empty() { continue }
+
+    after = merged(before, full)
+    found.push(Choice {
+      sources: Set.of(more.filter(given => given.keep == :source).map(given => given.name)),
+      after,
+      loops: after.entries.any((key, _) => {
+        next_stops(after, key).any(stop => all_stops(after, stop).has(stop))
+      }),
+      falls: after.entries.any((key, entry) => {
+        entry.is_reserved and all_stops(after, key).any(stop => {
+          own_route(after, stop) is none and not next_stops(after, stop).is_empty()
+        })
+      }),
+      moved: Set.of(open.filter(name => {
+        address = Address { name, domain: merger.target }
+        final_recipients(after, address) != final_recipients(before, address)
+      })),
+    })
+  }
+
+  found
+}
+
+pub fn Choice.serves(self) -> Bool { not @loops and not @falls and @moved.is_empty() }
+
+// Returns the choices that serve with none of the source's entries to spare, or the only choice.
+pub fn best_choices(before: Directory, merger: Merger) -> List<Choice> {
+  all = choices(before, merger)
+  if all.size == 1 { return all }
+  serving = all.filter(choice => choice.serves())
+  serving.filter(choice => serving.count(other => choice.sources.has_all(other.sources)) == 1)
 }
 
 // Returns the address that a forward to `address` names after the merger.

@@ -1,0 +1,114 @@
+import random
+import ./changes { Change }
+import ./mergers { Merger, Unanswered }
+import ./model
+import ./plain_changes
+import ./plans { Plan }
+import ./samples { answer, at, batch, directory_of, domain, merge, set_forward }
+
+// Returns what each name forwards to once the change is made, as in "a > b@new x@far".
+fn forwards_after(lines: [Str], change: Change = merge("old", "new")) -> List<Text> {
+  after = Plan.of(directory_of(["old", "new"][..] + lines), change).after
+  after.entries
+    .filter_map((key, entry) => {
+      :forward(targets) = entry.route else return none
+      "{key.name} > {targets.map(target => "{target}").join(" ")}".replace(".test", "")
+    })
+    .sorted()
+}
+
+test "the source's entry is kept if the target's leads through it" {
+  expect forwards_after(["a@old > x@far", "a@new > a@old"]) == ["a > x@far"]
+  expect forwards_after(["a@old > x@far", "a@new > b@new", "b@new > a@old"])
+    == ["a > x@far", "b > a@new"]
+  expect forwards_after(["*@old > x@far", "*@new > a@new", "a@new > ghost@old"])
+    == ["* > x@far", "a > ghost@new"]
+}
+
+test "a name that only leads to such a clash keeps the target's entry" {
+  expect forwards_after(["a@old > x@far", "a@new > b@new", "b@old > x@far", "b@new > b@old"])
+    == ["a > b@new", "b > x@far"]
+}
+
+test "of two targets' entries that would make a loop together, one is kept" {
+  expect forwards_after(["a@old > x@far", "a@new > b@old", "b@old > x@far", "b@new > a@old"])
+    == ["a > x@far", "b > a@new"]
+}
+
+test "the source's entry is kept if the target's would loop with an answer" {
+  lines = ["a@old > x@far", "a@new > b@new", "b@old > a@old y@far", "b@new > x@far"]
+  expect forwards_after(lines, merge("old", "new", [answer("b", :source)]))
+    == ["a > x@far", "b > a@new y@far"]
+}
+
+test "the source's entry is kept if the target's would send a deleted mailbox's mail to a catch-all" {
+  lines = ["*@new > x@far", "a@old > x@far", "a@new > ghost@new"]
+  expect forwards_after(lines).has("a > ghost@new")
+
+  succeeded = batch([samples.delete_mailbox("bo@old", forward_to: ["a@old"]), merge("old", "new")])
+  expect forwards_after(lines + ["bo@old #1"], succeeded).has("a > x@far")
+  expect forwards_after(["*@old > x@far", "bo@old gone", "bo@new > ghost@new"]) == ["* > x@far"]
+}
+
+test "the source's entry is kept if only the target's would reach other people" {
+  expect forwards_after(["bo@old gone", "bo@new > ann@new", "ann@old #1"]) == []
+
+  lines = ["a@new > b@new", "b@old > y@far", "b@new > x@far"]
+  change = merge("old", "new", [answer("b", :source)])
+  expect forwards_after(lines + ["a@old > x@far"], change) == ["a > x@far", "b > y@far"]
+  expect forwards_after(lines + ["a@old > c@new", "c@new > b@new"], change).has("a > b@new")
+}
+
+test "a loop that a later change mends doesn't sway the choice" {
+  lines = ["a@old > x@far", "a@new > l@new", "b@old > l@new", "b@new > b@old", "m@new > x@far"]
+  change = batch([
+    set_forward("m@new", ["l@new", "x@far"]),
+    merge("old", "new"),
+    set_forward("m@new", ["x@far"]),
+  ])
+  expect forwards_after(lines + ["l@new > m@new"], change)
+    == ["a > l@new", "b > l@new", "l > m@new", "m > x@far"]
+}
+
+test "any merger asks what the plain model does, and keeps the best entries that it could" {
+  set_time_limit(240s)
+  var seen = Map<Text, Int>()
+  for seed in 0..10_000 {
+    var rng = random.new(u64(seed))
+    known = samples.any_directory(edit rng)
+    bare = Merger { source: domain("old"), target: domain("new") }
+    var asked = List<names.Name>()
+    _ = bare.applied_to(known) catch Unanswered(unanswered) {
+      asked = unanswered.clashes.map(clash => clash.name).sorted()
+    }
+
+    expect asked == plain_changes.asked_names(known, bare)
+
+    merger = model.fitting_merger(edit rng, known, "old", "new")
+    if not plain_changes.faults(known, :merge(merger)).is_empty() { continue }
+    (after, all) = (merger.applied_to(known), plain_changes.choices(known, merger))
+
+    // The merger does what some answers would, and is only refused if all of them would be.
+    made = all.last_where(choice => choice.after == after) else panic("no answers do that")
+    expect not made.loops or all.all(choice => choice.loops)
+    expect not made.falls or all.all(choice => choice.loops or choice.falls)
+
+    best = plain_changes.best_choices(known, merger)
+    expect best.is_empty() or best.any(choice => choice.after == after)
+    if all.size > 1 {
+      seen.increment(match best {
+        [] => "none serves"
+        [only] => if only.sources.is_empty() { "targets" } else { "sources" }
+        else => "a tie"
+      })
+    }
+
+    // A batch has the entries in another order than one change would.
+    var shuffled = known.entries.keys()
+    rng.shuffle(edit shuffled)
+    entries = Map.of(shuffled, key => (key, known.entries[key]))
+    expect merger.applied_to(Directory { ..known, entries }) == after
+  }
+
+  expect seen.size == 4 and seen.values().all(count => count >= 20)
+}
