@@ -49,34 +49,47 @@ pub fn Flows.add(edit self, route: Route, known: Directory, nodes: Nodes) -> Int
   node
 }
 
+const words = 8
+
 // Returns whether the two nodes of each pair have the same final recipients.
 //
 // A set for each node could take the product of two long lists. So recipients that have the same
-// senders share a bit, and the bits are spread 64 at a time.
+// senders share a bit, and the bits are spread a few words at a time.
 pub fn Flows.are_alike(self, pairs: [(Int, Int)]) -> List<Bool> {
-  whole = Graph.of_lists(@next)
+  edges = Graph.of_lists(@next)
 
   // allow(slow-guard): it's one pass over the pairs, as is each chunk's below.
-  matters = whole.reached(pairs.flat_map(((first, second)) => [first, second]))
-  edges = whole.filter_edges((from, _) => matters[from])
-  components = edges.strongly_connected_components()
+  matters = edges.reached(pairs.flat_map(((first, second)) => [first, second]))
 
-  var groups = Set<List<Int>>()
+  // The nodes of a loop have the same recipients, so they share a label and its bits. Each link
+  // comes after all that lead on from its end.
+  components = edges.strongly_connected_components()
+  labels = components.labels
+  var links = List<(u32, u32)>()
+  for node in components.order {
+    if not matters[node] { continue }
+    for next in @next[node] { links.push((labels[node], labels[next])) }
+  }
+
+  var groups = Set<List<u32>>()
   for _, senders in @senders {
-    group = senders.filter(node => matters[node])
+    group = senders.filter(node => matters[node]).map(node => labels[node])
     if not group.is_empty() { groups.add(group) }
   }
 
   var alike = List.filled(pairs.size, true)
-  for chunk in groups.into_list().chunks(64) {
-    var sent = List.filled(@next.size, u64(0))
-    for bit, group in chunk {
-      for node in group { sent[node] |= u64(1) << bit }
+  for chunk in groups.into_list().chunks(64 * words) {
+    var bits = List.filled(components.count, [u64(0); words])
+    for at, group in chunk {
+      for label in group { bits[label][at / 64] |= u64(1) << (at % 64) }
     }
 
-    reached = edges.gather_bits(components, sent)
+    for (from, to) in links {
+      for word in 0..words { bits[from][word] |= bits[to][word] }
+    }
+
     for at, (first, second) in pairs {
-      if reached[first] != reached[second] { alike[at] = false }
+      if bits[labels[first]] != bits[labels[second]] { alike[at] = false }
     }
   }
 

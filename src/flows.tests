@@ -19,9 +19,9 @@ test "mail that bounces or only loops has no recipients" {
 }
 
 test "one recipient among hundreds tells two lists apart" {
-  missing = each(0, 63, 64, 199)
-  members = List.filled_by(200, n => "m{n}@old")
-  lines = List.filled_by(200, n => "m{n}@old #{n + 1}") + [
+  missing = each(0, 63, 64, 199, 511, 512, 599)
+  members = List.filled_by(600, n => "m{n}@old")
+  lines = List.filled_by(600, n => "m{n}@old #{n + 1}") + [
     "all@old > {members.join(" ")}",
     "all@new > {members.reversed().join(" ")}",
     "most@new > {members.filter(member => member != members[missing]).join(" ")}",

@@ -23,8 +23,8 @@ table Round         | avoids_catch_alls: Bool | keeps_recipients: Bool {
 pub fn needed_spares(before: Directory, draft: Directory, spares: [Spare]) -> List<Spare> {
   if spares.is_empty() { return [] }
 
-  (nodes, node_count) = nodes_of(draft, spares)
-  (all, is_caught) = ways_of(draft, spares, nodes, node_count)
+  Layout { nodes, ways: options, is_caught } = Layout.of(draft, spares)
+  node_count = options.node_count
   var is_same = List.filled(node_count + spares.size, true)
   for at, (by_target, by_source) in keep_recipients(before, draft, spares) {
     is_same[nodes[spares[at].key]] = by_target
@@ -40,14 +40,17 @@ pub fn needed_spares(before: Directory, draft: Directory, spares: [Spare]) -> Li
   every_node = nodes.values()
   var kept: Picks = List.filled(node_count, none)
   for round in Round.all {
-    picks = all.pick(List.filled_by(all.all.size, number => {
-      (kept[all.all[number].from] else number) == number
+    picks = options.pick(List.filled_by(options.all.size, number => {
+      (kept[options.all[number].from] else number) == number
         and not (round.avoids_catch_alls and is_caught[number])
         and (is_same[number] or not round.keeps_recipients)
     }))
 
     starts = if round.avoids_catch_alls { reserved[..] } else { every_node[..] }
-    for node in graph.reachable(starts, node => picks[node].map(way => all.all[way].to) else []) {
+    for node in graph.reachable(
+      starts,
+      node => picks[node].map(way => options.all[way].to) else [],
+    ) {
       kept[node] = picks[node] else kept[node]
     }
   }
@@ -55,57 +58,55 @@ pub fn needed_spares(before: Directory, draft: Directory, spares: [Spare]) -> Li
   spares.filter(spare => kept[nodes[spare.key]] is some(number) and number >= node_count)
 }
 
+// The ways that mail could go after the merger. The spares are the fallbacks, in their order.
+data Layout { nodes: Nodes, ways: Ways, is_caught: List<Bool> }
+
 // Each entry is a node, but those on a loop that no choice touches share one, since a later change
 // of the batch may mend it. They're sorted, as a batch has them in another order than the database.
-fn nodes_of(draft: Directory, spares: [Spare]) -> (Nodes, Size) {
+fn Layout.of(draft: Directory, spares: [Spare]) -> Layout {
   keys = draft.entries.keys().sorted()
-  var nodes = numbered(keys)
-  open = Set.of(spares.map(spare => spare.key))
-  fixed = Graph.of(keys, (edges, key) => {
-    if not open.has(key) {
-      edges.add_all(next_nodes(draft, nodes, draft.entries[key].route))
-    }
-  })
+  var nodes = numbered(keys), is_fixed = List.filled(keys.size, true)
+  for spare in spares { is_fixed[nodes[spare.key]] = false }
 
-  loops = fixed.strongly_connected_components()
-  for at, key in keys { nodes[key] = Int(loops.labels[at]) }
-  (nodes, loops.count)
-}
+  exits = keys.map(key => exit_of(draft, nodes, draft.entries[key].route))
+  loops = Graph
+    .filled_by(keys.size, (edges, at) => {
+      if is_fixed[at] { edges.add_all(exits[at].to) }
+    })
+    .strongly_connected_components()
+  labels = loops.labels.map(label => Int(label))
 
-// The spares are the fallbacks. Also returns whether each way leads straight into a catch-all.
-fn ways_of(
-  draft: Directory,
-  spares: [Spare],
-  nodes: Nodes,
-  node_count: Size,
-) -> (Ways, List<Bool>) {
-  var all = List.filled_by(node_count, from => Way { from })
-  var is_caught = List.filled(node_count, false)
-  open = Set.of(spares.map(spare => spare.key))
-  for key, entry in draft.entries {
-    node = nodes[key]
-    all[node].to += next_nodes(draft, nodes, entry.route).filter(to => to != node or open.has(key))
-    if has_caught_target(draft, entry.route) { is_caught[node] = true }
+  var all = List.filled_by(loops.count, from => Way { from })
+  var is_caught = List.filled(loops.count, false)
+  for at, exit in exits {
+    node = labels[at]
+    nodes[keys[at]] = node
+    all[node].to += exit.to.map(to => labels[to]).filter(to => to != node or not is_fixed[at])
+    if exit.is_caught { is_caught[node] = true }
   }
 
   for spare in spares {
-    all.push(Way { from: nodes[spare.key], to: next_nodes(draft, nodes, spare.route) })
-    is_caught.push(has_caught_target(draft, spare.route))
+    exit = exit_of(draft, nodes, spare.route)
+    all.push(Way { from: nodes[spare.key], to: exit.to })
+    is_caught.push(exit.is_caught)
   }
 
-  (Ways.of(node_count, all), is_caught)
+  Layout { nodes, ways: Ways.of(loops.count, all), is_caught }
 }
 
-fn next_nodes(known: Directory, nodes: Nodes, route: Route) -> List<Int> {
-  :forward(targets) = route else return []
-  targets.filter_map(target => {
-    if known.hop(target) is :handled_by(key) { some(nodes[key]) } else { none }
-  })
-}
+// The nodes that a route leads straight to, and whether a catch-all takes any of its targets.
+data Exit { to: List<Int> = [], is_caught: Bool = false }
 
-fn has_caught_target(known: Directory, route: Route) -> Bool {
-  route is :forward(targets)
-    and targets.any(target => known.hop(target) is :handled_by(key) and key.name != target.name)
+fn exit_of(known: Directory, nodes: Nodes, route: Route) -> Exit {
+  var exit = Exit {}
+  :forward(targets) = route else return exit
+  for target in targets {
+    :handled_by(key) = known.hop(target) else continue
+    exit.to.push(nodes[key])
+    if key.name.is_unknown() { exit.is_caught = true }
+  }
+
+  exit
 }
 
 // For each spare, returns whether the target's entry would keep the name's recipients, and whether
