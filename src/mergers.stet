@@ -21,6 +21,10 @@ pub data Answer { name: Name, keep: Keep, rename_source: Name? = none, rename_ta
 
 pub data Clash { name: Name, source: Entry, target: Entry }
 
+fn Clash.is_of_mailboxes(self) -> Bool {
+  @source.route is :mailbox(_) and @target.route is :mailbox(_)
+}
+
 // The failure of a merger whose clashes need answers. `index` is its place in a batch.
 pub data Unanswered { clashes: List<Clash>, index: Size? = none }
 
@@ -92,15 +96,17 @@ fn Merger.choose_for_moot(
   claim every address: Address { mailbox_at(after, address) == mailbox_at(old after, address) }
 
   answered = Set.of(@answers.map(answer => answer.name))
-  spares = answers.keys()
-    .filter(name => not answered.has(name))
-    .sorted()
-    .map(name => {
-      Spare { key: @in_target(name), route: rewritten[@in_source(name)].route }
-    })
-    .filter(spare => after.entries[spare.key].route is not :mailbox(_))
+  spares = answers.keys().filter(name => not answered.has(name)).sorted().filter_map(name => {
+    spare = Spare { key: @in_target(name), route: rewritten[@in_source(name)].route }
+    is_forced = spare.route is :mailbox(_) or after.entries[spare.key].route is :mailbox(_)
+    if is_forced { none } else { some(spare) }
+  })
 
   for spare in moot.needed_spares(before, after, spares) {
+    invariant every address: Address {
+      mailbox_at(after, address) == mailbox_at(old after, address)
+    }
+
     after.entries[spare.key].route = spare.route
   }
 }
@@ -242,7 +248,10 @@ fn Merger.checked_answers(self, known: Directory) -> Map<Name, Answer> {
   })
 
   @require_moot(known, clashes)
-  for clash in clashes {
+  for at, clash in clashes {
+    invariant every name, given in answers { fits(self, known, name, given) }
+    invariant every done in clashes[..at] { answers.has(done.name) }
+
     keep: Keep = if clash.source.route is :mailbox(_) { :source } else { :target }
     answers[clash.name] = Answer { name: clash.name, keep }
   }
@@ -250,7 +259,12 @@ fn Merger.checked_answers(self, known: Directory) -> Map<Name, Answer> {
   answers
 }
 
+// Two mailboxes are never the same recipient.
 fn Merger.require_moot(self, known: Directory, clashes: [Clash]) {
+  claim if succeeds {
+    every clash in clashes { not clash.is_of_mailboxes() }
+  }
+
   if clashes.is_empty() { return }
 
   (mail, nodes) = Flows.of(known)
@@ -260,7 +274,9 @@ fn Merger.require_moot(self, known: Directory, clashes: [Clash]) {
 
   var asked = List<Clash>()
   for at, clash in clashes {
-    if not is_moot[at] { asked.push(clash) }
+    invariant not asked.is_empty() or every done in clashes[..at] { not done.is_of_mailboxes() }
+
+    if clash.is_of_mailboxes() or not is_moot[at] { asked.push(clash) }
   }
 
   if not asked.is_empty() { fail Unanswered { clashes: asked } }

@@ -21,6 +21,8 @@ table Round         | avoids_catch_alls: Bool | keeps_recipients: Bool {
 
 // Returns the spares to use. `draft` is the merger's outcome with none of them.
 pub fn needed_spares(before: Directory, draft: Directory, spares: [Spare]) -> List<Spare> {
+  claim every spare in result { spares.has(spare) }
+
   if spares.is_empty() { return [] }
 
   Layout { nodes, ways: options, is_caught } = Layout.of(draft, spares)

@@ -1,9 +1,11 @@
 part of mergers
 
-// The answer is one that was sent, and each mailbox of that name keeps it or is given another.
+// The answer is one that was sent or renames nothing, and each mailbox of that name keeps it or is
+// given another.
 spec fn fits(merger: Merger, known: Directory, name: Name, answer: Answer) -> Bool {
   answer.name == name
-    and merger.answers.has(answer)
+    and (merger.answers.has(answer)
+      or (answer.rename_source is none and answer.rename_target is none))
     and (if known.entries.get(merger.in_source(name))?.route is some(:mailbox(_)) {
       answer.keep == :source or answer.rename_source is not none
     })
