@@ -387,6 +387,7 @@ test "an approved merger that races with another change does what was shown, or 
       add_mailbox("cy@old"),
       add_mailbox("ann@new"),
       set_forward("*@new", ["bo@old"]),
+      set_forward("sales@new", ["ann@old"]),
       set_forward("sales@old", ["bo@old"]),
       delete_mailbox("bo@old"),
       merge("new", "old"),

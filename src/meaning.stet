@@ -155,6 +155,21 @@ pub spec fn behave_as_one(known: Directory, first: Domain, second: Domain) -> Bo
   }
 }
 
+// Each name that both of these homes have is among `answered`, or has the same recipients in both.
+pub spec fn differences_are_answered(
+  known: Directory,
+  first: Domain,
+  second: Domain,
+  answered: [Name],
+) -> Bool {
+  every name: Name, recipient: Recipient {
+    (one, other) = (Address { name, domain: first }, Address { name, domain: second })
+    if known.entries.has(one) and known.entries.has(other) and not answered.has(name) {
+      reaches(known, one, recipient) == reaches(known, other, recipient)
+    }
+  }
+}
+
 // Two domains that share a home have the same entries, now and after any that are added.
 pub spec fn are_merged(known: Directory, first: Domain, second: Domain) -> Bool {
   known.homes.has(first) and known.homes.get(first) == known.homes.get(second)

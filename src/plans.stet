@@ -7,8 +7,10 @@ import ./directory { Directory, Recipient }
 import ./effects { Effects, are_exact, listed_as }
 import ./meaning {
   adds_no_fall, exists, has_no_loop, is_reserved, keeps_mergers, merged_domains_are_one, unites,
-  keeps_recipients, keeps_reservations, reaches,
+  keeps_recipients, keeps_reservations, reaches, differences_are_answered,
 }
+import ./mergers { Merger }
+import ./names { Address }
 import ./refusals { refuse }
 import ./reports { Report }
 import ./step_meaning { joins_domains, marks_deletions, places_domains }
@@ -32,6 +34,7 @@ pub type Plan {
   claim adds_no_fall(@before, @after)
   claim if @change is :delete_mailbox(deletion) { is_reserved(@after, deletion.address) }
   claim if @change is :merge(merger) { unites(@before, @after, merger.source, merger.target) }
+  claim if @change is :merge(merger) { is_answered(merger, @before) }
   claim if @change is :batch(batch) {
     places_domains(batch.changes, @before, @after)
       and joins_domains(batch.changes, @after)
@@ -71,6 +74,10 @@ pub fn Plan.of(take before: Directory, change: Change) -> Plan {
   if not are_mailboxes_kept(before, after, change) { panic("a mailbox was lost") }
 
   (was, now) = (Deliveries.of(before), Deliveries.of(after))
+  if change is :merge(merger) and not are_unanswered_alike(merger, was) {
+    panic("a name whose recipients differ was settled with no answer")
+  }
+
   catch_alls.refuse_new_falls(was, now)
   found = effects.compare(was, now)
   report = Report.of(change, was.known, now.known, found)
@@ -116,6 +123,27 @@ fn are_deletions_marked(steps: [Step], after: Directory) -> Bool {
   claim if result { marks_deletions(steps, after) }
 
   steps.all(step => step is not :delete_mailbox(deletion) or after.is_reserved(deletion.address))
+}
+
+spec fn is_answered(merger: Merger, before: Directory) -> Bool {
+  answered = merger.answers.map(answer => answer.name)
+  differences_are_answered(before, merger.source, merger.target, answered)
+}
+
+// A batch's mergers can't be checked this way, as the states that they start in have no Deliveries.
+fn are_unanswered_alike(merger: Merger, before: Deliveries) -> Bool {
+  claim if result { is_answered(merger, before.known) }
+
+  answered = Set.of(merger.answers.map(answer => answer.name))
+  for key, _ in before.known.entries {
+    if key.domain != merger.source or answered.has(key.name) { continue }
+    twin = Address { name: key.name, domain: merger.target }
+    if before.known.entries.has(twin) and before.recipients(key) != before.recipients(twin) {
+      return false
+    }
+  }
+
+  true
 }
 
 // A deletion may take only the mailbox that it names, and no other change may take any.

@@ -184,3 +184,12 @@ test "the check of a batch's deletions refuses an address that isn't marked" {
   expect are_deletions_marked(batch.changes, office(["cy@old gone"]))
   expect not are_deletions_marked(batch.changes, each(office(), office(["cy@old > ann@old"])))
 }
+
+test "the check of a merger's answers refuses a name that differs and has none" {
+  known = office(["new", "sales@new > ann@old", "a@old > x@far", "a@new > x@far y@far"])
+  merger = Merger { source: domain("old"), target: domain("new") }
+  expect not are_unanswered_alike(merger, Deliveries.of(known))
+
+  answered = Merger { ..merger, answers: [samples.answer("a", :both)] }
+  expect are_unanswered_alike(answered, Deliveries.of(known))
+}
