@@ -104,7 +104,11 @@ An alias is a forward with one target, and a list has several. A catch-all is th
 | `merge` | `source`, `target` and `answers`. The source's entries move to the target, and every name then works in both |
 | `batch` | `changes`, a list of 1 to 1,000 of the other six types, with at most 10 mergers |
 
-A merger needs an answer for each name that both domains have, including `*`. An answer has the `name`, and says who is to `keep` it: `source`, `target`, or `both`, which makes it a list. A side that doesn't keep the name to itself can move to a free one, by `rename_source` or `rename_target`. A mailbox has to, since a merger never deletes one.
+A name that both domains have is a clash, including `*`. A merger needs an answer for each clash whose final recipients differ between the two, and 409 `clashes` lists those that have none. An answer has the `name`, and says who is to `keep` it: `source`, `target`, or `both`, which makes it a list. A side that doesn't keep the name to itself can move to a free one, by `rename_source` or `rename_target`. A mailbox has to, since a merger never deletes one.
+
+A clash needs no answer if the name has exactly the same final recipients in both domains, by whatever route, or if its mail bounces in both. That's judged just before the merger, which in a batch is after the earlier changes. You may still answer it, like any other.
+
+With no answer, the name keeps one of its two entries, the other is dropped, and nothing is renamed. It keeps the target's, unless only the source's would serve. That's when the source's is a mailbox, or when the target's would make a loop, send a deleted mailbox's mail to a catch-all, or no longer reach the same people. `records` and `effects` show the outcome, and the merger still needs approval. The name's recipients can still change, as when both entries forward to a name that you answer for.
 
 ### Previews and approval
 A preview has `effects`, which are each address's `gains` and `loses`, and the `records` that would be rewritten. Among the effects, `*@domain` stands for every name that has no entry before or after. A mailbox has a number, and is the same recipient when its address changes.
@@ -119,7 +123,7 @@ Its `effects` and `records` compare now with the outcome. An address in a domain
 ### Quotas
 A customer has up to 100 domains, 20,000 addresses and 100,000 deliveries. A delivery is one final recipient of one target of a forward. Addresses and deliveries count once under each merged domain. A change has at most 250,000 gains and losses, and a body of 4 MiB. At those sizes a change takes up to about three seconds, for which it holds one of the server's cores. If it keeps conflicting with other customers' changes, they wait while it's made.
 
-A full batch has the same quotas, and also takes up to about three seconds. If it keeps conflicting, it's tried three times. That came to 9.6 s for the largest, whose addresses were all as long as they can be, and to 12 s when it followed straight on another like it.
+A full batch has the same quotas, and also takes up to about three seconds, or six if each of its 10 mergers leaves a clash unanswered. If it keeps conflicting, it's tried three times. That came to 9.6 s for the largest with no clash, whose addresses were all as long as they can be, and to 12 s when it followed straight on another like it.
 
 Each copy of the server runs two of an account's requests at a time. The rest wait their turn, and get 429 `busy` after 15 s.
 
@@ -128,6 +132,7 @@ Each copy of the server runs two of an account's requests at a time. The rest wa
 - Mail that another customer forwards back to you isn't followed. So a deleted mailbox's mail can reach your catch-all that way, and nobody is warned. It can also reach theirs.
 - An address that only bounced can be given recipients without approval.
 - Every change follows all of the other customers' forwarding that your addresses lead through, to look for loops, and no quota limits that. Each list of 100,000 long addresses on the way adds about 0.4 s, and support's trace gets 507 at six of them.
+- No quota holds partway through a batch, so comparing recipients there can pass a request's 10 s of CPU time. The batch then gets 500 and saves nothing, and answering its clashes avoids that. It took 10 mergers, each with clashes that led through 18,000 forwards to 120,000 recipients, no two of which were on the same lists.
 - An admin can issue your token, and approve with it. A token that's issued for an admin's account, even the first, outlasts a new ADMIN_TOKEN until it's replaced.
 - The service takes an admin's word for who has a domain, and doesn't look at DNS.
 
@@ -144,15 +149,17 @@ These hold for every directory and every change that's accepted, and are about t
 ## What's checked on every change
 - There's no loop among the owner's addresses (3). It's proved that this check misses none. The same check covers other customers' addresses, but fetching those and joining them to the owner's is only tested.
 - Each address that has been a mailbox's keeps an entry, with its mark (5). So does each that a batch's deletions name. It's proved that these checks miss none. The database refuses to drop the mark too, and refuses a mailbox without one.
+- A merger that's sent alone has an answer for each name whose final recipients differ (10). It's proved that this check misses none. In a batch, that's only tested.
 - The database refuses an address that isn't in lower case, or that's there twice (4).
 
 ## What's only tested
 - **What each change does to the records, and that a valid one is accepted.** Random changes, valid or not, are compared with a plain model that shares no logic with them (src/plain_changes.tests). That's done in memory, and through the server with three customers, whose rows are read back after each change.
 - **That a batch leaves what its changes would, one by one (8).** Random batches are compared with that model in the same ways, along with each refusal's `index`, and that no approval is asked for needlessly.
+- **Which clashes are asked about, and which entry the others keep (10, 11).** src/moot.tests merges random records, some with loops, and compares with the model, which tries every choice of entries. A merger that has every answer has only one outcome there.
 - **Following mail through other customers (3).** That query is a second copy of how an address is routed. src/hosted.tests compares it, and the refusal of loops, with the model on four customers' random rows.
 - **Races and failures.** Approved mergers, deletions and batches race changes that would alter their effects, and forwards race to close a loop. That's in simulations, which try only some orders, and on two real servers in test/races.py. Crashes and lost replies are injected into a merger and a batch, and lists and traces are read while a batch is saved (8).
 - **Who may see and change what (7).** Each route but the admin's is tried as another customer, and scenes cover the admin's and each kind of change. Other tests check that a customer's replies don't depend on another's addresses. The exception is that a refusal for a loop tells them that their own mail would come back.
-- Reading addresses, traces and the quotas. test/largest.py runs the built server at its quotas, and test/planner.py does so among many small accounts. test/batches.py times full batches. test/crowding.py and test/turns.py have customers compete for it.
+- Reading addresses, traces and the quotas. test/largest.py runs the built server at its quotas, and test/planner.py does so among many small accounts. test/batches.py times full batches, and test/moot.py mergers whose clashes need no answer. test/crowding.py and test/turns.py have customers compete for it.
 
 ## Where things are
-In src/, changes.stet, batches.stet, mergers.stet and departures.stet edit a directory.stet. plans.stet keeps the rules, using loops.stet, catch_alls.stet, deliveries.stet and effects.stet, and reports.stet makes what the owner is shown. storage.stet and hosted.stet have their SQL, access.stet says who reaches which rows, turns.stet shares the server between accounts, and routes.stet, lookups.stet and accounts.stet have the routes.
+In src/, changes.stet, batches.stet, mergers.stet and departures.stet edit a directory.stet. For a clash with no answer, flows.stet compares its recipients, and moot.stet chooses its entry, using ways.stet. plans.stet keeps the rules, using loops.stet, catch_alls.stet, deliveries.stet and effects.stet, and reports.stet makes what the owner is shown. storage.stet and hosted.stet have their SQL, access.stet says who reaches which rows, turns.stet shares the server between accounts, and routes.stet, lookups.stet and accounts.stet have the routes.
