@@ -115,6 +115,8 @@ A preview has `effects`, which are each address's `gains` and `loses`, and the `
 
 A merger, and any change that alters an existing address's recipients, also has an `approval` code. Sent without it, the change gets 409 `needs_approval`. The code stops fitting if the effects or the records would now be different, and the change then gets 409 `stale_approval`. Both replies have the current preview. Other refusals have an `error` and a `code`, such as `clashes`, `forwarding_loop` or `falls_into_catch_all`, and src/refusals.stet lists the rest.
 
+To retry a change safely, send it with an `idempotency-key` header. If it was already made, the repeat gets 409 `already_done`.
+
 ### Batches
 A batch is made whole or not at all. Its changes apply in order, each to what the earlier ones leave. The first that doesn't fit refuses the batch, with its usual refusal and its `index`, counted from 0. Loops, `falls_into_catch_all` and the quotas are judged only on the outcome, and those refusals have no `index`.
 
@@ -137,19 +139,21 @@ Each copy of the server runs two of an account's requests at a time. The rest wa
 - The service takes an admin's word for who has a domain, and doesn't look at DNS.
 
 ## What's proved
-These hold for every directory and every change that's accepted, and are about the definitions in src/meaning.stet and src/step_meaning.stet. A batch counts as one change, from before it to after it (9). The numbers are those of the rules in NOTES.md.
-- **Approval (1).** A change is let through with no approval only if it has no merger, and every existing address in the owner's domains keeps its recipients. Another customer's address that forwards there isn't covered. Otherwise the request has to carry the code of that change and its report. That the code differs when either does is only tested.
-- **What's shown (2).** A report has exactly the final recipients that each address in the owner's domains would gain and lose, even an address that nobody has used, or one in a domain that's being added. It has exactly the records that would differ, as they are and as they'd be. A batch's report also has exactly the mailboxes that no address would deliver to any more. A preview, a request for approval and the reply to a change each send that report. Writing it as JSON, and the order of its lists, are only tested.
-- **Saving.** Only `POST /changes` saves a change, and its handler answers 200 just when it has. A 5xx from a lost commit may still have been saved, and a repeat under an `idempotency-key` gets 409 `already_done`. It saves the one that was sent, in the transaction that loaded the owner's addresses and looked for loops through other customers. Nothing else writes, apart from the admin's routes and the library. What those statements do to the rows is only tested.
-- **Letter case (4).** No name or domain has a capital letter once it's read.
-- **Deleted mailboxes (5).** A deletion that's sent alone marks its address. No change lets one of the owner's catch-alls take mail for a marked address, however many of their own forwards lie between, unless one already took that address's. Mail that leaves their domains isn't followed, even if it comes back. That the mark stays is checked on every change.
-- **Mergers (6).** A merger joins its two domains, with all that were merged into either, and no others. Each name has the same final recipients in all of them, and no later change parts them. After a batch, each domain is where its mergers send it, in their order.
-- **Mailboxes (6).** After a merger, each mailbox still has an address that delivers to it. After any other single change each has all of its addresses, except the one that a deletion names. After a batch, each that no deletion names is at its address, or at the one that the mergers gave it (9). That the named ones do go is only tested.
+These hold for every change that's accepted. A batch counts as one change, from before it to after it (9). The numbers are those of the rules in NOTES.md, and src/meaning.stet and src/step_meaning.stet define the terms.
+
+They share two gaps. They follow mail only as far as the edge of your own domains, so they say nothing of another customer's addresses, or of mail that comes back from one. And they're about your records as the server holds them in memory: reading the request, reading and writing the database's rows, and writing the reply as JSON are only tested.
+- **Approval (1).** A change needs approval if it has a merger, or if any of your existing addresses would gain or lose a final recipient. It's then saved only if the request carries the code for that change and its report. That the code differs when either does is only tested.
+- **What's shown (2).** A report has exactly the final recipients that each of your addresses would gain and lose, even an address that nobody has used, or one in a domain that's being added. It has exactly the records that would differ, as they are and as they'd be. A batch's report also has exactly the mailboxes that would go. A preview, a request for approval and the reply to a change each send that report. The order of its lists is only tested.
+- **Saving.** Only `POST /changes` saves a change, and it saves the one that was sent. It does so in the transaction that loaded your addresses and looked for loops through other customers. Nothing else writes, apart from the admin's routes and the server library. The handler answers 200 just when it has saved. The commit comes after that, so a change that gets a 5xx may still have been saved.
+- **Letter case (4).** No address or domain has a capital letter once it's read.
+- **Deleted mailboxes (5).** A deleted mailbox's address is marked as reserved. No change lets one of your catch-alls take mail for a reserved address, however many of your forwards lie between, unless that address's mail was already going to one. That a batch's deletions leave the mark, and that it stays, are checked on every change.
+- **Mergers (6).** A merger joins its two domains, with all that were merged into either, and no others. Each name then has the same final recipients in all of them, and no later change parts them. After a batch, each domain is where its mergers send it, in their order. That a clashing name goes to the side that you chose is only tested.
+- **Mailboxes (6, 9).** You lose no mailbox but those that a deletion names. Each other keeps its addresses, except that a merger may move it to another, which delivers to it. That the named ones do go is only tested.
 
 ## What's checked on every change
-- There's no loop among the owner's addresses (3). It's proved that this check misses none. The same check covers other customers' addresses, but fetching those and joining them to the owner's is only tested.
-- Each address that has been a mailbox's keeps an entry, with its mark (5). So does each that a batch's deletions name. It's proved that these checks miss none. The database refuses to drop the mark too, and refuses a mailbox without one.
-- A merger that's sent alone has an answer for each name whose final recipients differ (10). It's proved that this check misses none. In a batch, that's only tested.
+- There's no loop among your addresses (3). It's proved that this check misses none. The same check covers other customers' addresses, but fetching those and joining them to yours is only tested.
+- Each reserved address keeps an entry and stays reserved, and each that a batch's deletions name ends up so (5). It's proved that these checks miss none. The database refuses to drop the mark too, and refuses a mailbox without one.
+- A merger that's sent alone has an answer for each clash whose final recipients differ (10). It's proved that this check misses none. In a batch, that's only tested. A name that has an entry in just one of the domains isn't a clash, even if the other's catch-all sends its mail elsewhere. You aren't asked about it, but the preview shows its gains and losses.
 - The database refuses an address that isn't in lower case, or that's there twice (4).
 
 ## What's only tested
