@@ -1135,3 +1135,50 @@ test "whether a name needs an answer doesn't depend on another customer's forwar
     expect clashes_in(preview(ann, merge("old", "new"))) == ["info"]
   })
 }
+
+// Both of help's entries lead to boss, and so does one of sales's. Eve's mail goes to both names.
+fn add_succeeded_by_sales() -> TestClient {
+  ann = add_customer("ann", ["old", "new"])
+  make(ann, [
+    set_forward("boss@old", ["y@far"]),
+    set_forward("boss@new", ["x@far"]),
+    set_forward("sales@old", ["x@far"]),
+  ])
+  make(ann, ["sales@new", "help@old", "help@new"].map(from => set_forward(from, ["boss@new"])))
+  make(ann, [add_mailbox("eve@new"), delete_mailbox("eve@new", ["sales@new", "help@new"])])
+  ann
+}
+
+test "a name keeps its recipients though it succeeds a deleted mailbox" {
+  with_server(() => {
+    (ann, change) = (add_succeeded_by_sales(), merge("old", "new", [answer("boss", :source)]))
+    expect effects_in(preview(ann, change)) == [
+      "boss@new +y@far -x@far",
+      "eve@new +y@far",
+      "eve@old +x@far +y@far",
+      "help@new +y@far -x@far",
+      "help@old +y@far -x@far",
+    ]
+
+    make(ann, [change])
+    expect stored_entries().lines().has("sales@new.test forward x@far.test")
+    expect stored_entries().lines().has("help@new.test forward boss@new.test")
+  })
+}
+
+test "a name gives up its recipients to keep a deleted mailbox's mail out of the catch-all" {
+  with_server(() => {
+    (ann, change) = (add_succeeded_by_sales(), merge("old", "new", [answer("boss", :source)]))
+    make(ann, [
+      set_forward("ghost@old", ["x@far"]),
+      set_forward("sales@old", ["ghost@old"]),
+      set_forward("*@old", ["x@far"]),
+      remove_forward("ghost@old"),
+    ])
+    expect effects_in(preview(ann, change)).filter(line => line.starts_with("sales"))
+      == ["sales@new +y@far -x@far", "sales@old +y@far -x@far"]
+
+    make(ann, [change])
+    expect stored_entries().lines().has("sales@new.test forward boss@new.test")
+  })
+}
