@@ -1,8 +1,9 @@
-import random
+import random { Rng }
 import ./changes { Change }
 import ./mergers { Merger, Unanswered }
 import ./model
-import ./plain_changes
+import ./names { Name }
+import ./plain_changes { Choice }
 import ./plans { Plan }
 import ./samples { answer, at, batch, directory_of, domain, merge, set_forward }
 
@@ -77,7 +78,7 @@ test "any merger asks what the plain model does, and keeps the best entries that
     var rng = random.new(u64(seed))
     known = samples.any_directory(edit rng)
     bare = Merger { source: domain("old"), target: domain("new") }
-    var asked = List<names.Name>()
+    var asked = List<Name>()
     _ = bare.applied_to(known) catch Unanswered(unanswered) {
       asked = unanswered.clashes.map(clash => clash.name).sorted()
     }
@@ -111,4 +112,90 @@ test "any merger asks what the plain model does, and keeps the best entries that
   }
 
   expect seen.size == 4 and seen.values().all(count => count >= 20)
+}
+
+// ## Mergers in which some names can't keep their recipients
+
+// Each of `ends` goes to x@far. After the merger, boss goes elsewhere, and ghost to the catch-all.
+const ends: [Str] = ["x@far", "x@far", "boss@new", "ghost@old"]
+const around_tangle: [Str] = ["old", "new", "*@old > x@far", "boss@old > y@far", "boss@new > x@far"]
+
+fn tangle_merger() -> Merger {
+  Merger { source: domain("old"), target: domain("new"), answers: [answer("boss", :source)] }
+}
+
+// Returns a tangle at `names`, and a forward at `leaver` that leads into it.
+fn any_succession(edit rng: Rng, names: [Str], leaver: Str) -> List<Text> {
+  successors = Set.of(List.filled_by(1 + rng.below(3), _ => "{names[rng.below(names.size)]}@new"))
+  samples.any_tangle(edit rng, names, ends) + ["{leaver} > {successors.into_list().join(" ")}"]
+}
+
+// Each of `leavers` is a deleted mailbox's address.
+fn tangled(lines: [Text], leavers: [Str]) -> Directory {
+  var known = directory_of(around_tangle + lines.map(line => line[..]))
+  for leaver in leavers { known.entries[at(leaver)].is_reserved = true }
+  known
+}
+
+// Returns the choice whose routes are those of `after`.
+fn choice_made(all: [Choice], after: Directory) -> Choice {
+  all
+      .filter(choice => after.entries.all((key, entry) => {
+        choice.after.entries[key].route == entry.route
+      }))
+      .min_by(choice => choice.sources.size)
+    else panic("no answers do that")
+}
+
+fn in_new(name: Name) -> Address { Address { name, domain: domain("new") } }
+
+// The rule in NOTES.md, for one name at a time.
+fn expect_no_better_entry(all: [Choice], made: Choice) {
+  for other in all.filter(choice => not choice.is_refused()) {
+    differing = made.sources.difference(other.sources).union(other.sources.difference(made.sources))
+    [name] = differing.keys() else continue
+    expect (made.keeps_recipients(in_new(name)), not made.sources.has(name))
+      > (other.keeps_recipients(in_new(name)), not other.sources.has(name))
+  }
+}
+
+test "a deleted mailbox sways the choice only to keep its mail out of a catch-all" {
+  set_time_limit(240s)
+  var swayed = 0
+  for seed in 0..3000 {
+    var rng = random.new(u64(seed))
+    names: [Str] = ["a", "b", "c", "d", "e"]
+    lines = any_succession(edit rng, names, "eve@new")
+    (known, merger) = (tangled(lines, ["eve@new"]), tangle_merger())
+    all = plain_changes.choices(known, merger)
+    made = choice_made(all, merger.applied_to(known))
+    ordinary = choice_made(all, merger.applied_to(tangled(lines, [])))
+
+    if not ordinary.falls { expect made == ordinary }
+    if all.all(choice => choice.is_refused()) { continue }
+    expect not made.is_refused()
+    expect_no_better_entry(all, made)
+
+    // Nobody's mail goes elsewhere for the deleted mailbox's sake, if there's any other way.
+    kept = names.map(name => at("{name}@new")).filter(name => ordinary.keeps_recipients(name))
+    if all.any(other => not other.is_refused() and kept.all(name => other.keeps_recipients(name))) {
+      expect kept.all(name => made.keeps_recipients(name))
+    }
+
+    if made != ordinary { swayed += 1 }
+  }
+
+  expect swayed >= 300
+}
+
+test "what one deleted mailbox needs doesn't sway the choice among names that it can't reach" {
+  set_time_limit(240s)
+  for seed in 0..3000 {
+    var rng = random.new(u64(seed))
+    first = any_succession(edit rng, ["a", "c", "e", "g", "i"], "eve@new")
+    second = any_succession(edit rng, ["b", "d", "f", "h", "j"], "joe@new")
+    alone = tangle_merger().applied_to(tangled(first, ["eve@new"]))
+    together = tangle_merger().applied_to(tangled(first + second, ["eve@new", "joe@new"]))
+    expect alone.entries.all((key, entry) => together.entries[key] == entry)
+  }
 }

@@ -260,7 +260,17 @@ pub fn choices(before: Directory, merger: Merger) -> List<Choice> {
   found
 }
 
-pub fn Choice.serves(self) -> Bool { not @loops and not @falls and @moved.is_empty() }
+pub fn Choice.is_refused(self) -> Bool { @loops or @falls }
+
+pub fn Choice.serves(self) -> Bool { not @is_refused() and @moved.is_empty() }
+
+// A name only counts as keeping its recipients if each such name on its way keeps its own.
+pub fn Choice.keeps_recipients(self, address: Address) -> Bool {
+  ([address] + all_stops(@after, address)).all(stop => {
+    name = if own_route(@after, stop) is none { name_of("*") } else { stop.name }
+    at_home(@after, stop).domain != address.domain or not @moved.has(name)
+  })
+}
 
 // Returns the choices that serve with none of the source's entries to spare, or the only choice.
 pub fn best_choices(before: Directory, merger: Merger) -> List<Choice> {
