@@ -15,6 +15,7 @@
 9. Every rule that holds for one change holds from before a batch to after it. The only mailboxes that I lose are those that its deletions name, and its preview lists exactly those of mine that go.
 10. A name whose final recipients differ between two domains is never settled without my answer.
 11. A merger that answers every clash does just what its answers say, whether or not they were needed.
+12. A deleted mailbox's forward affects which entry an unanswered name keeps just as any other forward would, except as needed to keep its mail out of a catch-all.
 
 ## Other rules
 - Each customer approves only what happens in their own domains. To them, an address anywhere else is a final recipient, even if it's hosted here. Loops are still refused across customers, and support's trace follows the mail all the way.
@@ -35,6 +36,7 @@
 - A deleted mailbox clashes with a mailbox or a forward of the same name, but not with another deleted one.
 - A clash needs no answer if the name has the same final recipients in both domains just before the merger. Another customer's address is a final recipient here too. Partway through a batch, a name that leads into a loop has the recipients that its mail can reach, which may be none.
 - Such a name keeps the target's entry, unless only the source's serves. If neither keeps its recipients, it keeps the target's too, unless that loops or falls. An entry that leads through another such name only counts as keeping its recipients if that name keeps its own. If several of the target's entries serve alone but not together, enough of those names keep the source's, and the same records always give the same choice. In a batch, the choice doesn't look at later changes.
+- Such names only give up their recipients to keep a deleted mailbox's mail out of a catch-all if no choice of entries would keep both.
 - A forward follows an entry that a merger renames. If the entry is dropped, the forward keeps the name.
 - A catch-all that only one of two merged domains had serves both.
 - A refusal for a loop names only the owner's own addresses in it.

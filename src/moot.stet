@@ -5,19 +5,11 @@ import graph { Graph }
 import ./directory { Directory, Route }
 import ./flows { Flows, Nodes, numbered }
 import ./names { Address }
-import ./ways { Picks, Way, Ways }
+import ./preferences { Preferences }
+import ./ways { Way, Ways }
 
 // The route of a source's entry that could be kept, under its key in the target.
 pub data Spare { key: Address, route: Route }
-
-// What a round of choosing asks of the entries that mail passes. Each round decides what it can of
-// what's left. One that rules out catch-alls decides only for mail to a reserved address.
-table Round         | avoids_catch_alls: Bool | keeps_recipients: Bool {
-  safe_and_the_same | true                    | true
-  safe              | true                    | false
-  the_same          | false                   | true
-  without_loops     | false                   | false
-}
 
 // Returns the spares to use. `draft` is the merger's outcome with none of them.
 pub fn needed_spares(before: Directory, draft: Directory, spares: [Spare]) -> List<Spare> {
@@ -39,24 +31,7 @@ pub fn needed_spares(before: Directory, draft: Directory, spares: [Spare]) -> Li
     none
   })
 
-  every_node = nodes.values()
-  var kept: Picks = List.filled(node_count, none)
-  for round in Round.all {
-    picks = options.pick(List.filled_by(options.all.size, number => {
-      (kept[options.all[number].from] else number) == number
-        and not (round.avoids_catch_alls and is_caught[number])
-        and (is_same[number] or not round.keeps_recipients)
-    }))
-
-    starts = if round.avoids_catch_alls { reserved[..] } else { every_node[..] }
-    for node in graph.reachable(
-      starts,
-      node => picks[node].map(way => options.all[way].to) else [],
-    ) {
-      kept[node] = picks[node] else kept[node]
-    }
-  }
-
+  kept = Preferences { ways: options, is_caught, is_same, reserved }.best()
   spares.filter(spare => kept[nodes[spare.key]] is some(number) and number >= node_count)
 }
 

@@ -5,7 +5,7 @@ import ./model
 import ./names { Name }
 import ./plain_changes { Choice }
 import ./plans { Plan }
-import ./samples { answer, at, batch, directory_of, domain, merge, set_forward }
+import ./samples { answer, at, batch, directory_of, domain, merge, name_of, set_forward }
 
 // Returns what each name forwards to once the change is made, as in "a > b@new x@far".
 fn forwards_after(lines: [Str], change: Change = merge("old", "new")) -> List<Text> {
@@ -186,6 +186,21 @@ test "a deleted mailbox sways the choice only to keep its mail out of a catch-al
   }
 
   expect swayed >= 300
+}
+
+test "of two targets' entries that loop together, one is kept if the other would fall anyway" {
+  (further, successors) = each(("", "a@new b@new"), (" ghost@old", "b@new"))
+  lines: List<Text> = [
+    "a@old > x@far",
+    "a@new > b@old{further}",
+    "b@old > x@far",
+    "b@new > a@old ghost@old",
+    "eve@new > {successors}",
+  ]
+  (known, merger) = (tangled(lines, ["eve@new"]), tangle_merger())
+  all = plain_changes.choices(known, merger)
+  expect choice_made(all, merger.applied_to(tangled(lines, []))).sources.keys() == [name_of("a")]
+  expect choice_made(all, merger.applied_to(known)).sources.keys() == [name_of("b")]
 }
 
 test "what one deleted mailbox needs doesn't sway the choice among names that it can't reach" {

@@ -23,10 +23,31 @@ pub fn Ways.of(node_count: Size, take all: List<Way>) -> Ways {
   Ways { node_count, all, into }
 }
 
+pub fn Ways.no_picks(self) -> Picks { List.filled(@node_count, none) }
+
+// Returns each node's pick from `first`, or else from `second`.
+pub fn either(first: Picks, second: Picks) -> Picks {
+  List.filled_by(first.size, node => first[node] else second[node])
+}
+
+// Whether `way` is its node's pick, or that node has none yet.
+pub fn Ways.fits(self, picks: Picks, way: Int) -> Bool { (picks[@all[way].from] else way) == way }
+
+// Picks among the ways that fit `picks`. A node gets none if its path there has a way that isn't
+// allowed.
+pub fn Ways.pick_within(self, picks: Picks, is_allowed: fn(Int) -> Bool) -> Picks {
+  @pick(List.filled_by(@all.size, way => @fits(picks, way) and is_allowed(way)))
+}
+
+// Adds what picks it can to `picks`, and drops none.
+pub fn Ways.extended(self, picks: Picks, is_allowed: fn(Int) -> Bool) -> Picks {
+  either(picks, @pick_within(picks, is_allowed))
+}
+
 // A node gets none if the allowed ways can't take it clear of every loop, and of every node that
 // has none. It only gets its fallback if its first choice can't be used with the other picks.
 pub fn Ways.pick(self, is_allowed: [Bool]) -> Picks {
-  var picks: Picks = List.filled(@node_count, none), order = List<Int>()
+  var picks = @no_picks(), order = List<Int>()
 
   // A way is ready once each node that it leads to has a pick.
   var waits_for = @all.map(way => way.to.size), ready = Deque<Int>()
