@@ -7,7 +7,6 @@ import server/test_db
 import ./database
 import ./directory { Entry, Route }
 import ./model
-import ./plain_changes { own_route }
 import ./refusals { Refusal }
 import ./reports
 import ./samples { at, domain }
@@ -85,15 +84,6 @@ fn store(edit tx: Tx, known: Directory) {
   }
 }
 
-// Returns the key of each entry that handles mail for `address` on its way.
-fn entries_passed(known: Directory, address: Address) -> List<Address> {
-  home = known.homes.get(address.domain) else return []
-  name = if own_route(known, address) is none { samples.name_of("*") } else { address.name }
-  key = Address { name, domain: home }
-  entry = known.entries.get(key) else return []
-  [key] + entry.targets().flat_map(target => entries_passed(known, target))
-}
-
 test "the query fetches just the entries that mail passes, and its trace is the whole world's" (
   seed: u64,
 ) {
@@ -107,7 +97,7 @@ test "the query fetches just the entries that mail passes, and its trace is the 
       tx => for address in every_address() {
         fetched = reached_from(edit tx, [address])
         expect fetched.entries
-          == Map.of(entries_passed(everyone, address), key => (key, everyone.entries[key]))
+          == Map.of(model.entries_passed(everyone, address), key => (key, everyone.entries[key]))
         expect Trace.of(fetched, address) == Trace.of(everyone, address)
       }
     )

@@ -653,7 +653,7 @@ test "two customers at once can't close a loop between them" {
 const customers_domains: [[Str]] = [["old", "new", "late"], ["shop", "store"], ["depot", "yard"]]
 
 // The model's directories are never stored, so this checks the SQL that loads, saves and follows
-// them.
+// them. Each change may read only the other customers' rows that the mail it reroutes would pass.
 test "three customers' random changes leave what the plain model expects" (seed: u64) {
   set_time_limit(5m)
   var rng = random.new(seed)
@@ -672,18 +672,23 @@ test "three customers' random changes leave what the plain model expects" (seed:
       }
 
       var refusals = model.refusals_for(held[who], change), next = copy held
+      var readable = held[who].entries.keys()
       if plain_changes.faults(held[who], change).is_empty() {
         next[who] = plain_changes.changed(held[who], change)
-        if model.has_loop(model.joined(next)) { refusals.push("forwarding_loop") }
+        outcome = model.joined(next)
+        if model.has_loop(outcome) { refusals.push("forwarding_loop") }
+        readable += model.rerouted(held[who], change)
+          .flat_map(address => model.entries_passed(outcome, address))
       }
 
       if not refusals.is_empty() {
-        expect refusals.has(send(owners[who], change).text_at("code"))
+        expect refusals.has(reading_only(readable, () => send(owners[who], change)).text_at("code"))
         continue
       }
 
       plan = plans.Plan.of(held[who], change)
-      expect send(owners[who], change, plan.approval).body == json.encode(plan.report)
+      expect reading_only(readable, () => send(owners[who], change, plan.approval)).body
+        == json.encode(plan.report)
       held = next
       expect_stored(model.joined(held))
     }
@@ -694,6 +699,19 @@ test "three customers' random changes leave what the plain model expects" (seed:
       expect admin().get("/support/traces/{address}").json_at("recipients") == json.encode(ends)
     }
   })
+}
+
+// Meanwhile every other forward has a target that isn't an address, so reading its row fails.
+fn reading_only(keys: [Address], request: fn() -> Reply) -> Reply {
+  with db.Pool = db.new_pool(), db.Db = test_db.of_scene() {
+    _ = db.execute("""
+      update entry set targets = array_append(targets, '?')
+      where kind = 'forward' and name || '@' || domain <> all({keys}::text[])
+      """)
+    reply = request()
+    _ = db.execute("update entry set targets = array_remove(targets, '?') where '?' = any(targets)")
+    reply
+  }
 }
 
 fn expect_stored(known: Directory) {

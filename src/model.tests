@@ -196,6 +196,27 @@ pub fn joined(directories: [Directory]) -> Directory {
   all
 }
 
+// Returns the key of each entry that handles mail for `address` on its way.
+pub fn entries_passed(known: Directory, address: Address) -> List<Address> {
+  ([address] + plain_changes.all_stops(known, address)).filter_map(stop => {
+    name = if own_route(known, stop) is none { name_of("*") } else { stop.name }
+    key = Address { name, domain: try known.homes.get(stop.domain) }
+    if known.entries.has(key) { some(key) } else { none }
+  })
+}
+
+// Returns the addresses that a change reroutes. For a merger, that's every address of its domains.
+pub fn rerouted(before: Directory, change: Change) -> List<Address> {
+  after = plain_changes.changed(before, change)
+  merged = plain_changes.parts_of(change).filter_map(part => {
+    if part is :merge(merger) { some(after.homes[merger.target]) } else { none }
+  })
+
+  (before.entries.keys() + after.entries.keys()).filter(key => {
+    merged.has(after.homes[key.domain]) or before.entries.get(key) != after.entries.get(key)
+  })
+}
+
 fn needs_approval(before: Directory, after: Directory, world: [Address]) -> Bool {
   world.any(address => {
     (was, now) = (ends_of(before, address), ends_of(after, address))

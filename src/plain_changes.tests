@@ -76,7 +76,7 @@ fn next_stops(known: Directory, address: Address) -> List<Address> {
 }
 
 // Returns each address that mail for `address` is forwarded to on its way, even around a loop.
-fn all_stops(known: Directory, address: Address) -> List<Address> {
+pub fn all_stops(known: Directory, address: Address) -> List<Address> {
   var stops = next_stops(known, address), done = 0
   while done < stops.size {
     for stop in next_stops(known, stops[done]) { stops.push_unique(stop) }

@@ -58,7 +58,10 @@ fn Preferences.made_safe(self, ordinary: Picks) -> Picks {
 // Returns just the picks that mail for a reserved address follows.
 fn Preferences.for_reserved(self, picks: Picks) -> Picks {
   var passed = @ways.no_picks()
-  for node in graph.reachable(@reserved, node => picks[node].map(way => @ways.all[way].to) else []) {
+  for node in graph.reachable(
+    @reserved,
+    node => picks[node].map(way => @ways.all[way].to) else [],
+  ) {
     passed[node] = picks[node]
   }
 
