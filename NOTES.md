@@ -6,7 +6,7 @@
 ## Rules that must always hold
 1. None of my addresses gains or loses a final recipient unless I approved exactly that change.
 2. What I'm shown before a change is exactly whose mail would go somewhere different.
-3. My mail is never forwarded in a loop.
+3. My mail is never forwarded in a loop, even through other customers, and even if we change things at the same moment.
 4. No two addresses in a domain differ only by letter case.
 5. Mail for a mailbox that I deleted never falls into the catch-all.
 6. After a merger both domains behave as one, and I still have every mailbox.
@@ -16,12 +16,13 @@
 10. A name whose final recipients differ between two domains is never settled without my answer.
 11. A merger that answers every clash does just what its answers say, whether or not they were needed.
 12. A deleted mailbox's forward affects which entry an unanswered name keeps just as any other forward would, except as needed to keep its mail out of a catch-all.
+13. Other customers' forwarding can slow or stop a change only if the change reroutes an address whose mail would then lead there. A merger counts as rerouting every address of its domains.
 
 ## Other rules
 - Each customer approves only what happens in their own domains. To them, an address anywhere else is a final recipient, even if it's hosted here. Loops are still refused across customers, and support's trace follows the mail all the way.
 - An address "exists" if it has an entry (a deleted mailbox's counts), or a catch-all delivers its mail. So a new mailbox under a catch-all needs approval, and one at an address that only bounced doesn't.
 - A deleted mailbox's mail never reaches one of its owner's catch-alls, even with approval, or through a successor that's later removed. The owner can forward it to the same people by name. Mail that another customer forwards back isn't followed.
-- Nothing limits how much of other customers' forwarding an address leads through, since one customer's change would then be refused for what another has done.
+- No quota limits how much of other customers' forwarding an address leads through, since one customer's change would then be refused for what another has done.
 - An admin can issue a customer's token, and so act as them.
 - An admin's grant decides that a domain is a customer's.
 - Addresses are in order of name and then of domain, so pat@old comes before pat-old@new.

@@ -122,7 +122,7 @@ test "a directory is refused just when it would close a loop among all the custo
       var next = copy world
       next[who] = own
       everyone = model.joined(next)
-      named = db.snapshot(tx => loop_named(edit tx, own))
+      named = db.snapshot(tx => loop_named(edit tx, world[who], own))
       expect (named is not none) == model.has_loop(everyone)
       if named is some(keys) {
         expect not keys.is_empty()
@@ -132,7 +132,7 @@ test "a directory is refused just when it would close a loop among all the custo
   })
 }
 
-fn loop_named(edit tx: Tx, own: Directory) -> List<Address>? {
-  refuse_loops(edit tx, own) catch Refusal(refusal) { return refusal.addresses }
+fn loop_named(edit tx: Tx, before: Directory, after: Directory) -> List<Address>? {
+  refuse_loops(edit tx, before, after) catch Refusal(refusal) { return refusal.addresses }
   none
 }

@@ -23,7 +23,10 @@ import ./turns { TakeTurns }
 claim before storage.save(_, owner, approved) inside db.change {
   (any storage.load(_, loader) returned loaded {
     loader.id == owner.id and identical(loaded, approved.plan.before)
-  }) and any hosted.refuse_loops(_, checked) returned _ { identical(checked, approved.plan.after) }
+  })
+    and any hosted.refuse_loops(_, before, after) returned _ {
+      identical(before, approved.plan.before) and identical(after, approved.plan.after)
+    }
 }
 
 // Only the route that's given the owner's approval saves a plan.

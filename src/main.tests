@@ -640,6 +640,39 @@ test "a loop through other customers is refused, and their addresses aren't show
   })
 }
 
+test "a removal or a merger can close a loop with a forward that it leaves as it is" {
+  (forwards, change) = each(
+    (
+      batch([set_forward("n@old", ["x@far"]), set_forward("*@old", ["q@other"])]),
+      remove_forward("n@old"),
+    ),
+    (set_forward("n@new", ["q@other"]), merge("old", "new")),
+  )
+
+  with_server(() => {
+    (ann, bo) = (add_customer("ann", ["old", "new"]), add_customer("bo", ["other"]))
+    make(bo, [set_forward("q@other", ["n@old"])])
+    make(ann, [forwards])
+    expect refusal_in(send(ann, change)) == (409, "forwarding_loop", none)
+  })
+}
+
+test "a loop is refused though its mail comes back to the owner and leaves again" {
+  with_server(() => {
+    (ann, bo) = (add_customer("ann", ["old", "new"]), add_customer("bo", ["shop", "store"]))
+    make(ann, [set_forward("b@old", ["2@shop"]), set_forward("*@new", ["3@store"])])
+    make(bo, [
+      set_forward("1@shop", ["b@old"]),
+      set_forward("2@shop", ["c@new"]),
+      set_forward("*@store", ["a@old"]),
+    ])
+
+    closing = set_forward("a@old", ["1@shop"])
+    expect send(ann, closing).int_at("addresses.size") == 3
+    expect preview(ann, batch([closing, set_forward("c@new", ["x@far"])])).status() == 200
+  })
+}
+
 test "two customers at once can't close a loop between them" {
   with_server(() => {
     owners = [add_customer("ann", ["old"]), add_customer("bo", ["shop"])]

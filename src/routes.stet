@@ -91,7 +91,7 @@ fn plan_for(owner: SignedIn<Text>, edit tx: Tx, change: Change) -> Outcome {
     })
   }
 
-  hosted.refuse_loops(edit tx, plan.after) catch Refusal(refusal) {
+  hosted.refuse_loops(edit tx, plan.before, plan.after) catch Refusal(refusal) {
     return :refused(refused(refusal))
   }
 

@@ -2,7 +2,7 @@
 """Checks that other customers' forwarding only holds up a change that sends mail there."""
 import time
 
-from harness import add_customer, call, fill, forward, make, run
+from harness import add_customer, call, fill, forward, make, run, timed
 
 
 def add_hub():
@@ -40,4 +40,46 @@ def beside_a_forward_to_the_hub():
     quickly("a removal", token, {"type": "remove_forward", "address": "news@old.test"})
 
 
-run(add_hub, beside_a_forward_to_the_hub)
+def merger(source, target, *answers):
+    return {"type": "merge", "source": source, "target": target, "answers": answers}
+
+
+def batch(*changes):
+    return {"type": "batch", "changes": changes}
+
+
+def near_a_forward_to_the_hub():
+    """Each of these touches a forward that leads to the hub, and sends no more mail there."""
+    account, token = add_customer("from.test", "to.test", "shop.test", only_granted=["late.test"])
+    make(add_customer("relay.test")[1], forward("back@relay.test", ["news@shop.test"]))
+    make(token, {"type": "add_mailbox", "address": "boss@from.test"})
+    make(token, forward("sales@to.test", ["x@far.test"]))
+    fill(account, "from.test", 1, "'sales'", targets="array['all@hub.test']")
+    fill(account, "shop.test", 1, "'news'", targets="array['boss@from.test', 'all@hub.test']")
+
+    relayed = forward("info@shop.test", ["back@relay.test"])
+    for label, change in {
+        "a new domain": {"type": "add_domain", "domain": "late.test"},
+        "a member's deletion": {"type": "delete_mailbox", "address": "boss@from.test"},
+        "one more member": forward("news@shop.test", ["all@hub.test", "y@far.test"]),
+        "a merger that drops one": merger("from.test", "to.test", {"name": "sales", "keep": "target"}),
+        "mail back to one that's removed": batch(relayed, {"type": "remove_forward", "address": "news@shop.test"}),
+        "one that's set and removed": batch(
+            forward("a@to.test", ["all@hub.test"]), {"type": "remove_forward", "address": "a@to.test"}
+        ),
+    }.items():
+        quickly(label, token, change)
+
+
+def back_and_forth():
+    """Mail goes between two customers 19,999 times. A query for each would take too long."""
+    (ping, token), (pong, _) = add_customer("ping.test"), add_customer("pong.test")
+    fill(ping, "ping.test", 19999, "n::text", targets="array[n || '@pong.test']")
+    fill(pong, "pong.test", 19999, "n::text", targets="array[n + 1 || '@ping.test']")
+
+    timed("back and forth", 200, token, "/previews", {"change": forward("0@ping.test", ["1@ping.test"])})
+    refusal = timed("around", 409, token, "/previews", {"change": forward("20000@ping.test", ["1@ping.test"])})
+    assert len(refusal["addresses"]) == 20000
+
+
+run(add_hub, beside_a_forward_to_the_hub, near_a_forward_to_the_hub, back_and_forth)
