@@ -1,8 +1,10 @@
 #!/usr/bin/env python3
 """Runs the built server on the largest mergers whose clashes need no answer. More than 10 s of work would get 500."""
 import itertools
+import random
+import time
 
-from harness import add_customer, approve, fill, forward, long_domain, run, timed
+from harness import add_customer, approve, fill, forward, long_domain, make, run, timed
 
 
 def merger(source, target):
@@ -49,6 +51,43 @@ def loops_under_a_chain():
     assert kept.count(["x@far.test"]) == 5000
 
 
+def seconds_to_preview(token, change):
+    """Other scripts share the cores, so this takes the better of two tries."""
+    times = []
+    for _ in range(2):
+        start = time.monotonic()
+        timed("a try", 200, token, "/previews", {"change": change})
+        times.append(time.monotonic() - start)
+    return min(times)
+
+
+def add_lists(token, shop, count, size):
+    """Each list leads to all@shop, through `size` picked from that and the earlier lists. Returns the last."""
+    rng, lists, changes = random.Random(count), [f"all@{shop}"], []
+    for n in range(count):
+        changes.append(forward(f"l{n}@{shop}", rng.sample(lists, min(size, len(lists)))))
+        lists.append(f"l{n}@{shop}")
+    for first in range(0, count, 1000):
+        make(token, batch(changes[first : first + 1000]))
+    return lists[-1]
+
+
+def loops_under_many_lists():
+    """7,000 of the target's entries each close a loop through all@shop, which 5,900 lists lead to."""
+    old, new, shop = (f"{part}.many.test" for part in ["old", "new", "shop"])
+    account, token = add_customer(old, new, shop)
+    fill(account, old, 7000, "'s' || n", targets="array['x@far.test']")
+    fill(account, shop, 1, "'all'", targets=f"array(select 's' || m || '@{old}' from generate_series(1, 7000) m)")
+    fill(account, shop, 1, "'b'", targets=f"array['all@{shop}']")
+    fill(account, new, 7000, "'s' || n", targets=f"array['b@{shop}']")
+    add_lists(token, shop, 5900, 13)
+
+    assert seconds_to_preview(token, merger(old, new)) < 3
+    report = approve("loops under many lists", token, merger(old, new))
+    kept = [record["after"]["to"] for record in report["records"] if record.get("after")]
+    assert report["effects"] == [] and kept.count(["x@far.test"]) == 7000
+
+
 def over_the_quota_after():
     """4,000 names would each gain the 40,000 recipients of a catch-all."""
     old, new = "old.after.test", "new.after.test"
@@ -92,4 +131,11 @@ def ten_mergers():
     approve("10 mergers", token, batch([merger(chain[n], chain[n + 1]) for n in range(10)]))
 
 
-run(chain_of_clashes, loops_under_a_chain, over_the_quota_after, over_the_quota_on_the_way, ten_mergers)
+run(
+    chain_of_clashes,
+    loops_under_a_chain,
+    loops_under_many_lists,
+    over_the_quota_after,
+    over_the_quota_on_the_way,
+    ten_mergers,
+)
