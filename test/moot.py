@@ -1,7 +1,6 @@
 #!/usr/bin/env python3
 """Runs the built server on the largest mergers whose clashes need no answer. More than 10 s of work would get 500."""
 import itertools
-import random
 import time
 
 from harness import add_customer, approve, fill, forward, long_domain, make, run, timed
@@ -51,41 +50,67 @@ def loops_under_a_chain():
     assert kept.count(["x@far.test"]) == 5000
 
 
-def seconds_to_preview(token, change):
+def seconds_to_preview(label, token, change):
     """Other scripts share the cores, so this takes the better of two tries."""
     times = []
     for _ in range(2):
         start = time.monotonic()
-        timed("a try", 200, token, "/previews", {"change": change})
+        timed(label, 200, token, "/previews", {"change": change})
         times.append(time.monotonic() - start)
     return min(times)
 
 
-def add_lists(token, shop, count, size):
-    """Each list leads to all@shop, through `size` picked from that and the earlier lists. Returns the last."""
-    rng, lists, changes = random.Random(count), [f"all@{shop}"], []
-    for n in range(count):
-        changes.append(forward(f"l{n}@{shop}", rng.sample(lists, min(size, len(lists)))))
-        lists.append(f"l{n}@{shop}")
-    for first in range(0, count, 1000):
-        make(token, batch(changes[first : first + 1000]))
-    return lists[-1]
+def drawn(limit, salt="''"):
+    """A number from 1 to `limit`, which is the same on each run."""
+    return f"1 + abs(hashtext(n || '/' || {salt})::bigint) % ({limit})"
+
+
+def add_lists(account, old, shop, names, count, size):
+    """l0@shop forwards to `names` in old, and each further list to `size` of those before it, or to all of them."""
+    fill(account, old, names, "'s' || n", targets="array['x@far.test']")
+    fill(account, shop, 1, "'l0'", targets=f"array(select 's' || m || '@{old}' from generate_series(1, {names}) m)")
+    earlier = f"select {drawn('n', 'm')} - 1 as k from generate_series(1, 200) m group by k order by min(m) limit {size}"
+    fill(account, shop, count, "'l' || n", targets=f"array(select 'l' || k || '@{shop}' from ({earlier}) picked)")
 
 
 def loops_under_many_lists():
-    """7,000 of the target's entries each close a loop through all@shop, which 5,900 lists lead to."""
+    """7,000 of the target's entries each close a loop through one list, which 5,900 others lead to."""
     old, new, shop = (f"{part}.many.test" for part in ["old", "new", "shop"])
     account, token = add_customer(old, new, shop)
-    fill(account, old, 7000, "'s' || n", targets="array['x@far.test']")
-    fill(account, shop, 1, "'all'", targets=f"array(select 's' || m || '@{old}' from generate_series(1, 7000) m)")
-    fill(account, shop, 1, "'b'", targets=f"array['all@{shop}']")
+    add_lists(account, old, shop, 7000, 5900, 13)
+    fill(account, shop, 1, "'b'", targets=f"array['l0@{shop}']")
     fill(account, new, 7000, "'s' || n", targets=f"array['b@{shop}']")
-    add_lists(token, shop, 5900, 13)
 
-    assert seconds_to_preview(token, merger(old, new)) < 3
+    assert seconds_to_preview("no answers", token, merger(old, new)) < 3
     report = approve("loops under many lists", token, merger(old, new))
     kept = [record["after"]["to"] for record in report["records"] if record.get("after")]
     assert report["effects"] == [] and kept.count(["x@far.test"]) == 7000
+
+
+def any_tangle_under_many_lists():
+    """However the target's entries lead to each other, choosing costs little more than being told."""
+    shapes = {
+        "itself": ("s", "n"),
+        "pairs": ("s", "((n - 1) # 1) + 1"),
+        "ring": ("s", "n % 6000 + 1"),
+        "any": ("s", drawn(6000)),
+        "lists": ("l", drawn(6000)),
+    }
+    for shape, (letter, number) in shapes.items():
+        old, new, shop = (f"{part}.{shape}.test" for part in ["old", "new", "shop"])
+        account, token = add_customer(old, new, shop)
+        fill(account, old, 1, "'*'", targets="array['x@far.test']")
+        make(token, {"type": "add_mailbox", "address": f"eve@{shop}"})
+        add_lists(account, old, shop, 6000, 6000, 10)
+        make(token, {"type": "delete_mailbox", "address": f"eve@{shop}", "forward_to": [f"l6000@{shop}"]})
+
+        # A few of the target's entries would send the deleted mailbox's mail to the catch-all.
+        onward = f"array['{letter}' || ({number}) || '@{old if letter == 's' else shop}']"
+        fill(account, new, 6000, "'s' || n", targets=f"{onward} || array(select 'ghost@{old}' where n % 999 = 0)")
+
+        answers = [{"name": f"s{n}", "keep": "source"} for n in range(1, 6001)]
+        told = seconds_to_preview(f"{shape}, answered", token, {**merger(old, new), "answers": answers})
+        assert seconds_to_preview(shape, token, merger(old, new)) < 1 + 5 * told, shape
 
 
 def over_the_quota_after():
@@ -135,6 +160,7 @@ run(
     chain_of_clashes,
     loops_under_a_chain,
     loops_under_many_lists,
+    any_tangle_under_many_lists,
     over_the_quota_after,
     over_the_quota_on_the_way,
     ten_mergers,
