@@ -1,4 +1,6 @@
 // Picks one way onward from each node of a graph, so that there's no loop.
+import bitset { BitSet }
+import graph { Graph }
 
 pub data Way { from: Int, to: List<Int> = [] }
 
@@ -46,7 +48,8 @@ pub fn Ways.extended(self, picks: Picks, is_allowed: fn(Int) -> Bool) -> Picks {
 
 // A node gets none if the allowed ways can't take it clear of every loop, and of every node that
 // has none. It only gets its fallback if its first choice can't be used with the other picks.
-pub fn Ways.pick(self, is_allowed: [Bool]) -> Picks {
+// `at_once` only affects the speed.
+pub fn Ways.pick(self, is_allowed: [Bool], at_once: Size = 512) -> Picks {
   var picks = @no_picks(), order = List<Int>()
 
   // A way is ready once each node that it leads to has a pick.
@@ -69,29 +72,57 @@ pub fn Ways.pick(self, is_allowed: [Bool]) -> Picks {
 
   // A fallback may have been picked for a node that was only waiting for another. All that lead to
   // a node were picked after it, so going backward, one pass finds each of those.
-  var seen_for = List.filled(@node_count, -1)
-  for _, node in reverse order {
-    if picks[node] == node or not is_allowed[node] or waits_for[node] > 0 { continue }
-    if not @would_loop(node, picks, edit seen_for) { picks[node] = node }
-  }
+  doubtful = order.reversed().filter(node => {
+    picks[node] != node and is_allowed[node] and waits_for[node] == 0
+  })
 
+  for nodes in doubtful.chunks(at_once) { @restore_first_choices(nodes, edit picks) }
   picks
 }
 
-// Whether the first choice of `start` leads back to it. `seen_for` has the last start that each
-// node was found to lead to.
-fn Ways.would_loop(self, start: Int, picks: Picks, edit seen_for: [Int]) -> Bool {
-  var pending: List<Int> = [start]
-  while pending.pop() is some(node) {
-    for number in @into[node] {
-      if number == start { return true }
-      from = @all[number].from
-      if picks[from] == number and seen_for[from] != start {
-        seen_for[from] = start
-        pending.push(from)
-      }
+// Gives each of `nodes` in turn its first choice, unless that leads back to it. A search for each
+// could read the whole graph thousands of times, so they share one.
+fn Ways.restore_first_choices(self, nodes: [Int], edit picks: Picks) {
+  meets = @first_met(nodes, picks)
+
+  // For each first choice, the nodes that it meets before any other whose turn is still to come.
+  var by_first = nodes.map(node => union_at(meets, @all[node].to))
+  for turn, node in nodes {
+    if not by_first[turn].has(turn) { picks[node] = node }
+
+    // A fallback only leads to nodes that were picked earlier, whose turns are later.
+    onward = match picks[node] {
+      some(way) if way != node => union_at(meets, @all[way].to)
+      else => by_first[turn]
+    }
+
+    for edit later in by_first[turn + 1..] {
+      if later.has(turn) { later.add_all(onward) }
+    }
+  }
+}
+
+// For each node, returns the places in `stops` that its picks lead to without passing another.
+fn Ways.first_met(self, stops: [Int], picks: Picks) -> List<BitSet> {
+  var meets = List.filled(@node_count, BitSet())
+  for at, node in stops { meets[node].add(at) }
+
+  edges = Graph.filled_by(@node_count, (made, node) => {
+    if meets[node].is_empty() and picks[node] is some(way) { made.add_all(@all[way].to) }
+  })
+
+  order = edges.reverse_toposort() catch _ { panic("the picks have no loop") }
+  for node in order {
+    if meets[node].is_empty() and picks[node] is some(way) {
+      meets[node] = union_at(meets, @all[way].to)
     }
   }
 
-  false
+  meets
+}
+
+fn union_at(sets: [BitSet], places: [Int]) -> BitSet {
+  var union = BitSet()
+  for at in places { union.add_all(sets[at]) }
+  union
 }

@@ -28,6 +28,10 @@ test "every node that could be clear of loops is, and no fallback is needless" {
 
     is_allowed = List.filled_by(all.size, _ => rng.below(6) > 0)
     picks = Ways.of(count, all).pick(is_allowed)
+    for at_once in 1..=3 {
+      expect Ways.of(count, all).pick(is_allowed, at_once) == picks
+    }
+
     every_choice = List.filled_by(1 << count, bits => List.filled_by(count, node => {
       number = node + count * ((bits >> node) & 1)
       if is_allowed[number] { some(number) } else { none }
@@ -41,6 +45,32 @@ test "every node that could be clear of loops is, and no fallback is needless" {
       var first = copy picks
       first[node] = node
       expect number == node or not is_allowed[node] or not is_clear(all, first, node)
+    }
+  }
+}
+
+test "among many nodes too, there's no loop and no needless fallback" {
+  at_once = each(7, 512)
+  for seed in 0..100 {
+    var rng = random.new(u64(seed))
+    count = 100 + rng.below(100)
+    all = List.filled_by(2 * count, number => {
+      (node, is_first) = (number % count, number < count)
+      size = if is_first { 1 + rng.below(2) } else { min(node, rng.below(2)) }
+      Way {
+        from: node,
+        to: List.filled_by(size, _ => rng.below(if is_first { count } else { node })),
+      }
+    })
+
+    picks = Ways.of(count, all).pick(all.map(_ => true), at_once)
+    picked = picks.map(way => way else panic("the fallbacks have no loop"))
+    for node, number in picked {
+      loops = [number, node].map(way => {
+        graph.reachable(all[way].to, next => copy all[picked[next]].to).has(node)
+      })
+
+      expect loops == [false, number != node]
     }
   }
 }
