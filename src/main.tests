@@ -1233,3 +1233,48 @@ test "a name gives up its recipients to keep a deleted mailbox's mail out of the
     expect stored_entries().lines().has("sales@new.test forward boss@new.test")
   })
 }
+
+// Neither of n's entries will keep its recipients, and the target's will lead to q@other.
+fn add_loop_through_other() -> (TestClient, Change) {
+  (ann, bo) = (add_customer("ann", ["old", "new"]), add_customer("bo", ["other"]))
+  make(ann, [
+    set_forward("a@old", ["x@far"]),
+    set_forward("a@new", ["p@far"]),
+    set_forward("b@old", ["q@other"]),
+    set_forward("b@new", ["x@far"]),
+    set_forward("n@old", ["a@old"]),
+    set_forward("n@new", ["b@new"]),
+  ])
+  make(bo, [set_forward("q@other", ["n@old"])])
+  (ann, merge("old", "new", [answer("a", :target), answer("b", :source)]))
+}
+
+test "the source's entry is kept if the target's would loop through another customer" {
+  with_server(() => {
+    (ann, change) = add_loop_through_other()
+    shown = preview(ann, change)
+    expect shown.status() == 200
+    expect effects_in(shown) == [
+      "a@old +p@far -x@far",
+      "b@new +q@other -x@far",
+      "n@new +p@far -x@far",
+      "n@old +p@far -x@far",
+    ]
+
+    batched = preview(ann, batch([change]))
+    expect ["effects", "records"].all(part => batched.json_at(part) == shown.json_at(part))
+
+    make(ann, [change])
+    expect stored_entries().lines().has("n@new.test forward a@new.test")
+  })
+}
+
+test "in a batch that choice sees the earlier changes, and not the later ones" {
+  (target, kept) = each(("y@far", "b"), ("q@other", "a"))
+  with_server(() => {
+    (ann, change) = add_loop_through_other()
+    make(ann, [set_forward("b@old", ["z@far"])])
+    make(ann, [batch([set_forward("b@old", [target]), change, set_forward("b@new", ["z@far"])])])
+    expect stored_entries().lines().has("n@new.test forward {kept}@new.test")
+  })
+}
