@@ -20,6 +20,7 @@ import ./plain_changes
 import ./samples { add_mailbox, answer, batch, delete_mailbox, merge, remove_forward, set_forward }
 import ./plans
 import ./reports
+import ./tangles
 
 with scenarios
 
@@ -1276,5 +1277,62 @@ test "in a batch that choice sees the earlier changes, and not the later ones" {
     make(ann, [set_forward("b@old", ["z@far"])])
     make(ann, [batch([set_forward("b@old", [target]), change, set_forward("b@new", ["z@far"])])])
     expect stored_entries().lines().has("n@new.test forward {kept}@new.test")
+  })
+}
+
+// Replaces the forwards of a scene's first two customers.
+fn store_entries(of_ann: Directory, of_bo: Directory) {
+  with db.Pool = db.new_pool(), db.Db = test_db.of_scene() {
+    _ = db.execute("delete from entry where not is_reserved")
+    for (id, known) in [(2, of_ann), (3, of_bo)] {
+      for key, entry in known.entries {
+        _ = db.execute("""
+          insert into entry values ({id}, {key.domain}, {key.name}, 'forward', null,
+            {entry.targets()}::text[], {entry.is_reserved})
+          on conflict (account_id, domain, name) do update set targets = excluded.targets
+          """)
+      }
+    }
+  }
+}
+
+fn with_forwards_shown(known: Directory, preview_reply: Reply) -> Directory {
+  var after = copy known
+  for record in json.decode<List<reports.Rewrite>>(preview_reply.json_at("records")) {
+    match record.after?.to {
+      some(to) => after.entries[record.address] = directory.Entry {
+        route: :forward(to),
+        is_reserved: false,
+      }
+      none => _ = after.entries.swap_remove(record.address)
+    }
+  }
+
+  after
+}
+
+test "a merger is only refused if every choice of entries would be, counting other customers' loops" (
+  seed: u64,
+) {
+  set_time_limit(5m)
+  var rng = random.new(seed)
+  with_server(() => {
+    (ann, _) = (add_customer("ann", ["old", "new"]), add_customer("bo", ["shop"]))
+    for _ in 0..25 {
+      crossing = tangles.any_crossing(edit rng)
+      store_entries(crossing.own, crossing.other)
+      (all, change) = (crossing.choices(), Change.merge(crossing.merger))
+      shown = preview(ann, change)
+      expect (shown.status() != 200) == all.all(choice => choice.is_refused())
+      if shown.status() != 200 {
+        expect not shown.contains("shop.test")
+        continue
+      }
+
+      made = tangles.choice_made(all, with_forwards_shown(crossing.own, shown))
+      expect not made.is_refused()
+      tangles.expect_no_better_entry(all, made)
+      expect preview(ann, batch([change])).json_at("records") == shown.json_at("records")
+    }
   })
 }

@@ -3,9 +3,10 @@ import ./changes { Change }
 import ./mergers { Merger, Unanswered }
 import ./model
 import ./names { Name }
-import ./plain_changes { Choice }
+import ./plain_changes
 import ./plans { Plan }
 import ./samples { answer, at, batch, directory_of, domain, merge, name_of, set_forward }
+import ./tangles { any_succession, choice_made, expect_no_better_entry }
 
 // Returns what each name forwards to once the change is made, as in "a > b@new x@far".
 fn forwards_after(lines: [Str], change: Change = merge("old", "new")) -> List<Text> {
@@ -124,39 +125,11 @@ fn tangle_merger() -> Merger {
   Merger { source: domain("old"), target: domain("new"), answers: [answer("boss", :source)] }
 }
 
-// Returns a tangle at `names`, and a forward at `leaver` that leads into it.
-fn any_succession(edit rng: Rng, names: [Str], leaver: Str) -> List<Text> {
-  successors = Set.of(List.filled_by(1 + rng.below(3), _ => "{names[rng.below(names.size)]}@new"))
-  samples.any_tangle(edit rng, names, ends) + ["{leaver} > {successors.into_list().join(" ")}"]
-}
-
 // Each of `leavers` is a deleted mailbox's address.
 fn tangled(lines: [Text], leavers: [Str]) -> Directory {
   var known = directory_of(around_tangle + lines.map(line => line[..]))
   for leaver in leavers { known.entries[at(leaver)].is_reserved = true }
   known
-}
-
-// Returns the choice whose routes are those of `after`.
-fn choice_made(all: [Choice], after: Directory) -> Choice {
-  all
-      .filter(choice => after.entries.all((key, entry) => {
-        choice.after.entries[key].route == entry.route
-      }))
-      .min_by(choice => choice.sources.size)
-    else panic("no answers do that")
-}
-
-fn in_new(name: Name) -> Address { Address { name, domain: domain("new") } }
-
-// The rule in NOTES.md, for one name at a time.
-fn expect_no_better_entry(all: [Choice], made: Choice) {
-  for other in all.filter(choice => not choice.is_refused()) {
-    differing = made.sources.difference(other.sources).union(other.sources.difference(made.sources))
-    [name] = differing.keys() else continue
-    expect (made.keeps_recipients(in_new(name)), not made.sources.has(name))
-      > (other.keeps_recipients(in_new(name)), not other.sources.has(name))
-  }
 }
 
 test "a deleted mailbox sways the choice only to keep its mail out of a catch-all" {
@@ -165,7 +138,7 @@ test "a deleted mailbox sways the choice only to keep its mail out of a catch-al
   for seed in 0..3000 {
     var rng = random.new(u64(seed))
     names: [Str] = ["a", "b", "c", "d", "e"]
-    lines = any_succession(edit rng, names, "eve@new")
+    lines = any_succession(edit rng, names, ends, "eve@new")
     (known, merger) = (tangled(lines, ["eve@new"]), tangle_merger())
     all = plain_changes.choices(known, merger)
     made = choice_made(all, merger.applied_to(known))
@@ -207,8 +180,8 @@ test "what one deleted mailbox needs doesn't sway the choice among names that it
   set_time_limit(240s)
   for seed in 0..3000 {
     var rng = random.new(u64(seed))
-    first = any_succession(edit rng, ["a", "c", "e", "g", "i"], "eve@new")
-    second = any_succession(edit rng, ["b", "d", "f", "h", "j"], "joe@new")
+    first = any_succession(edit rng, ["a", "c", "e", "g", "i"], ends, "eve@new")
+    second = any_succession(edit rng, ["b", "d", "f", "h", "j"], ends, "joe@new")
     alone = tangle_merger().applied_to(tangled(first, ["eve@new"]))
     together = tangle_merger().applied_to(tangled(first + second, ["eve@new", "joe@new"]))
     expect alone.entries.all((key, entry) => together.entries[key] == entry)

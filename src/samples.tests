@@ -72,24 +72,6 @@ pub fn any_directory(edit rng: Rng) -> Directory {
   made
 }
 
-// Returns the lines of forwards at `names` in old and new, which have no loop and all go to x@far.
-// They lead there through each other or through `ends`, which the caller sends there too.
-pub fn any_tangle(edit rng: Rng, names: [Str], ends: [Str]) -> List<Text> {
-  var keys = names.flat_map(name => ["{name}@old", "{name}@new"])
-  rng.shuffle(edit keys)
-  List.filled_by(keys.size, place => {
-    targets = List.filled_by(1 + rng.below(3) / 2, _ => {
-      if place > 0 and rng.below(2) == 0 {
-        keys[rng.below(place)]
-      } else {
-        "{ends[rng.below(ends.size)]}"
-      }
-    })
-
-    "{keys[place]} > {Set.of(targets).into_list().join(" ")}"
-  })
-}
-
 pub fn add_mailbox(address: Str) -> Change {
   :add_mailbox(changes.OneAddress { address: at(address) })
 }
