@@ -38,6 +38,7 @@
 - A clash needs no answer if the name has the same final recipients in both domains just before the merger. Another customer's address is a final recipient here too. Partway through a batch, a name that leads into a loop has the recipients that its mail can reach, which may be none.
 - Such a name keeps the target's entry, unless only the source's serves. If neither keeps its recipients, it keeps the target's too, unless that loops or falls. An entry that leads through another such name only counts as keeping its recipients if that name keeps its own. If several of the target's entries serve alone but not together, enough of those names keep the source's, and the same records always give the same choice. In a batch, the choice doesn't look at later changes.
 - Such names only give up their recipients to keep a deleted mailbox's mail out of a catch-all if no choice of entries would keep both.
+- A loop through another customer counts in that choice, and mail that comes back from one counts for nothing else. Where rules 8 and 12 need it, that outranks rule 13: the choice follows a name's mail just after its merger, even by an entry that's then dropped, or that a later change of the batch replaces.
 - A forward follows an entry that a merger renames. If the entry is dropped, the forward keeps the name.
 - A catch-all that only one of two merged domains had serves both.
 - A refusal for a loop names only the owner's own addresses in it.

@@ -1,7 +1,9 @@
 // Several changes that are made as one. Each applies to what the earlier ones leave, and plans.stet
 // then judges only the outcome.
+import error
 import ./changes { Step }
 import ./departures { Departures }
+import ./detours { Follow }
 import ./directory { Directory }
 import ./meaning { keeps_mergers }
 import ./mergers { Unanswered }
@@ -17,7 +19,7 @@ pub type Steps = List<Step>
 
 pub data Batch { changes: Steps }
 
-pub fn Batch.applied_to(self, before: Directory) -> Directory {
+pub fn Batch.applied_to(self, before: Directory, follow: Follow) -> Directory {
   claim if succeeds { places_mailboxes(@changes, before, result) }
   claim if succeeds { places_domains(@changes, before, result) }
   claim if succeeds {
@@ -29,10 +31,11 @@ pub fn Batch.applied_to(self, before: Directory) -> Directory {
     invariant places_domains(@changes[..index], before, known)
     invariant places_mailboxes(@changes[..index], before, known)
 
-    step.apply(edit known, edit departures) catch e {
+    step.apply(edit known, edit departures, follow) catch e {
       match e {
         Refusal(refusal) => fail Refusal { ..refusal, index }
         Unanswered(unanswered) => fail Unanswered { ..unanswered, index }
+        error.Error(failure) => fail failure
       }
     }
   }

@@ -3,6 +3,7 @@
 import json { Json }
 import ./batches { Batch }
 import ./departures { Departures }
+import ./detours { Follow }
 import ./directory { Directory, Entry, Route }
 import ./meaning
 import ./mergers { Merger }
@@ -53,7 +54,7 @@ pub spec fn spares_mailboxes(change: Change, before: Directory, after: Directory
   }
 }
 
-pub fn Change.applied_to(self, before: Directory) -> Directory {
+pub fn Change.applied_to(self, before: Directory, follow: Follow = detours.alone) -> Directory {
   claim if succeeds { spares_mailboxes(self, before, result) }
   claim if succeeds { meaning.keeps_mergers(before, result) }
   claim if succeeds and self is :merge(merger) {
@@ -75,17 +76,17 @@ pub fn Change.applied_to(self, before: Directory) -> Directory {
     :remove_forward(forward) => :remove_forward(forward)
     :delete_mailbox(deletion) => :delete_mailbox(deletion)
     :merge(merger) => :merge(merger)
-    :batch(batch) => return batch.applied_to(before)
+    :batch(batch) => return batch.applied_to(before, follow)
   }
 
   var known = copy before, departures = Departures()
-  step.apply(edit known, edit departures)
+  step.apply(edit known, edit departures, follow)
   departures.drop_from_lists(edit known)
   known
 }
 
 // The lists in `known` may still name the mailboxes in `departures`. Only a merger reads them.
-pub fn Step.apply(self, edit known: Directory, edit departures: Departures) {
+pub fn Step.apply(self, edit known: Directory, edit departures: Departures, follow: Follow) {
   claim if succeeds { moves_mailboxes(self, old known, known) }
   claim if succeeds { moves_domains(self, old known, known) }
   claim if succeeds { meaning.keeps_mergers(old known, known) }
@@ -105,7 +106,7 @@ pub fn Step.apply(self, edit known: Directory, edit departures: Departures) {
     :delete_mailbox(deletion) => delete_mailbox(edit known, edit departures, deletion)
     :merge(merger) => {
       replace(edit departures, Departures()).drop_from_lists(edit known)
-      known = merger.applied_to(known)
+      known = merger.applied_to(known, follow)
     }
   }
 }

@@ -16,8 +16,7 @@ pub fn trace(edit tx: Tx, _: Support, start: Address) -> Trace {
 
 // Fails if a change would close a loop through other customers' addresses. What's stored has none,
 // so this follows only the mail that the change reroutes. The failure names only the owner's own.
-pub fn refuse_loops(edit tx: Tx, before: Directory, after: Directory) {
-  var neighbors = Neighbors {}
+pub fn refuse_loops(edit tx: Tx, edit neighbors: Neighbors, before: Directory, after: Directory) {
   starts = reroutes.new_targets(before, after).into_list()
   passed = neighbors.follow(edit tx, after, starts) else return
 
@@ -27,7 +26,7 @@ pub fn refuse_loops(edit tx: Tx, before: Directory, after: Directory) {
 }
 
 // What one transaction has read of other customers' forwarding.
-type Neighbors {
+pub type Neighbors {
   // Each target is one of the owner's addresses, or the key of the entry that handles it.
   known: Directory = Directory {},
 
@@ -35,9 +34,11 @@ type Neighbors {
   followed: Set<Address> = Set(),
 }
 
+pub fn Neighbors.new() -> Neighbors { Neighbors {} }
+
 // Returns the entries that mail for `starts` would pass if `own` were saved, or none if all of them
 // are the owner's. It reads no others.
-fn Neighbors.follow(edit self, edit tx: Tx, own: Directory, starts: [Address]) -> Directory? {
+pub fn Neighbors.follow(edit self, edit tx: Tx, own: Directory, starts: [Address]) -> Directory? {
   var keys = Set<Address>()
   var exits = @walk(own, starts, edit keys)
   if not exits.is_empty() {

@@ -133,6 +133,10 @@ test "a directory is refused just when it would close a loop among all the custo
 }
 
 fn loop_named(edit tx: Tx, before: Directory, after: Directory) -> List<Address>? {
-  refuse_loops(edit tx, before, after) catch Refusal(refusal) { return refusal.addresses }
+  var neighbors = Neighbors()
+  refuse_loops(edit tx, edit neighbors, before, after) catch Refusal(refusal) {
+    return refusal.addresses
+  }
+
   none
 }

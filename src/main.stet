@@ -24,7 +24,7 @@ claim before storage.save(_, owner, approved) inside db.change {
   (any storage.load(_, loader) returned loaded {
     loader.id == owner.id and identical(loaded, approved.plan.before)
   })
-    and any hosted.refuse_loops(_, before, after) returned _ {
+    and any hosted.refuse_loops(_, _, before, after) returned _ {
       identical(before, approved.plan.before) and identical(after, approved.plan.after)
     }
 }

@@ -3,10 +3,12 @@
 part proofs/mergers
 
 import json { Json }
+import ./detours { Follow }
 import ./directory { Directory, Entry, Route }
 import ./flows { Flows }
+import ./layouts { Spare }
 import ./meaning { behave_as_one, has_mailbox, keeps_mailboxes, keeps_mergers, mailbox_at, unites }
-import ./moot { Spare }
+import ./moot
 import ./names { Address, Domain, Name }
 import ./refusals { refuse }
 import ./step_meaning { moves_domains, moves_mailboxes }
@@ -43,7 +45,7 @@ pub spec fn name_given(merger: Merger, answers: [Answer], key: Address) -> Name?
   name_given(merger, answers[..answers.size - 1], key)
 }
 
-pub fn Merger.applied_to(self, before: Directory) -> Directory {
+pub fn Merger.applied_to(self, before: Directory, follow: Follow = detours.alone) -> Directory {
   claim if succeeds { behave_as_one(result, @source, @target) }
   claim if succeeds { keeps_mailboxes(before, result) }
   claim if succeeds { moves_mailboxes(:merge(self), before, result) }
@@ -80,7 +82,7 @@ pub fn Merger.applied_to(self, before: Directory) -> Directory {
     }
   }
 
-  @choose_for_moot(edit after, before, answers, rewritten)
+  @choose_for_moot(edit after, before, answers, rewritten, follow)
   after
 }
 
@@ -91,6 +93,7 @@ fn Merger.choose_for_moot(
   before: Directory,
   answers: Map<Name, Answer>,
   rewritten: Entries,
+  follow: Follow,
 ) {
   claim identical(after.homes, old after.homes)
   claim every address: Address { mailbox_at(after, address) == mailbox_at(old after, address) }
@@ -102,7 +105,7 @@ fn Merger.choose_for_moot(
     if is_forced { none } else { some(spare) }
   })
 
-  for spare in moot.needed_spares(before, after, spares) {
+  for spare in moot.needed_spares(before, after, spares, follow) {
     invariant every address: Address {
       mailbox_at(after, address) == mailbox_at(old after, address)
     }

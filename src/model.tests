@@ -1,4 +1,5 @@
 // Random changes to a small world, judged by a plain model that walks the records one by one.
+import error
 import json
 import random { Rng }
 import ./changes { Change, Deletion }
@@ -217,6 +218,25 @@ pub fn rerouted(before: Directory, change: Change) -> List<Address> {
   })
 }
 
+// Returns each directory that a merger of this change could leave, if it has a choice of entries,
+// with the addresses that it chooses for.
+pub fn open_choices(before: Directory, change: Change) -> List<(Directory, List<Address>)> {
+  var known = copy before, found = List<(Directory, List<Address>)>()
+  for part in plain_changes.parts_of(change) {
+    if not plain_changes.faults(known, part).is_empty() { break }
+    if part is :merge(merger) {
+      open = plain_changes.unanswered_names(known, merger)
+        .map(name => Address { name, domain: merger.target })
+      all = plain_changes.choices(known, merger)
+      if all.size > 1 { found += all.map(choice => (choice.after, copy open)) }
+    }
+
+    known = plain_changes.changed(known, part)
+  }
+
+  found
+}
+
 fn needs_approval(before: Directory, after: Directory, world: [Address]) -> Bool {
   world.any(address => {
     (was, now) = (ends_of(before, address), ends_of(after, address))
@@ -262,6 +282,7 @@ fn walk(
             == plain_changes.asked_names(left, merger)
           "clashes"
         }
+        error.Error(failure) => fail failure
       }
 
       expect refusals.has(code)

@@ -1,19 +1,25 @@
 // Chooses which entry a moot clash keeps. Both had the same final recipients, but the merger
 // changes what their targets mean. So the target's might now loop, fall into a catch-all or reach
 // other people, where the source's wouldn't. This only proposes, and plans.stet judges the outcome.
-import graph { Graph }
-import ./directory { Directory, Route }
+import ./detours { Follow }
+import ./directory { Directory }
 import ./flows { Flows, Nodes, numbered }
+import ./layouts { Layout, Spare }
 import ./names { Address }
-import ./preferences { Preferences }
-import ./ways { Way, Ways }
+import ./preferences { Guard, Preferences }
+import ./ways { Picks }
 
-// The route of a source's entry that could be kept, under its key in the target.
-pub data Spare { key: Address, route: Route }
-
-// Returns the spares to use. `draft` is the merger's outcome with none of them.
-pub fn needed_spares(before: Directory, draft: Directory, spares: [Spare]) -> List<Spare> {
-  claim every spare in result { spares.has(spare) }
+// Returns the spares to use. Each is a source's entry, under its key in the target, and `draft` is
+// the merger's outcome with none of them.
+pub fn needed_spares(
+  before: Directory,
+  draft: Directory,
+  spares: [Spare],
+  follow: Follow,
+) -> List<Spare> {
+  claim if succeeds {
+    every spare in result { spares.has(spare) }
+  }
 
   if spares.is_empty() { return [] }
 
@@ -25,65 +31,88 @@ pub fn needed_spares(before: Directory, draft: Directory, spares: [Spare]) -> Li
     is_same[node_count + at] = by_source
   }
 
-  reserved = draft.entries.filter_map((key, entry) => if entry.is_reserved {
+  // A deleted mailbox's forward is like any other, unless its mail would fall.
+  choices = Choices { draft, spares, nodes }
+  var preferences = Preferences { ways: options, is_caught, is_same }
+  var kept = choices.settle(edit preferences, follow)
+  preferences.reserved = draft.entries.filter_map((key, entry) => if entry.is_reserved {
     some(nodes[key])
   } else {
     none
   })
 
-  kept = Preferences { ways: options, is_caught, is_same, reserved }.best()
-  spares.filter(spare => kept[nodes[spare.key]] is some(number) and number >= node_count)
+  if preferences.falls(kept) > 0 { kept = choices.settle(edit preferences, follow) }
+
+  // The entries that were ruled out for a loop may be the ones that the deleted mailbox needs.
+  if preferences.falls(kept) > 0 and not preferences.ruled_out.is_empty() {
+    preferences.ruled_out = Set()
+    afresh = choices.settle(edit preferences, follow)
+    if preferences.falls(afresh) < preferences.falls(kept) { kept = afresh }
+  }
+
+  spares.filter(spare => preferences.ways.falls_back(kept, nodes[spare.key]))
 }
 
-// The ways that mail could go after the merger. The spares are the fallbacks, in their order.
-data Layout { nodes: Nodes, ways: Ways, is_caught: List<Bool> }
+data Choices { draft: read Directory, spares: [Spare], nodes: read Nodes }
 
-// Each entry is a node, but those on a loop that no choice touches share one, since a later change
-// of the batch may mend it. They're sorted, as a batch has them in another order than the database.
-fn Layout.of(draft: Directory, spares: [Spare]) -> Layout {
-  keys = draft.entries.keys().sorted()
-  var nodes = numbered(keys), is_fixed = List.filled(keys.size, true)
-  for spare in spares { is_fixed[nodes[spare.key]] = false }
+// Other customers are only asked about the mail of the entries that are picked. Where that loops,
+// an entry is ruled out, and the rest are picked again.
+fn Choices.settle(self, edit preferences: Preferences, follow: Follow) -> Picks {
+  loop {
+    picks = preferences.best()
+    (outcome, unused) = @outcome(picks, preferences.costs(picks))
+    looping = detours.looping(outcome, unused, follow)
+    switched = detours.plan(outcome, unused, looping, follow).used
+    if switched.is_empty() {
+      return if preferences.ruled_out.is_empty() {
+        picks
+      } else {
+        @improve(preferences, picks, follow)
+      }
+    }
 
-  exits = keys.map(key => exit_of(draft, nodes, draft.entries[key].route))
-  loops = Graph
-    .filled_by(keys.size, (edges, at) => {
-      if is_fixed[at] { edges.add_all(exits[at].to) }
-    })
-    .strongly_connected_components()
-  labels = loops.labels.map(label => Int(label))
-
-  var all = List.filled_by(loops.count, from => Way { from })
-  var is_caught = List.filled(loops.count, false)
-  for at, exit in exits {
-    node = labels[at]
-    nodes[keys[at]] = node
-    all[node].to += exit.to.map(to => labels[to]).filter(to => to != node or not is_fixed[at])
-    if exit.is_caught { is_caught[node] = true }
+    preferences.ruled_out.extend(switched.filter_map(key => picks[@nodes[key]]))
   }
-
-  for spare in spares {
-    exit = exit_of(draft, nodes, spare.route)
-    all.push(Way { from: nodes[spare.key], to: exit.to })
-    is_caught.push(exit.is_caught)
-  }
-
-  Layout { nodes, ways: Ways.of(loops.count, all), is_caught }
 }
 
-// The nodes that a route leads straight to, and whether a catch-all takes any of its targets.
-data Exit { to: List<Int> = [], is_caught: Bool = false }
+// A later switch may have ended the loop that an entry was ruled out for.
+fn Choices.improve(self, preferences: Preferences, take first: Picks, follow: Follow) -> Picks {
+  var picks = first
+  loop {
+    start = copy picks
+    for guard in Guard.all {
+      var better = preferences.improved(picks, guard)
+      costs = List.filled_by(preferences.ways.all.size, way => {
+        if picks[preferences.ways.all[way].from] == way { some(0) } else { none }
+      })
 
-fn exit_of(known: Directory, nodes: Nodes, route: Route) -> Exit {
-  var exit = Exit {}
-  :forward(targets) = route else return exit
-  for target in targets {
-    :handled_by(key) = known.hop(target) else continue
-    exit.to.push(nodes[key])
-    if key.name.is_unknown() { exit.is_caught = true }
+      (outcome, undoing) = @outcome(better, costs)
+      keys = undoing.map(spare => spare.key)
+      clear = detours.plan(outcome, undoing, keys, follow).left
+      for key in keys {
+        if not clear.has(key) { better[@nodes[key]] = picks[@nodes[key]] }
+      }
+
+      picks = better
+    }
+
+    if picks == start { return picks }
+  }
+}
+
+// Returns the directory that `picks` would leave, and each other entry whose way has a cost.
+fn Choices.outcome(self, picks: Picks, costs: [Int?]) -> (Directory, List<Spare>) {
+  var outcome = copy @draft, unused = List<Spare>()
+  for at, spare in @spares {
+    (first, fallback) = (@nodes[spare.key], picks.size + at)
+    var route = copy spare.route
+    edit kept = outcome.entries[spare.key]
+    if picks[first] == fallback { swap(edit kept.route, edit route) }
+    cost = costs[if picks[first] == fallback { first } else { fallback }] else continue
+    if route != kept.route { unused.push(Spare { key: spare.key, route, cost }) }
   }
 
-  exit
+  (outcome, unused)
 }
 
 // For each spare, returns whether the target's entry would keep the name's recipients, and whether

@@ -6,7 +6,7 @@ import ./names { Name }
 import ./plain_changes
 import ./plans { Plan }
 import ./samples { answer, at, batch, directory_of, domain, merge, name_of, set_forward }
-import ./tangles { any_succession, choice_made, expect_no_better_entry }
+import ./tangles { Crossing, any_succession, choice_made, expect_no_better_entry }
 
 // Returns what each name forwards to once the change is made, as in "a > b@new x@far".
 fn forwards_after(lines: [Str], change: Change = merge("old", "new")) -> List<Text> {
@@ -186,4 +186,73 @@ test "what one deleted mailbox needs doesn't sway the choice among names that it
     together = tangle_merger().applied_to(tangled(first + second, ["eve@new", "joe@new"]))
     expect alone.entries.all((key, entry) => together.entries[key] == entry)
   }
+}
+
+// What hosted.stet would return, if `other` were the only other customer.
+fn passed(other: Directory, own: Directory, starts: [Address]) -> Directory? {
+  var everyone = model.joined([own, other])
+  keys = starts.flat_map(start => model.entries_passed(everyone, start))
+  everyone.entries.retain((key, _) => keys.has(key))
+  if keys.any(key => other.entries.has(key)) { some(everyone) } else { none }
+}
+
+fn merged(crossing: Crossing) -> Directory {
+  crossing.merger.applied_to(crossing.own, (own, starts) => passed(crossing.other, own, starts))
+}
+
+test "a loop through another customer is avoided if it can be, at the least cost" {
+  set_time_limit(240s)
+  var swayed = 0
+
+  // With each of the last three, an entry that's ruled out turns out to have no loop.
+  for seed in List.filled_by(3000, n => n) + [10_577, 35_663, 65_047] {
+    var rng = random.new(u64(seed))
+    crossing = tangles.any_crossing(edit rng)
+    all = crossing.choices()
+    unaware = choice_made(all, crossing.merger.applied_to(crossing.own))
+    made = choice_made(all, merged(crossing))
+    var plain = copy crossing
+    plain.own.entries[at("eve@new")].is_reserved = false
+    ordinary = choice_made(all, merged(plain))
+
+    if not ordinary.is_refused() { expect made == ordinary }
+    if not choice_made(all, plain.merger.applied_to(plain.own)).loops and not unaware.loops {
+      expect made == unaware
+    }
+
+    expect not made.loops or all.all(choice => choice.loops)
+    if all.all(choice => choice.is_refused()) { continue }
+    expect not made.is_refused()
+    expect_no_better_entry(all, made)
+    if made != unaware { swayed += 1 }
+  }
+
+  expect swayed >= 300
+}
+
+// README.md gives this limit. Only a search of every choice would be sure to find the way.
+test "where avoiding such a loop sends a deleted mailbox's mail to a catch-all, an answer settles it" {
+  own = tangled(
+    [
+      "hub@old > q@shop",
+      "hub@new > x@far",
+      "depot@old > r@shop",
+      "depot@new > x@far",
+      "a@old > b@new",
+      "a@new > d@new",
+      "b@old > boss@new ghost@old",
+      "b@new > hub@new",
+      "d@old > depot@new x@far",
+      "d@new > hub@new boss@new",
+      "eve@new > a@new",
+    ],
+    ["eve@new"],
+  )
+  other = directory_of(["shop", "q@shop > a@new", "r@shop > b@new"])
+  var crossing = Crossing { own, other, merger: tangle_merger() }
+  crossing.merger.answers += [answer("hub", :source), answer("depot", :source)]
+  expect choice_made(crossing.choices(), merged(crossing)).falls
+
+  crossing.merger.answers.push(answer("a", :target))
+  expect not choice_made(crossing.choices(), merged(crossing)).is_refused()
 }

@@ -3,6 +3,7 @@
 import ./catch_alls
 import ./changes { Change, Step }
 import ./deliveries { Deliveries }
+import ./detours { Follow }
 import ./directory { Directory, Recipient }
 import ./effects { Effects, are_exact, listed_as }
 import ./meaning {
@@ -61,10 +62,10 @@ pub type Plan {
   }
 
 // Fails if the change can't be made, even with approval.
-pub fn Plan.of(take before: Directory, change: Change) -> Plan {
+pub fn Plan.of(take before: Directory, change: Change, follow: Follow = detours.alone) -> Plan {
   claim if succeeds { identical(result.before, before) and result.change == change }
 
-  after = change.applied_to(before)
+  after = change.applied_to(before, follow)
   check_quotas(after)
   if not are_reservations_kept(before, after) { panic("a mailbox's address lost its entry") }
   if change is :batch(batch) and not are_deletions_marked(batch.changes, after) {

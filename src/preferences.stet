@@ -13,7 +13,10 @@ pub data Preferences {
   is_same: List<Bool>,
 
   // The nodes of reserved addresses.
-  reserved: List<Int>,
+  reserved: List<Int> = [],
+
+  // The ways that `best` may not pick.
+  ruled_out: Set<Int> = Set(),
 }
 
 // This starts from what would be picked if no address were reserved, and changes only what it must.
@@ -21,17 +24,84 @@ pub fn Preferences.best(self) -> Picks {
   ordinary = @completed(@ways.no_picks())
   guarded = @for_reserved(@made_safe(ordinary))
   untouched = @ways.pick_within(ordinary, way => @ways.fits(guarded, way))
-  changed = @completed(ways.either(guarded, untouched))
+  var picks = @completed(ways.either(guarded, untouched))
 
-  // A fallback that avoided a loop may have become needless. One that a reserved address's mail
-  // doesn't pass may give way to a first choice that leads to a catch-all.
-  tidier = @tidied(changed, @safe_part(changed))
-  @tidied(tidier, @for_reserved(@safe_part(tidier)))
+  // A fallback that avoided a loop may have become needless.
+  for guard in Guard.all {
+    better = @improved(picks, guard)
+    picks = @ways.pick(List.filled_by(@ways.all.size, way => {
+      picks[@ways.all[way].from] == way
+        or (way < @ways.node_count and better[way] == way and not @ruled_out.has(way))
+    }))
+  }
+
+  picks
+}
+
+// Which nodes have to stay safe while picks are improved. With the first, a reserved address's mail
+// can be moved to any that's safe. With the second, the rest can lead to a catch-all.
+pub type Guard = all_that_are | those_in_use
+
+// Gives each node its other way if that's better, even if it's ruled out or makes a loop.
+pub fn Preferences.improved(self, picks: Picks, guard: Guard) -> Picks {
+  (same, safe) = (@same_part(picks), @safe_part(picks))
+  guarded = if guard is :all_that_are { safe } else { @for_reserved(safe) }
+  var better = copy picks
+  for number, way in @ways.all {
+    if picks[way.from] is none or not @stays_in(guarded, number, not @is_caught[number]) {
+      continue
+    }
+
+    is_same = @is_same[number] and way.to.all(next => same[next] is not none)
+    was_same = same[way.from] is not none
+    if (is_same, number == way.from) > (was_same, picks[way.from] == way.from) {
+      better[way.from] = number
+    }
+  }
+
+  better
+}
+
+// Returns how many reserved addresses aren't safe.
+pub fn Preferences.falls(self, picks: Picks) -> Size {
+  safe = @safe_part(picks)
+  @reserved.count(node => safe[node] is none)
+}
+
+// What a node would give up by taking another way, from the least to the most.
+type Harm = nothing | recipients | later_picks | safety
+
+// Returns what it would cost to take each way instead, or none if it can't be taken. Any harm
+// spreads to the nodes that lead there, so it's cheaper to switch one of those.
+pub fn Preferences.costs(self, picks: Picks) -> List<Int?> {
+  (same, safe, savable) = (@same_part(picks), @safe_part(picks), @made_safe(picks))
+  guarded = @for_reserved(safe)
+  var places = List.filled(@ways.node_count, 0)
+  for place, node in @ways.downstream_first(picks).reversed() { places[node] = place }
+
+  List.filled_by(@ways.all.size, way => {
+    from = @ways.all[way].from
+    if picks[from] is none or @ruled_out.has(way) { return none }
+    harm: Harm = if guarded[from] is none or @stays_in(safe, way, not @is_caught[way]) {
+      if same[from] is none { :nothing } else { :recipients }
+    } else if @stays_in(savable, way, not @is_caught[way]) {
+      :later_picks
+    } else {
+      :safety
+    }
+
+    some(Int(harm) * @ways.node_count + places[from])
+  })
+}
+
+// Adds what picks it can to `picks`, and drops none.
+fn Preferences.extended(self, picks: Picks, is_allowed: fn(Int) -> Bool) -> Picks {
+  ways.either(picks, @ways.pick_within(picks, way => is_allowed(way) and not @ruled_out.has(way)))
 }
 
 // Picks for the other nodes, so that as many as can keep their recipients.
 fn Preferences.completed(self, picks: Picks) -> Picks {
-  @ways.extended(@ways.extended(picks, way => @is_same[way]), _ => true)
+  @extended(@extended(picks, way => @is_same[way]), _ => true)
 }
 
 fn Preferences.same_part(self, picks: Picks) -> Picks {
@@ -46,13 +116,13 @@ fn Preferences.safe_part(self, picks: Picks) -> Picks {
 // Returns a safe pick for each node that can have one. Giving up recipients is the last resort.
 fn Preferences.made_safe(self, ordinary: Picks) -> Picks {
   same = @same_part(ordinary)
-  still_same = @ways.extended(@safe_part(ordinary), way => not @is_caught[way] and @is_same[way])
-  no_worse = @ways.extended(still_same, way => {
+  still_same = @extended(@safe_part(ordinary), way => not @is_caught[way] and @is_same[way])
+  no_worse = @extended(still_same, way => {
     from = @ways.all[way].from
     not @is_caught[way] and (still_same[from] is not none or same[from] is none)
   })
 
-  @ways.extended(no_worse, way => not @is_caught[way])
+  @extended(no_worse, way => not @is_caught[way])
 }
 
 // Returns just the picks that mail for a reserved address follows.
@@ -66,17 +136,6 @@ fn Preferences.for_reserved(self, picks: Picks) -> Picks {
   }
 
   passed
-}
-
-// Goes back to first choices, wherever no node would lose its recipients or leave `safe`.
-fn Preferences.tidied(self, picks: Picks, safe: Picks) -> Picks {
-  same = @same_part(picks)
-  @ways.pick(List.filled_by(@ways.all.size, way => {
-    picks[@ways.all[way].from] == way
-      or (way < @ways.node_count
-        and @stays_in(same, way, @is_same[way])
-        and @stays_in(safe, way, not @is_caught[way]))
-  }))
 }
 
 // Whether a node of `part` would still belong there if it took `way`.

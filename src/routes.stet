@@ -1,11 +1,12 @@
 // The routes by which an owner previews a change, and makes it.
+import error
 import format
 import json { Json }
 import server/db { Tx }
 import server/http { Response, SignedIn }
 import server/verbs { Verbs }
 import ./changes { Change }
-import ./hosted
+import ./hosted { Neighbors }
 import ./mergers { Unanswered }
 import ./names { Address, Name }
 import ./plans { Plan }
@@ -84,14 +85,16 @@ fn plan_for(owner: SignedIn<Text>, edit tx: Tx, change: Change) -> Outcome {
   claim if succeeds and result is :refused(response) { response.status != 200 }
 
   before = storage.load(edit tx, owner)
-  plan = Plan.of(before, change) catch e {
+  var neighbors = Neighbors()
+  plan = Plan.of(before, change, (own, starts) => neighbors.follow(edit tx, own, starts)) catch e {
     return :refused(match e {
       Refusal(refusal) => refused(refusal)
       Unanswered(unanswered) => questions(unanswered)
+      error.Error(failure) => fail failure
     })
   }
 
-  hosted.refuse_loops(edit tx, plan.before, plan.after) catch Refusal(refusal) {
+  hosted.refuse_loops(edit tx, edit neighbors, plan.before, plan.after) catch Refusal(refusal) {
     return :refused(refused(refusal))
   }
 

@@ -7,8 +7,8 @@ import ./names { Address, Name }
 import ./plain_changes { Choice }
 import ./samples { answer, at, directory_of, domain }
 
-// Returns the lines of forwards at `names` in old and new, which have no loop and all go to one person.
-// They lead there through each other or through `ends`, which the caller sends there too.
+// Returns the lines of forwards at `names` in old and new, which have no loop and all go to one
+// person. They lead there through each other or through `ends`, which the caller sends there too.
 fn any_tangle(edit rng: Rng, names: [Str], ends: [Str]) -> List<Text> {
   var keys = names.flat_map(name => ["{name}@old", "{name}@new"])
   rng.shuffle(edit keys)
@@ -39,11 +39,25 @@ pub fn any_crossing(edit rng: Rng) -> Crossing {
 
   // Every name goes to `first` for now. The answers send boss to y@far, and the hubs to shop.
   first = if rng.below(3) == 0 { "r@shop" } else { "x@far" }
-  lines = any_succession(edit rng, names, [first, "boss@new", "boss@new", "ghost@old", "hub1@new", "hub2@new"], "eve@new") + [
-    "old", "new", "*@old > {first}", "boss@old > y@far", "boss@new > {first}",
-    "hub1@old > q1@shop", "hub1@new > {first}", "hub2@old > q2@shop", "hub2@new > {first}",
-    "back@old > y@far", "back@new > {any_of(edit rng, names)}",
-  ]
+  lines = any_succession(
+    edit rng,
+    names,
+    [first, "boss@new", "boss@new", "ghost@old", "hub1@new", "hub2@new"],
+    "eve@new",
+  )
+    + [
+      "old",
+      "new",
+      "*@old > {first}",
+      "boss@old > y@far",
+      "boss@new > {first}",
+      "hub1@old > q1@shop",
+      "hub1@new > {first}",
+      "hub2@old > q2@shop",
+      "hub2@new > {first}",
+      "back@old > y@far",
+      "back@new > {any_of(edit rng, names)}",
+    ]
 
   var own = directory_of(lines.map(line => line[..]))
   own.entries[at("eve@new")].is_reserved = true

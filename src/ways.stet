@@ -2,7 +2,8 @@
 import bitset { BitSet }
 import graph { Graph }
 
-pub data Way { from: Int, to: List<Int> = [] }
+// If either of two fallbacks would end a loop, the one that costs less is picked.
+pub data Way { from: Int, to: List<Int> = [], cost: Int = 0 }
 
 // Way n is node n's first choice. Any ways after those are fallbacks, at most one for a node.
 pub type Ways {
@@ -25,6 +26,10 @@ pub fn Ways.of(node_count: Size, take all: List<Way>) -> Ways {
   Ways { node_count, all, into }
 }
 
+pub fn Ways.falls_back(self, picks: Picks, node: Int) -> Bool {
+  picks[node] is some(way) and way != node
+}
+
 pub fn Ways.no_picks(self) -> Picks { List.filled(@node_count, none) }
 
 // Returns each node's pick from `first`, or else from `second`.
@@ -41,11 +46,6 @@ pub fn Ways.pick_within(self, picks: Picks, is_allowed: fn(Int) -> Bool) -> Pick
   @pick(List.filled_by(@all.size, way => @fits(picks, way) and is_allowed(way)))
 }
 
-// Adds what picks it can to `picks`, and drops none.
-pub fn Ways.extended(self, picks: Picks, is_allowed: fn(Int) -> Bool) -> Picks {
-  either(picks, @pick_within(picks, is_allowed))
-}
-
 // A node gets none if the allowed ways can't take it clear of every loop, and of every node that
 // has none. It only gets its fallback if its first choice can't be used with the other picks.
 // `at_once` only affects the speed.
@@ -53,12 +53,17 @@ pub fn Ways.pick(self, is_allowed: [Bool], at_once: Size = 512) -> Picks {
   var picks = @no_picks(), order = List<Int>()
 
   // A way is ready once each node that it leads to has a pick.
-  var waits_for = @all.map(way => way.to.size), ready = Deque<Int>()
+  var waits_for = @all.map(way => way.to.size), ready = Ready {}
   for number, way in @all {
-    if is_allowed[number] and way.to.is_empty() { ready.push_back(number) }
+    if not is_allowed[number] or not way.to.is_empty() { continue }
+    if number < @node_count {
+      ready.firsts.push_back(number)
+    } else {
+      ready.add_fallback(number, way)
+    }
   }
 
-  while ready.pop_front() is some(number) {
+  while ready.next() is some(number) {
     node = @all[number].from
     if picks[node] is not none { continue }
     picks[node] = number
@@ -66,7 +71,11 @@ pub fn Ways.pick(self, is_allowed: [Bool], at_once: Size = 512) -> Picks {
     for next in @into[node] {
       waits_for[next] -= 1
       if not is_allowed[next] or waits_for[next] > 0 { continue }
-      if next < @node_count { ready.push_front(next) } else { ready.push_back(next) }
+      if next < @node_count {
+        ready.firsts.push_front(next)
+      } else {
+        ready.add_fallback(next, @all[next])
+      }
     }
   }
 
@@ -78,6 +87,23 @@ pub fn Ways.pick(self, is_allowed: [Bool], at_once: Size = 512) -> Picks {
 
   for nodes in doubtful.chunks(at_once) { @restore_first_choices(nodes, edit picks) }
   picks
+}
+
+// The ways that could be picked now. A fallback waits until there's no first choice, and then they
+// go in order of cost, and of arrival.
+type Ready {
+  firsts: Deque<Int> = Deque(),
+  fallbacks: Heap<(Int, Int, Int)> = Heap(),
+  arrivals: Int = 0,
+}
+
+fn Ready.add_fallback(edit self, number: Int, way: Way) {
+  @arrivals += 1
+  @fallbacks.push((way.cost, @arrivals, number), (one, other) => one < other)
+}
+
+fn Ready.next(edit self) -> Int? {
+  @firsts.pop_front() else @fallbacks.pop((one, other) => one < other).map(ready => ready.2)
 }
 
 // Gives each of `nodes` in turn its first choice, unless that leads back to it. A search for each
@@ -107,18 +133,19 @@ fn Ways.first_met(self, stops: [Int], picks: Picks) -> List<BitSet> {
   var meets = List.filled(@node_count, BitSet())
   for at, node in stops { meets[node].add(at) }
 
-  edges = Graph.filled_by(@node_count, (made, node) => {
-    if meets[node].is_empty() and picks[node] is some(way) { made.add_all(@all[way].to) }
-  })
-
-  order = edges.reverse_toposort() catch _ { panic("the picks have no loop") }
-  for node in order {
-    if meets[node].is_empty() and picks[node] is some(way) {
-      meets[node] = union_at(meets, @all[way].to)
-    }
+  var others = copy picks
+  for node in stops { others[node] = none }
+  for node in @downstream_first(others) {
+    if others[node] is some(way) { meets[node] = union_at(meets, @all[way].to) }
   }
 
   meets
+}
+
+// Returns the nodes, each after all that its pick leads to.
+pub fn Ways.downstream_first(self, picks: Picks) -> List<u32> {
+  edges = Graph.of(picks, (made, pick) => if pick is some(way) { made.add_all(@all[way].to) })
+  edges.reverse_toposort() catch _ { panic("the picks have no loop") }
 }
 
 fn union_at(sets: [BitSet], places: [Int]) -> BitSet {

@@ -2,7 +2,7 @@
 """Checks that other customers' forwarding only holds up a change that sends mail there."""
 import time
 
-from harness import add_customer, call, fill, forward, make, run, timed
+from harness import add_customer, approve, call, fill, forward, make, run, timed
 
 
 def add_hub():
@@ -71,6 +71,36 @@ def near_a_forward_to_the_hub():
         quickly(label, token, change)
 
 
+def choosing_beside_a_forward_to_the_hub():
+    """An unanswered name's mail is followed through another customer, and no other mail is."""
+    account, token = add_customer("first.test", "second.test", "third.test")
+    make(add_customer("desk.test")[1], forward("in@desk.test", ["x@far.test"]))
+    make(token, forward("help@first.test", ["in@desk.test"]))
+    make(token, forward("help@second.test", ["help@first.test"]))
+    make(token, forward("info@first.test", ["in@desk.test"]))
+    make(token, forward("info@second.test", ["help@second.test"]))
+    fill(account, "third.test", 1, "'news'", targets="array['help@first.test', 'all@hub.test']")
+    quickly("a merger that chooses", token, merger("first.test", "second.test"))
+
+    fill(account, "first.test", 1, "'news'", targets="array['all@hub.test']")
+    removal = {"type": "remove_forward", "address": "news@second.test"}
+    quickly("one that's merged and removed", token, batch(merger("first.test", "second.test"), removal))
+
+
+def many_loops_through_a_neighbor():
+    """The target's entries of 7,000 names would each come back from another customer's list."""
+    (account, token), (other, _) = add_customer("old.ring.test", "new.ring.test"), add_customer("ring.test")
+    for address, target in [("hub@old", "all@ring"), ("hub@new", "x@far"), ("boss@old", "y@far"), ("boss@new", "x@far")]:
+        make(token, forward(f"{address}.ring.test", [f"{target}.test"]))
+    fill(account, "old.ring.test", 7000, "n::text", targets="array['boss@new.ring.test']")
+    fill(account, "new.ring.test", 7000, "n::text", targets="array['hub@new.ring.test']")
+    fill(other, "ring.test", 1, "'all'", targets="array(select m || '@old.ring.test' from generate_series(1, 7000) m)")
+
+    answers = [{"name": name, "keep": "source"} for name in ["hub", "boss"]]
+    report = approve("7,000 loops", token, merger("old.ring.test", "new.ring.test", *answers))
+    assert [record.get("after", {}).get("to") for record in report["records"]].count(["boss@new.ring.test"]) == 7000
+
+
 def back_and_forth():
     """Mail goes between two customers 19,999 times. A query for each would take too long."""
     (ping, token), (pong, _) = add_customer("ping.test"), add_customer("pong.test")
@@ -82,4 +112,11 @@ def back_and_forth():
     assert len(refusal["addresses"]) == 20000
 
 
-run(add_hub, beside_a_forward_to_the_hub, near_a_forward_to_the_hub, back_and_forth)
+run(
+    add_hub,
+    beside_a_forward_to_the_hub,
+    near_a_forward_to_the_hub,
+    choosing_beside_a_forward_to_the_hub,
+    many_loops_through_a_neighbor,
+    back_and_forth,
+)
