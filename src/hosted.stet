@@ -54,18 +54,28 @@ pub fn Neighbors.follow(edit self, edit tx: Tx, own: Directory, starts: [Address
     exits = @walk(own, exits, edit keys)
   }
 
-  var passed = Directory { homes: @known.homes }
-  for key, entry in @known.entries {
-    if keys.has(key) { passed.entries[key] = entry }
+  if keys.all(key => own.homes.has(key.domain)) { none } else { some(@joined(own, keys)) }
+}
+
+// Those that the owner forwards to come first, in the order of the owner's records. That decides
+// where a refusal starts to name a loop.
+fn Neighbors.joined(self, own: Directory, keys: Set<Address>) -> Directory {
+  var all = Directory { homes: @known.homes }, order = Set<Address>()
+  for domain, home in own.homes { all.homes[domain] = home }
+  for _, entry in own.entries {
+    for target in entry.targets() {
+      if @followed.has(target) and @known.hop(target) is :handled_by(key) { order.add(key) }
+    }
   }
 
-  if passed.entries.is_empty() { return none }
-  for domain, home in own.homes { passed.homes[domain] = home }
-  for key, entry in own.entries {
-    if keys.has(key) { passed.entries[key] = entry }
+  order.extend(@known.entries.keys() + own.entries.keys())
+  for key in order {
+    if keys.has(key) {
+      all.entries[key] = own.entries.get(key) else @known.entries[key]
+    }
   }
 
-  passed
+  all
 }
 
 // Adds the entries that mail for `starts` passes to `keys`. Returns where it couldn't be followed.
