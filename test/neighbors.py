@@ -2,7 +2,7 @@
 """Checks that other customers' forwarding only holds up a change that sends mail there."""
 import time
 
-from harness import add_customer, approve, call, fill, forward, make, run, timed
+from harness import add_customer, approve, call, fill, forward, long_domain, make, run, timed
 
 
 def add_hub():
@@ -101,6 +101,18 @@ def many_loops_through_a_neighbor():
     assert [record.get("after", {}).get("to") for record in report["records"]].count(["boss@new.ring.test"]) == 7000
 
 
+def back_to_a_full_account():
+    """The mail comes back to a list of 99,000 of the longest addresses, so the database is sent that too."""
+    (account, token), (_, other) = add_customer("full.test"), add_customer("echo.test")
+    far = f"array(select lpad(m::text, 64, 'f') || '@{long_domain('far')}' from generate_series(1, 99000) m)"
+    fill(account, "full.test", 1, "'all'", targets=f"{far} || array['out@echo.test']")
+    make(other, forward("in@echo.test", ["all@full.test"]))
+    make(other, forward("out@echo.test", ["a@full.test"]))
+
+    timed("back to a full account", 200, token, "/previews", {"change": forward("b@full.test", ["in@echo.test"])})
+    timed("around a full account", 409, token, "/previews", {"change": forward("a@full.test", ["in@echo.test"])})
+
+
 def back_and_forth():
     """Mail goes between two customers 19,999 times. A query for each would take too long."""
     (ping, token), (pong, _) = add_customer("ping.test"), add_customer("pong.test")
@@ -118,5 +130,6 @@ run(
     near_a_forward_to_the_hub,
     choosing_beside_a_forward_to_the_hub,
     many_loops_through_a_neighbor,
+    back_to_a_full_account,
     back_and_forth,
 )
