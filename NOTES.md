@@ -1,7 +1,7 @@
 # Notes
 
 ## Open questions
-- **When does an entry "serve", for a clash that needs no answer?** It's taken to mean that after the merger no mailbox is lost, there's no loop or fall into a catch-all, and the name's mail still goes to the same people. So the source's entry is kept if the target's forwards to a name that an answer sends elsewhere, and the source's doesn't.
+None.
 
 ## Rules that must always hold
 1. None of my addresses gains or loses a final recipient unless I approved exactly that change.
@@ -13,7 +13,7 @@
 7. No other customer can see or change my addresses, and support can only look.
 8. A batch is made whole or not at all, even in a race or a crash, and no reply ever shows part of one. One that's made leaves exactly what its changes would, if they could be made one by one.
 9. Every rule that holds for one change holds from before a batch to after it. The only mailboxes that I lose are those that its deletions name, and its preview lists exactly those of mine that go.
-10. A name whose final recipients differ between two domains is never settled without my answer.
+10. A clash whose final recipients differ between the two domains is never settled without my answer.
 11. A merger that answers every clash does just what its answers say, whether or not they were needed.
 12. A deleted mailbox's forward affects which entry an unanswered name keeps just as any other forward would, except as needed to keep its mail out of a catch-all.
 13. Other customers' forwarding can slow or stop a change only if the change reroutes an address whose mail would then lead there. A merger counts as rerouting every address of its domains.
@@ -25,7 +25,7 @@
 - No quota limits how much of other customers' forwarding an address leads through, since one customer's change would then be refused for what another has done.
 - An admin can issue a customer's token, and so act as them.
 - An admin's grant decides that a domain is a customer's.
-- Addresses are in order of name and then of domain, so pat@old comes before pat-old@new.
+- In a preview, addresses are in order of name and then of domain, so pat@old comes before pat-old@new.
 - A batch's 10 seconds are for one that meets no conflict.
 - Every address is lowered, including one outside the service, and is shown that way.
 - Names and domains are ASCII, so an international domain is written in its `xn--` form. A name can't be quoted, and `+` in it means nothing special.
@@ -35,10 +35,12 @@
 - A deleted mailbox's address can be used again, with approval. It counts toward the quota for good.
 - A merger can't be undone, and a domain can't be removed once it's added. A merged domain can't be merged again, but it follows its target into a later merger.
 - A deleted mailbox clashes with a mailbox or a forward of the same name, but not with another deleted one.
+- A name that has an entry in just one domain isn't a clash, so it isn't asked about, even if the other's catch-all sends its mail elsewhere.
 - A clash needs no answer if the name has the same final recipients in both domains just before the merger. Another customer's address is a final recipient here too. Partway through a batch, a name that leads into a loop has the recipients that its mail can reach, which may be none.
-- Such a name keeps the target's entry, unless only the source's serves. If neither keeps its recipients, it keeps the target's too, unless that loops or falls. An entry that leads through another such name only counts as keeping its recipients if that name keeps its own. If several of the target's entries serve alone but not together, enough of those names keep the source's, and the same records always give the same choice. In a batch, the choice doesn't look at later changes.
+- Such a name keeps the target's entry, unless only the source's serves. An entry serves if after the merger no mailbox is lost, there's no loop or fall into a catch-all, and the name's mail still goes to the same people. If neither keeps its recipients, it keeps the target's too, unless that loops or falls. An entry that leads through another such name only counts as keeping its recipients if that name keeps its own. If several of the target's entries serve alone but not together, enough of those names keep the source's, and the same records always give the same choice. In a batch, the choice doesn't look at later changes.
 - Such names only give up their recipients to keep a deleted mailbox's mail out of a catch-all if no choice of entries would keep both.
 - A loop through another customer counts in that choice, and mail that comes back from one counts for nothing else. Where rules 8 and 12 need it, that outranks rule 13: the choice follows a name's mail just after its merger, even by an entry that's then dropped, or that a later change of the batch replaces.
+- If a way round such a loop is found only by sending a deleted mailbox's mail to a catch-all, the merger is refused for that. Not every choice is tried, so answers may still find a way.
 - A forward follows an entry that a merger renames. If the entry is dropped, the forward keeps the name.
 - A catch-all that only one of two merged domains had serves both.
 - A refusal for a loop names only the owner's own addresses in it.

@@ -85,8 +85,8 @@ Each takes a bearer token. An account's role is `customer`, `support` or `admin`
 | `DELETE /grants/:domain` | admin | Withdraws a grant that hasn't been used |
 | `POST /previews` | owner | Shows what `change` would do, and saves nothing |
 | `POST /changes` | owner | Makes `change`, given its `approval` if it needs one |
-| `GET /domains`, `GET /addresses` | owner | Lists them. Pass a page's `next` as `?after=`. A domain's `home` is the one that has its entries, and is missing until it's added |
-| `GET /traces/:address` | owner | Follows mail as far as the edge of their own domains |
+| `GET /domains`, `GET /addresses` | owner | Lists them, with addresses in order of domain and then name. Pass a page's `next` as `?after=`. A domain's `home` is the one that has its entries, and is missing until it's added |
+| `GET /traces/:address` | owner | Follows mail as far as the edge of their own domains. In a trace's path, a slash in a name is written `%2F` |
 | `GET /support/traces/:address` | support, admin | Follows mail through every customer, to its final `recipients`, with the `steps` on the way |
 | `GET /traces?address=`, `GET /support/traces?address=` | as above | The same, even for a name that no path can hold, such as `a/./b` |
 | `GET /healthz` | anyone, with no token | Says that the server is up |
@@ -108,10 +108,14 @@ A name that both domains have is a clash, including `*`. A merger needs an answe
 
 A clash needs no answer if the name has exactly the same final recipients in both domains, by whatever route, or if its mail bounces in both. That's judged just before the merger, which in a batch is after the earlier changes. You may still answer it, like any other.
 
-With no answer, the name keeps one of its two entries, the other is dropped, and nothing is renamed. It keeps the target's, unless only the source's would serve. That's when the source's is a mailbox, or when the target's would make a loop, send a deleted mailbox's mail to a catch-all, or no longer reach the same people. `records` and `effects` show the outcome, and the merger still needs approval. The name's recipients can still change, as when both entries forward to a name that you answer for.
+With no answer, the name keeps one of its two entries, the other is dropped, and nothing is renamed. It keeps the target's, unless only the source's would serve. An entry serves if no mailbox is lost, it makes no loop, even through another customer, it sends no deleted mailbox's mail to a catch-all, and it still reaches the same people. If neither would reach the same people, the name keeps the target's, unless that would loop or send a deleted mailbox's mail to a catch-all. `records` and `effects` show the outcome, and the merger still needs approval.
+
+So the name's recipients can still change, as when both entries forward to a name that you answer for. And an entry that leads through another unanswered name whose recipients change doesn't count as reaching the same people, even if it would. If both entries do that, you get the target's, and may lose a recipient that the source's would have kept. The preview shows the loss, and answering the name settles it.
+
+A name that has an entry in just one domain isn't a clash. You aren't asked about it, even if the other's catch-all sends its mail elsewhere, but the preview shows its gains and losses.
 
 ### Previews and approval
-A preview has `effects`, which are each address's `gains` and `loses`, and the `records` that would be rewritten. Among the effects, `*@domain` stands for every name that has no entry before or after. A mailbox has a number, and is the same recipient when its address changes.
+A preview has `effects`, which are each address's `gains` and `loses`, and the `records` that would be rewritten, in order of name and then domain. Among the effects, `*@domain` stands for every name that has no entry before or after. A mailbox has a number, and is the same recipient when its address changes.
 
 A merger, and any change that alters an existing address's recipients, also has an `approval` code. Sent without it, the change gets 409 `needs_approval`. The code stops fitting if the effects or the records would now be different, and the change then gets 409 `stale_approval`. Both replies have the current preview. Other refusals have an `error` and a `code`, such as `clashes`, `forwarding_loop` or `falls_into_catch_all`, and src/refusals.stet lists the rest.
 
@@ -133,7 +137,9 @@ Each copy of the server runs two of an account's requests at a time. The rest wa
 - You approve only what happens in your own domains. If you forward to another customer's address, they can delete or redirect it without asking you.
 - Mail that another customer forwards back to you isn't followed. So a deleted mailbox's mail can reach your catch-all that way, and nobody is warned. It can also reach theirs.
 - An address that only bounced can be given recipients without approval.
-- Every change follows all of the other customers' forwarding that your addresses lead through, to look for loops, and no quota limits that. Each list of 100,000 long addresses on the way adds about 0.4 s, and support's trace gets 507 at six of them.
+- Other customers' forwarding can slow or stop a change only if the change reroutes an address whose mail would then lead there. A merger counts as rerouting every address of its domains. That mail is followed to look for loops, and no quota limits it, so such a change can fail. Each list of 100,000 long addresses on the way adds about 0.5 s, and at about 14 of them a preview gets 507, and a change 500 or 503. Support's trace gets 507 at five.
+- For a name that you don't answer, "would then lead there" means just after its merger, even in a batch. It also covers an entry that's tried and then dropped, because of a loop through another customer or a deleted mailbox's mail. Answering the name avoids both.
+- If unanswered names have to avoid both a loop through another customer and a catch-all, not every choice of entries is tried. So the merger can get 409 `falls_into_catch_all` where some answers would be accepted.
 - No quota holds partway through a batch, so comparing recipients there can pass a request's 10 s of CPU time. The batch then gets 500 and saves nothing, and answering its clashes avoids that. It took 10 mergers, each with clashes that led through 18,000 forwards to 120,000 recipients, no two of which were on the same lists.
 - An admin can issue your token, and approve with it. A token that's issued for an admin's account, even the first, outlasts a new ADMIN_TOKEN until it's replaced.
 - The service takes an admin's word for who has a domain, and doesn't look at DNS.
@@ -151,19 +157,20 @@ They share two gaps. They follow mail only as far as the edge of your own domain
 - **Mailboxes (6, 9).** You lose no mailbox but those that a deletion names. Each other keeps its addresses, except that a merger may move it to another, which delivers to it. That the named ones do go is only tested.
 
 ## What's checked on every change
-- There's no loop among your addresses (3). It's proved that this check misses none. The same check covers other customers' addresses, but fetching those and joining them to yours is only tested.
+- There's no loop among your addresses (3). It's proved that this check misses none. The same check covers other customers' addresses, wherever the change sends mail that it didn't before. It's proved that no address's new target is left out of those. Following them, and joining what's fetched to your addresses, is only tested, and relies on the stored addresses having no loop.
 - Each reserved address keeps an entry and stays reserved, and each that a batch's deletions name ends up so (5). It's proved that these checks miss none. The database refuses to drop the mark too, and refuses a mailbox without one.
-- A merger that's sent alone has an answer for each clash whose final recipients differ (10). It's proved that this check misses none. In a batch, that's only tested. A name that has an entry in just one of the domains isn't a clash, even if the other's catch-all sends its mail elsewhere. You aren't asked about it, but the preview shows its gains and losses.
+- A merger that's sent alone has an answer for each clash whose final recipients differ (10). It's proved that this check misses none. In a batch, that's only tested.
 - The database refuses an address that isn't in lower case, or that's there twice (4).
 
 ## What's only tested
 - **What each change does to the records, and that a valid one is accepted.** Random changes, valid or not, are compared with a plain model that shares no logic with them (src/plain_changes.tests). That's done in memory, and through the server with three customers, whose rows are read back after each change.
 - **That a batch leaves what its changes would, one by one (8).** Random batches are compared with that model in the same ways, along with each refusal's `index`, and that no approval is asked for needlessly.
-- **Which clashes are asked about, and which entry the others keep (10, 11).** src/moot.tests merges random records, some with loops, and compares with the model, which tries every choice of entries. A merger that has every answer has only one outcome there.
+- **Which clashes are asked about, and which entry the others keep (10, 11, 12).** src/moot.tests merges random records, some with loops, deleted mailboxes or another customer who forwards mail back, and compares with the model, which tries every choice of entries. The last kind also go through the server, alone and as a batch. A merger that has every answer has only one outcome there.
 - **Following mail through other customers (3).** That query is a second copy of how an address is routed. src/hosted.tests compares it, and the refusal of loops, with the model on four customers' random rows.
+- **That other customers' forwarding only holds up a change that sends mail there (13).** While the three customers' random changes are made, the rows that they shouldn't need are unreadable. test/neighbors.py times changes beside a forward to 2 million addresses.
 - **Races and failures.** Approved mergers, deletions and batches race changes that would alter their effects, and forwards race to close a loop. That's in simulations, which try only some orders, and on two real servers in test/races.py. Crashes and lost replies are injected into a merger and a batch, and lists and traces are read while a batch is saved (8).
 - **Who may see and change what (7).** Each route but the admin's is tried as another customer, and scenes cover the admin's and each kind of change. Other tests check that a customer's replies don't depend on another's addresses. The exception is that a refusal for a loop tells them that their own mail would come back.
 - Reading addresses, traces and the quotas. test/largest.py runs the built server at its quotas, and test/planner.py does so among many small accounts. test/batches.py times full batches, and test/moot.py mergers whose clashes need no answer. test/crowding.py and test/turns.py have customers compete for it.
 
 ## Where things are
-In src/, changes.stet, batches.stet, mergers.stet and departures.stet edit a directory.stet. For a clash with no answer, flows.stet compares its recipients, and moot.stet chooses its entry, using ways.stet. plans.stet keeps the rules, using loops.stet, catch_alls.stet, deliveries.stet and effects.stet, and reports.stet makes what the owner is shown. storage.stet and hosted.stet have their SQL, access.stet says who reaches which rows, turns.stet shares the server between accounts, and routes.stet, lookups.stet and accounts.stet have the routes.
+In src/, changes.stet, batches.stet, mergers.stet and departures.stet edit a directory.stet. For a clash with no answer, flows.stet compares its recipients, and moot.stet chooses its entry. For that, layouts.stet turns entries into ways.stet's graph, preferences.stet picks among them, and detours.stet gets round loops through other customers. plans.stet keeps the rules, using loops.stet, catch_alls.stet, deliveries.stet and effects.stet, and reports.stet makes what the owner is shown. storage.stet and hosted.stet have their SQL, reroutes.stet says which mail to follow through other customers, access.stet says who reaches which rows, turns.stet shares the server between accounts, and routes.stet, lookups.stet and accounts.stet have the routes.

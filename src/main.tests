@@ -455,6 +455,16 @@ test "an owner lists their domains and addresses, and traces one" {
   })
 }
 
+test "addresses are listed in order of domain and then of name" {
+  with_server(() => {
+    ann = add_customer("ann", ["old", "new"])
+    make(ann, ["pat@old", "pat-old@new", "zed@new"].map(add_mailbox))
+    listed = ann.get("/addresses")
+    expect List.filled_by(listed.int_at("items.size"), i => listed.text_at("items.{i}.address"))
+      == ["pat-old@new.test", "zed@new.test", "pat@old.test"]
+  })
+}
+
 test "an address that no path can hold is traced by a query" {
   with_server(() => {
     (ann, sue) = (add_office(), add_account("sue", "support").client)
@@ -1350,5 +1360,27 @@ test "a merger is only refused for a loop if every choice of entries would be re
       tangles.expect_no_better_entry(all, made)
       expect preview(ann, batch([change])).json_at("records") == shown.json_at("records")
     }
+  })
+}
+
+// README.md gives this limit.
+test "a name keeps the target's entry if both lead through another whose recipients change" {
+  with_server(() => {
+    ann = add_customer("ann", ["old", "new"])
+    make(ann, [
+      set_forward("boss@old", ["x@far", "y@far"]),
+      set_forward("boss@new", ["x@far"]),
+      set_forward("desk@old", ["boss@old"]),
+      set_forward("desk@new", ["boss@old"]),
+      set_forward("sales@old", ["desk@old", "y@far"]),
+      set_forward("sales@new", ["desk@new"]),
+    ])
+
+    losses =
+      ["boss@old", "desk@new", "desk@old", "sales@new", "sales@old"].map(loser => "{loser} -y@far")
+    expect effects_in(preview(ann, merge("old", "new", [answer("boss", :target)]))) == losses
+
+    answers = [answer("boss", :target), answer("sales", :source)]
+    expect effects_in(preview(ann, merge("old", "new", answers))) == losses[..3]
   })
 }
