@@ -7,81 +7,32 @@ import sql
 import tasks
 import server/access_test { Customer }
 import server/db { Schema }
-import server/scenarios {
-  Reply, TestClient, anonymous, as_user, becomes_true, day, kill, start, wait,
-}
+import server/scenarios { Reply, TestClient, anonymous, kill, start }
 import server/test_db
 import server/two_worlds
 import ./changes { Change }
+import ./database
 import ./directory { Directory }
 import ./model
 import ./names { Address }
 import ./plain_changes
-import ./samples { add_mailbox, answer, batch, delete_mailbox, merge, remove_forward, set_forward }
 import ./plans
 import ./reports
+import ./routes
+import ./samples { add_mailbox, answer, batch, delete_mailbox, merge, remove_forward, set_forward }
+import ./scenes/clients {
+  add_account, add_customer, admin, admin_token, grant, make, preview, send, with_token,
+}
+import ./scenes/replies { clashes_in, effects_in, records_in, refusal_in }
 import ./tangles
 
 with scenarios
-
-const admin_token: Str = "the admin's token for tests"
 
 // The test database accepts any client, so its password is empty.
 with Keys, KeyChecks =
   FakeKeys.with_keys([("DATABASE_URL", "".bytes), ("ADMIN_TOKEN", admin_token.bytes)])
 
 fn with_server(scene: fn()) { test_db.run(main, database.Migrations.steps, scene) }
-
-fn with_token(name: Str, token: Str) -> TestClient {
-  as_user(name).with_header("authorization", "Bearer {token}")
-}
-
-fn admin() -> TestClient { with_token("admin", admin_token) }
-
-data Account { id: Int, client: TestClient }
-
-fn add_account(name: Str, role: Str) -> Account {
-  body = json.object().text("name", name).text("role", role).finish()
-  id = admin().post("/accounts", body).int_at("id")
-  token = admin().post("/accounts/{id}/token", "").text_at("token")
-  Account { id, client: with_token(name, token) }
-}
-
-fn grant(client: TestClient, domain: Str, account_id: Int) -> Reply {
-  client.post(
-    "/grants",
-    json.object().text("domain", domain).int("account_id", account_id).finish(),
-  )
-}
-
-// Returns a customer who has added these domains. As in samples.tests, `old` stands for old.test.
-fn add_customer(name: Str, domains: [Str]) -> TestClient {
-  account = add_account(name, "customer")
-  for short in domains {
-    expect grant(admin(), "{short}.test", account.id).status() == 204
-    make(account.client, [samples.add_domain(short)])
-  }
-
-  account.client
-}
-
-fn preview(owner: TestClient, change: Change) -> Reply {
-  owner.post("/previews", json.object().put("change", change).finish())
-}
-
-fn send(owner: TestClient, change: Change, approval: Text? = none) -> Reply {
-  owner.post("/changes", json.encode(routes.Proposal { change, approval }))
-}
-
-// Makes each change, and approves those that need it.
-fn make(owner: TestClient, wanted: [Change]) {
-  for change in wanted {
-    first = send(owner, change)
-    if first.status() != 200 {
-      expect send(owner, change, first.text_at("approval")).status() == 200
-    }
-  }
-}
 
 // Returns a line for each row.
 fn stored_entries() -> Text {
@@ -811,10 +762,6 @@ test "a name with odd characters is saved, followed and removed like any other" 
 
 // ## Batches
 
-fn refusal_in(reply: Reply) -> (Int, Text, Int?) {
-  (reply.status(), reply.text_at("code"), json.parse(reply.body).at("index").opt_int())
-}
-
 test "the first change that doesn't fit refuses a batch, which saves nothing and uses no number" {
   with_server(() => {
     ann = add_customer("ann", ["old", "new"])
@@ -895,19 +842,6 @@ test "a batch has 1 to 1,000 changes, at most 10 of them mergers, and no batch" 
       == (409, "already_merged", 1)
     expect ann.post(path, `{"change":` + batch_json(mailboxes[..1000]) + "}").status() == 200
   })
-}
-
-// Returns a line for each effect, as in "all@old +ann@old#1 -pat@far".
-fn effects_in(reply: Reply) -> List<Text> {
-  json.decode<List<reports.ShownEffect>>(reply.json_at("effects")).map(effect => {
-    words =
-      effect.gains.map(gain => "+{in_short(gain)}") + effect.loses.map(loss => "-{in_short(loss)}")
-    "{effect.address} {words.join(" ")}".replace(".test", "")
-  })
-}
-
-fn in_short(recipient: reports.ShownRecipient) -> Text {
-  "{recipient.address}{recipient.mailbox.map(number => "#{number}") else ""}"
 }
 
 test "the addresses of a domain that a batch adds had bounced until now" {
@@ -1091,15 +1025,6 @@ test "a reply that's made during a batch shows all of it or none" {
 }
 
 // ## Clashes that need no answer
-
-fn records_in(reply: Reply) -> List<Text> {
-  json.decode<List<reports.Rewrite>>(reply.json_at("records"))
-    .map(record => "{record.address}".replace(".test", ""))
-}
-
-fn clashes_in(reply: Reply) -> List<Text> {
-  List.filled_by(reply.int_at("clashes.size"), i => reply.text_at("clashes.{i}.name"))
-}
 
 test "a merger doesn't ask about a name that both domains forward to one mailbox" {
   with_server(() => {
