@@ -8,7 +8,7 @@ import ./database
 import ./directory { Entry, Route }
 import ./model
 import ./refusals { Refusal }
-import ./reports
+import ./rows
 import ./samples { at, domain }
 
 with fake_net.Network = test_db.network(),
@@ -67,20 +67,9 @@ fn any_world(edit rng: Rng) -> List<Directory> {
   world
 }
 
-fn store(edit tx: Tx, known: Directory) {
-  id = tx.execute_one<Int>("insert into account (name, role) values ('', 'customer') returning id")
-    else panic("no account")
-  for name in known.granted { tx.execute("insert into domain values ({name}, {id}, null)") }
-  for name, home in known.homes {
-    tx.execute("insert into domain values ({name}, {id}, {home})")
-  }
-
-  for key, entry in known.entries {
-    shown = reports.show_entry(entry)
-    tx.execute("""
-      insert into entry values ({id}, {key.domain}, {key.name}, {shown.kind}, {shown.mailbox},
-        {entry.targets()}::text[], {entry.is_reserved})
-      """)
+fn store(edit tx: Tx, world: [Directory]) {
+  for at, known in world {
+    for insert in rows.customer_inserts(2 + at, "customer {at}", known) { tx.execute(insert) }
   }
 }
 
@@ -92,7 +81,7 @@ test "the query fetches just the entries that mail passes, and its trace is the 
   world = any_world(edit rng)
   everyone = model.joined(world)
   test_db.connect(connection => with db.Pool = db.new_pool(), Db = connection {
-    db.transaction(tx => for known in world { store(edit tx, known) })
+    db.transaction(tx => store(edit tx, world))
     db.snapshot(
       tx => for address in every_address() {
         fetched = reached_from(edit tx, [address])
@@ -110,7 +99,7 @@ test "a directory is refused just when it would close a loop among all the custo
   var rng = random.new(seed)
   world = any_world(edit rng)
   test_db.connect(connection => with db.Pool = db.new_pool(), Db = connection {
-    db.transaction(tx => for known in world { store(edit tx, known) })
+    db.transaction(tx => store(edit tx, world))
     for _ in 0..40 {
       who = rng.below(world.size)
       own = any_directory(edit rng, owned_domains[who])

@@ -19,9 +19,13 @@ import ./plain_changes
 import ./plans
 import ./reports
 import ./routes
+import ./rows { entry_inserts, expect_stored, stored_entries }
 import ./samples { add_mailbox, answer, batch, delete_mailbox, merge, remove_forward, set_forward }
 import ./scenes/clients {
   add_account, add_customer, admin, admin_token, grant, make, preview, send, with_token,
+}
+import ./scenes/office {
+  add_office, expect_stored_by_shop, office, office_by_shop, with_office_by_shop,
 }
 import ./scenes/replies { clashes_in, effects_in, records_in, refusal_in }
 import ./tangles
@@ -32,16 +36,16 @@ with scenarios
 with Keys, KeyChecks =
   FakeKeys.with_keys([("DATABASE_URL", "".bytes), ("ADMIN_TOKEN", admin_token.bytes)])
 
-fn with_server(scene: fn()) { test_db.run(main, database.Migrations.steps, scene) }
+pub fn with_server(scene: fn()) { with_rows([], scene) }
 
-// Returns a line for each row.
-fn stored_entries() -> Text {
-  test_db.rows("""
-    select concat_ws(' ', name || '@' || domain, kind, mailbox, nullif(array_to_string(targets, ' '), ''))
-    from entry order by domain, name
-    """)
-    .map(row => row[0] else panic("a line is never null"))
-    .join("\n")
+// The database starts with the rows that `inserts` add.
+pub fn with_rows(inserts: [sql.Statement], scene: fn()) {
+  test_db.run(
+    main,
+    database.Migrations.steps,
+    inserts: inserts.map(insert => insert.as_sql()),
+    scene,
+  )
 }
 
 test "only an admin hands out tokens and domains, and a new token ends the last one" {
@@ -87,12 +91,6 @@ test "an admin can withdraw a grant until its domain is added" {
     expect admin().delete("/grants/NEW.test").status() == 204
     expect send(bo.client, samples.add_domain("new")).text_at("code") == "not_granted"
   })
-}
-
-fn add_office() -> TestClient {
-  ann = add_customer("ann", ["old", "new"])
-  make(ann, [add_mailbox("ann@old"), add_mailbox("bo@old"), set_forward("sales@old", ["ann@old"])])
-  ann
 }
 
 test "mail only moves once its owner sends the approval that they were shown" {
@@ -249,47 +247,20 @@ test "a merger asks about clashes, shows whose mail moves, and rewrites the reco
       == ["*@old", "ann@new", "ann2@old", "bo@new", "sales@new"].map(short => "{short}.test")
     expect send(ann, change, shown.text_at("approval")).status() == 200
 
-    expect stored_entries() == """
-      *@new.test forward ann2@new.test
-      ann@new.test mailbox 1
-      ann2@new.test mailbox 3
-      bo@new.test deleted_mailbox
-      sales@new.test forward ann@new.test
-      """
+    expect stored_entries() == [
+      "*@new.test forward ann2@new.test",
+      "ann@new.test mailbox 1 reserved",
+      "ann2@new.test mailbox 3 reserved",
+      "bo@new.test deleted_mailbox reserved",
+      "sales@new.test forward ann@new.test",
+    ]
     expect send(ann, add_mailbox("ANN2@old")).text_at("code") == "taken"
   })
 }
 
-// A race is run in more orders if its scene is short, so these start from rows and not requests.
-const office_rows: Sql = """
-  insert into account values (2, 'ann', 'customer', sha256('ann'), 2), (3, 'bo', 'customer', sha256('bo'), 0);
-  insert into domain values
-    ('old.test', 2, 'old.test'), ('new.test', 2, 'new.test'), ('shop.test', 3, 'shop.test');
-  insert into entry values
-    (2, 'old.test', 'ann', 'mailbox', 1, array[]::text[], true),
-    (2, 'old.test', 'bo', 'mailbox', 2, array[]::text[], true),
-    (2, 'old.test', 'out', 'forward', null, array['in@shop.test'], false),
-    (2, 'old.test', 'sales', 'forward', null, array['ann@old.test'], false)
-  """
-
-fn office_in_rows() -> Directory {
-  samples.directory_of([
-    "new",
-    "old",
-    "ann@old #1",
-    "bo@old #2",
-    "out@old > in@shop",
-    "sales@old > ann@old",
-  ])
-}
-
-fn with_office(scene: fn()) {
-  test_db.run(main, database.Migrations.steps, inserts: [office_rows], scene)
-}
-
 // Returns each reply's code, or its report if the change is made, and the directory that's left.
 fn one_at_a_time(proposals: [routes.Proposal], order: [Int]) -> (List<Text>, Directory) {
-  var known = office_in_rows(), replies = List.filled(proposals.size, Text())
+  var known = office_by_shop(), replies = List.filled(proposals.size, Text())
   for i in order {
     if model.refusals_for(known, proposals[i].change).first() is some(code) {
       replies[i] = code
@@ -312,13 +283,13 @@ fn one_at_a_time(proposals: [routes.Proposal], order: [Int]) -> (List<Text>, Dir
 // Both changes have the approval that was shown before either was made.
 fn race(approved: Change, rival: Change) {
   proposals = [approved, rival].map(change => {
-    routes.Proposal { change, approval: plans.Plan.of(office_in_rows(), change).approval }
+    routes.Proposal { change, approval: plans.Plan.of(office_by_shop(), change).approval }
   })
 
   (if_first, if_second) = (one_at_a_time(proposals, [0, 1]), one_at_a_time(proposals, [1, 0]))
   expect if_first.0[0].starts_with(`{"effects"`) and not if_second.0[0].starts_with(`{"effects"`)
 
-  with_office(() => {
+  with_office_by_shop(() => {
     ann = with_token("ann", "ann")
     replies = simulate(only: [], () => tasks.map_index(2, i => {
       reply = ann.post("/changes", json.encode(proposals[i]))
@@ -327,7 +298,7 @@ fn race(approved: Change, rival: Change) {
 
     (expected, left) = if replies[0] == if_first.0[0] { if_first } else { if_second }
     expect replies == expected
-    expect_stored(model.joined([left, samples.directory_of(["shop"])]))
+    expect_stored_by_shop(left)
   })
 }
 
@@ -362,10 +333,10 @@ test "an approved deletion that races with another change does what was shown, o
 }
 
 test "a merger and another customer's forward can't close a loop between them" {
-  with_office(() => {
+  with_office_by_shop(() => {
     halves = [merge("old", "new"), set_forward("in@shop", ["out@new"])]
     owners = [with_token("ann", "ann"), with_token("bo", "bo")]
-    codes = [plans.Plan.of(office_in_rows(), halves[0]).approval, none]
+    codes = [plans.Plan.of(office_by_shop(), halves[0]).approval, none]
     replies =
       simulate(only: [], () => tasks.map_index(2, i => send(owners[i], halves[i], codes[i])))
     refused = replies.filter(reply => reply.status() != 200)
@@ -383,7 +354,7 @@ test "a merger is saved whole or not at all, whatever fails" {
     is_saved = stored_entries() != before
     if first.end is :status(200) { expect is_saved }
     expect send(ann, change, code).status() == if is_saved { 409 } else { 200 }
-    expect stored_entries() == before.replace("@old", "@new")
+    expect stored_entries() == before.map(line => line.replace("@old", "@new"))
   })
 }
 
@@ -523,10 +494,7 @@ test "another customer can't tell what an address is, even by forwarding to it" 
   two_worlds.run(with_server, worlds => {
     (ann, bo) = (add_office(), add_customer("bo", ["shop"]))
     make(bo, [add_mailbox("till@shop"), set_forward("to-ann@shop", ["ann@old", "secret@old"])])
-    code = plans.Plan.of(
-      samples.directory_of(["new", "old", "ann@old #1", "bo@old #2", "sales@old > ann@old"]),
-      secret,
-    ).approval
+    code = plans.Plan.of(office(), secret).approval
     _ = worlds.secretly(owner: ann, outsiders: [bo, anonymous()], () => send(ann, secret, code))
 
     for change in [
@@ -723,26 +691,6 @@ fn reading_only(keys: [Address], request: fn() -> Reply) -> Reply {
   }
 }
 
-fn expect_stored(known: Directory) {
-  homes = known.homes.map((domain, home) => "{domain} = {home}")
-  entries = known.entries.map((key, entry) => {
-    route = match entry.route {
-      :mailbox(number) => "mailbox {number}"
-      :forward(targets) => "forward {targets.map(target => "{target}").join(" ")}"
-      :deleted => "deleted_mailbox"
-    }
-
-    "{key} {route} {entry.is_reserved}"
-  })
-
-  stored = test_db.rows("""
-    select name || ' = ' || home from domain union all
-    select concat_ws(' ', name || '@' || domain, kind, mailbox,
-      nullif(array_to_string(targets, ' '), ''), is_reserved::text) from entry
-    """)
-  expect stored.filter_map(row => row[0]).sorted() == (homes + entries).sorted()
-}
-
 // Each of these means something in a Postgres array or pattern.
 test "a name with odd characters is saved, followed and removed like any other" {
   with_server(() => {
@@ -752,10 +700,10 @@ test "a name with odd characters is saved, followed and removed like any other" 
       expect send(bo, set_forward("{name}@shop", ["{name}@old"])).text_at("code")
         == "forwarding_loop"
       make(bo, [set_forward("{name}@shop", ["x@old"])])
-      expect stored_entries().lines().has("{name}@old.test forward {name}@shop.test")
+      expect stored_entries().has("{name}@old.test forward {name}@shop.test")
       make(ann, [remove_forward("{name}@old")])
       make(bo, [remove_forward("{name}@shop")])
-      expect stored_entries() == ""
+      expect stored_entries() == []
     }
   })
 }
@@ -774,7 +722,7 @@ test "the first change that doesn't fit refuses a batch, which saves nothing and
     expect refusal_in(asked) == (409, "clashes", 2)
     expect asked.int_at("clashes.size") == 1 and asked.text_at("clashes.0.name") == "a"
 
-    expect stored_entries() == ""
+    expect stored_entries() == []
     expect send(ann, mailbox).int_at("records.0.after.mailbox") == 1
   })
 }
@@ -909,7 +857,7 @@ test "a batch that replaces a mailbox lists it as deleted, and its approval can 
     stale = send(ann, job, shown.text_at("approval"))
     expect refusal_in(stale) == (409, "stale_approval", none)
     expect effects_in(stale) == ["eve@old +eve@old#2 -eve@old#1", "info@old +eve@old#2 -eve@old#1"]
-    expect stored_entries().lines().has("eve@old.test mailbox 1")
+    expect stored_entries().has("eve@old.test mailbox 1 reserved")
     expect not preview(ann, delete_mailbox("eve@old")).contains("deleted_mailboxes")
   })
 }
@@ -920,7 +868,7 @@ test "a mailbox that a batch adds and deletes leaves its address behind, and isn
     done = send(ann, batch([add_mailbox("eve@old"), delete_mailbox("eve@old")]))
     expect done.status() == 200 and done.json_at("deleted_mailboxes") == "[]"
     expect done.int_at("effects.size") == 0 and done.int_at("records.size") == 1
-    expect stored_entries() == "eve@old.test deleted_mailbox"
+    expect stored_entries() == ["eve@old.test deleted_mailbox reserved"]
     expect send(ann, add_mailbox("bo@old")).int_at("records.0.after.mailbox") == 2
   })
 }
@@ -933,12 +881,12 @@ test "two forwards that lead only to each other are still a loop once they're me
     expect refusal_in(send(ann, batch(looped))) == (409, "forwarding_loop", none)
 
     make(ann, [batch(looped + [set_forward("a@new", ["y@far"])])])
-    expect stored_entries() == "a@new.test forward y@far.test"
+    expect stored_entries() == ["a@new.test forward y@far.test"]
   })
 }
 
 test "a batch that adds a domain and merges twice is saved with its deleted mailboxes' addresses" {
-  with_office(() => {
+  with_office_by_shop(() => {
     expect grant(admin(), "late.test", 2).status() == 204
     make(with_token("ann", "ann"), [
       batch([
@@ -990,19 +938,19 @@ test "an approved batch that races with another change does what was shown, or n
 
 test "a batch is saved whole or not at all, whatever fails" {
   set_time_limit(5m)
-  with_office(() => {
-    (ann, others) = (with_token("ann", "ann"), samples.directory_of(["shop"]))
+  with_office_by_shop(() => {
+    ann = with_token("ann", "ann")
     (before, code) = (stored_entries(), preview(ann, move_out()).text_at("approval"))
     first = simulate(() => send(ann, move_out(), code))
 
     is_saved = stored_entries() != before
     if first.end is :status(200) { expect is_saved }
     if not is_saved {
-      expect_stored(model.joined([office_in_rows(), others]))
+      expect_stored_by_shop(office_by_shop())
       expect send(ann, move_out(), code).status() == 200
     }
 
-    expect_stored(model.joined([plain_changes.changed(office_in_rows(), move_out()), others]))
+    expect_stored_by_shop(plain_changes.changed(office_by_shop(), move_out()))
     expect send(ann, add_mailbox("di@new")).int_at("records.0.after.mailbox") == 4
   })
 }
@@ -1010,7 +958,7 @@ test "a batch is saved whole or not at all, whatever fails" {
 test "a reply that's made during a batch shows all of it or none" {
   set_time_limit(5m)
   path = each("/addresses", "/traces/sales@old.test", "/support/traces/sales@old.test")
-  with_office(() => {
+  with_office_by_shop(() => {
     ann = with_token("ann", "ann")
     reader = if path.starts_with("/support") { admin() } else { ann }
     (before, code) = (reader.get(path).body, preview(ann, move_out()).text_at("approval"))
@@ -1039,7 +987,7 @@ test "a merger doesn't ask about a name that both domains forward to one mailbox
     expect records_in(shown) == ["boss@new", "boss@old", "postmaster@new", "postmaster@old"]
 
     expect send(ann, merge("old", "new"), shown.text_at("approval")).status() == 200
-    expect stored_entries().lines().has("postmaster@new.test forward boss@new.test")
+    expect stored_entries().has("postmaster@new.test forward boss@new.test")
     expect ann.get("/traces/postmaster@old.test").json_at("recipients") == `["boss@new.test"]`
   })
 }
@@ -1066,7 +1014,7 @@ test "a name that reaches the same people by two routes keeps the target's" {
     expect done.status() == 200 and records_in(done) == ["all@old"]
     expect effects_in(done)
       == ["ann@old +ann@new#1", "bob@old +bob@new#2", "team@old +ann@new#1 +bob@new#2"]
-    expect stored_entries().lines().filter(line => line.starts_with("all@"))
+    expect stored_entries().filter(line => line.starts_with("all@"))
       == ["all@new.test forward team@new.test"]
   })
 }
@@ -1075,7 +1023,7 @@ test "an answer that isn't needed is still followed" {
   with_server(() => {
     (ann, change) = (add_team(), merge("old", "new", [answer("all", :source)]))
     expect send(ann, change, preview(ann, change).text_at("approval")).status() == 200
-    expect stored_entries().lines().has("all@new.test forward bob@new.test ann@new.test")
+    expect stored_entries().has("all@new.test forward bob@new.test ann@new.test")
   })
 }
 
@@ -1162,8 +1110,8 @@ test "a name keeps its recipients though it succeeds a deleted mailbox" {
     ]
 
     make(ann, [change])
-    expect stored_entries().lines().has("sales@new.test forward x@far.test")
-    expect stored_entries().lines().has("help@new.test forward boss@new.test")
+    expect stored_entries().has("sales@new.test forward x@far.test")
+    expect stored_entries().has("help@new.test forward boss@new.test")
   })
 }
 
@@ -1180,7 +1128,7 @@ test "a name gives up its recipients to keep a deleted mailbox's mail out of the
       == ["sales@new +y@far -x@far", "sales@old +y@far -x@far"]
 
     make(ann, [change])
-    expect stored_entries().lines().has("sales@new.test forward boss@new.test")
+    expect stored_entries().has("sales@new.test forward boss@new.test")
   })
 }
 
@@ -1215,7 +1163,7 @@ test "the source's entry is kept if the target's would loop through another cust
     expect ["effects", "records"].all(part => batched.json_at(part) == shown.json_at(part))
 
     make(ann, [change])
-    expect stored_entries().lines().has("n@new.test forward a@new.test")
+    expect stored_entries().has("n@new.test forward a@new.test")
   })
 }
 
@@ -1225,23 +1173,15 @@ test "in a batch that choice sees the earlier changes, and not the later ones" {
     (ann, change) = add_loop_through_other()
     make(ann, [set_forward("b@old", ["z@far"])])
     make(ann, [batch([set_forward("b@old", [target]), change, set_forward("b@new", ["z@far"])])])
-    expect stored_entries().lines().has("n@new.test forward {kept}@new.test")
+    expect stored_entries().has("n@new.test forward {kept}@new.test")
   })
 }
 
-// Replaces the forwards of a scene's first two customers.
-fn store_entries(of_ann: Directory, of_bo: Directory) {
+// Ann and Bo have to be the scene's first two customers.
+fn replace_forwards(of_ann: Directory, of_bo: Directory) {
   with db.Pool = db.new_pool(), db.Db = test_db.of_scene() {
     _ = db.execute("delete from entry where not is_reserved")
-    for (id, known) in [(2, of_ann), (3, of_bo)] {
-      for key, entry in known.entries {
-        _ = db.execute("""
-          insert into entry values ({id}, {key.domain}, {key.name}, 'forward', null,
-            {entry.targets()}::text[], {entry.is_reserved})
-          on conflict (account_id, domain, name) do update set targets = excluded.targets
-          """)
-      }
-    }
+    for insert in entry_inserts(2, of_ann) + entry_inserts(3, of_bo) { _ = db.execute(insert) }
   }
 }
 
@@ -1267,7 +1207,7 @@ test "a merger is only refused for a loop if every choice of entries would be re
     (ann, _) = (add_customer("ann", ["old", "new"]), add_customer("bo", ["shop"]))
     for _ in 0..25 {
       crossing = tangles.any_crossing(edit rng)
-      store_entries(crossing.own, crossing.other)
+      replace_forwards(crossing.own, crossing.other)
       (all, change) = (crossing.choices(), Change.merge(crossing.merger))
       shown = preview(ann, change)
       if shown.status() != 200 {
