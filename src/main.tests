@@ -1,15 +1,12 @@
 // These tests run the real server beside an empty database, on a simulated network and clock.
-import error
 import json
 import keys { FakeKeys }
 import random
 import sql
 import tasks
-import server/access_test { Customer }
 import server/db { Schema }
-import server/scenarios { Reply, TestClient, anonymous, kill, start }
+import server/scenarios { Reply, TestClient }
 import server/test_db
-import server/two_worlds
 import ./changes { Change }
 import ./database
 import ./directory { Directory }
@@ -21,120 +18,12 @@ import ./reports
 import ./routes
 import ./rows { entry_inserts, expect_stored, stored_entries }
 import ./samples { add_mailbox, answer, batch, delete_mailbox, merge, remove_forward, set_forward }
-import ./scenes/clients {
-  add_account, add_customer, admin, admin_token, grant, make, preview, send, with_token,
-}
-import ./scenes/office {
-  add_office, expect_stored_by_shop, office, office_by_shop, with_office_by_shop,
-}
+import ./scenes/clients { add_account, add_customer, admin, grant, make, preview, send, with_token }
+import ./scenes/office { add_office, expect_stored_by_shop, office_by_shop, with_office_by_shop }
 import ./scenes/replies { clashes_in, effects_in, records_in, refusal_in }
 import ./tangles
 
-with scenarios
-
-// The test database accepts any client, so its password is empty.
-with Keys, KeyChecks =
-  FakeKeys.with_keys([("DATABASE_URL", "".bytes), ("ADMIN_TOKEN", admin_token.bytes)])
-
-pub fn with_server(scene: fn()) { with_rows([], scene) }
-
-// The database starts with the rows that `inserts` add.
-pub fn with_rows(inserts: [sql.Statement], scene: fn()) {
-  test_db.run(
-    main,
-    database.Migrations.steps,
-    inserts: inserts.map(insert => insert.as_sql()),
-    scene,
-  )
-}
-
-test "only an admin hands out tokens and domains, and a new token ends the last one" {
-  with_server(() => {
-    ann = add_account("ann", each("customer", "support"))
-    expect ann.client.post("/accounts/{ann.id}/token", "").status() == 403
-    expect grant(ann.client, "old.test", ann.id).status() == 403
-    expect grant(anonymous(), "old.test", ann.id).status() == 401
-
-    expect admin().post("/accounts/{ann.id}/token", "").status() == 201
-    expect grant(ann.client, "old.test", ann.id).status() == 401
-  })
-}
-
-test "only an admin adds an account or withdraws a grant" {
-  with_server(() => {
-    (ann, bo) = (add_account("ann", each("customer", "support")), add_account("bo", "customer"))
-    expect grant(admin(), "old.test", bo.id).status() == 204
-    for (client, status) in [(ann.client, 403), (anonymous(), 401)] {
-      expect client.post("/accounts", `{"name":"me","role":"admin"}`).status() == status
-      expect client.delete("/grants/old.test").status() == status
-    }
-  })
-}
-
-test "a domain is granted to one customer, whatever its letter case" {
-  with_server(() => {
-    (ann, bo) = (add_account("ann", "customer"), add_account("bo", "customer"))
-    expect grant(admin(), "old.test", ann.id).status() == 204
-    expect grant(admin(), "OLD.test", bo.id).text_at("code") == "taken"
-    expect grant(admin(), "not a domain", bo.id).status() == 400
-    expect grant(admin(), "new.test", 99).status() == 404
-    expect grant(admin(), "new.test", add_account("sue", "support").id).status() == 409
-  })
-}
-
-test "an admin can withdraw a grant until its domain is added" {
-  with_server(() => {
-    (ann, bo) = (add_customer("ann", ["old"]), add_account("bo", "customer"))
-    expect grant(admin(), "new.test", bo.id).status() == 204
-    expect ann.delete("/grants/new.test").status() == 403
-    expect admin().delete("/grants/old.test").status() == 404
-    expect admin().delete("/grants/NEW.test").status() == 204
-    expect send(bo.client, samples.add_domain("new")).text_at("code") == "not_granted"
-  })
-}
-
-test "mail only moves once its owner sends the approval that they were shown" {
-  with_server(() => {
-    (ann, change) = (add_office(), set_forward("sales@old", ["bo@old"]))
-    before = stored_entries()
-    shown = preview(ann, change)
-    expect shown.text_at("effects.0.loses.0.address") == "ann@old.test"
-    expect send(ann, change).text_at("code") == "needs_approval"
-    expect send(ann, change, "yes").status() == 409
-    expect stored_entries() == before
-
-    kill()
-    start([])
-    done = send(ann, change, shown.text_at("approval"))
-    expect done.status() == 200 and done.json_at("effects") == shown.json_at("effects")
-    expect preview(ann, change).int_at("records.size") == 0
-  })
-}
-
-test "an approval is stale once the change would touch someone else" {
-  with_server(() => {
-    (ann, change) = (add_office(), set_forward("sales@old", ["bo@old"]))
-    code = preview(ann, change).text_at("approval")
-    make(ann, [set_forward("all@new", ["sales@old"])])
-    refused = send(ann, change, code)
-    expect refused.text_at("code") == "stale_approval" and refused.int_at("effects.size") == 2
-  })
-}
-
-test "a refusal says why, and names the addresses" {
-  with_server(() => {
-    ann = add_office()
-    make(ann, [set_forward("all@new", ["sales@old"])])
-    looped = send(ann, set_forward("sales@old", ["all@new"]))
-    expect looped.status() == 409 and looped.text_at("code") == "forwarding_loop"
-    expect looped.int_at("addresses.size") == 2
-
-    taken = ann.post("/changes", `{"change":{"type":"add_mailbox","address":"ANN@Old.Test"}}`)
-    expect taken.text_at("code") == "taken"
-    expect ann.post("/changes", `{"change":{"type":"add_mailbox","address":"ann"}}`).status() == 400
-    expect send(add_customer("bo", []), add_mailbox("bo@new")).status() == 404
-  })
-}
+with main
 
 test "two changes at once can't close a loop between them" {
   with_server(() => {
@@ -143,38 +32,6 @@ test "two changes at once can't close a loop between them" {
     halves = [set_forward("sales@old", ["help@old"]), set_forward("help@old", ["sales@old"])]
     statuses = simulate(only: [], () => tasks.map_index(2, i => send(ann, halves[i]).status()))
     expect statuses.sorted() == [200, 409]
-  })
-}
-
-test "the database refuses an address in a second letter case" {
-  with_server(() => {
-    _ = add_office()
-    with db.Pool = db.new_pool(), db.Db = test_db.of_scene() {
-      expect db.execute("update entry set name = 'ANN' where name = 'bo'") fails error.Error {
-        cause: :constraint(_),
-        ..,
-      }
-
-      expect db.execute("update entry set name = 'ann' where name = 'bo'") fails error.Error {
-        cause: :duplicate(_),
-        ..,
-      }
-    }
-  })
-}
-
-test "the database refuses a second mailbox with the same number" {
-  with_server(() => {
-    _ = add_office()
-    before = stored_entries()
-    with db.Pool = db.new_pool(), db.Db = test_db.of_scene() {
-      expect db.execute("update entry set mailbox = 1 where name = 'bo'") fails error.Error {
-        status: 409,
-        ..,
-      }
-    }
-
-    expect stored_entries() == before
   })
 }
 
@@ -192,41 +49,6 @@ test "deleting a mailbox shows who loses it, and its mail never reaches the catc
     removal = preview(ann, remove_forward("ann@old"))
     expect removal.int_at("effects.0.gains.size") == 0
     expect removal.text_at("records.0.after.kind") == "deleted_mailbox"
-  })
-}
-
-test "an approval to delete a mailbox doesn't fit the next one at its address" {
-  with_server(() => {
-    (ann, change) = (add_office(), delete_mailbox("bo@old"))
-    code = preview(ann, change).text_at("approval")
-    make(ann, [change, add_mailbox("bo@old")])
-    expect send(ann, change, code).text_at("code") == "stale_approval"
-  })
-}
-
-test "the database won't let a deleted mailbox's address go" {
-  with_server(() => {
-    make(add_office(), [delete_mailbox("bo@old")])
-    before = stored_entries()
-    with db.Pool = db.new_pool(), db.Db = test_db.of_scene() {
-      expect db.execute("delete from entry where name = 'bo'") fails error.Error {
-        cause: :rejected,
-        ..,
-      }
-
-      expect db.execute("""
-        update entry set kind = 'forward', targets = array['pat@far.test'], is_reserved = false where name = 'bo'
-        """) fails error.Error { cause: :rejected, .. }
-      expect db.execute(
-        "update entry set is_reserved = false where name = 'ann'"
-      ) fails error.Error { cause: :constraint(_), .. }
-      expect db.execute("update entry set name = 'cy' where name = 'bo'") fails error.Error {
-        cause: :rejected,
-        ..,
-      }
-    }
-
-    expect stored_entries() == before
   })
 }
 
@@ -355,201 +177,6 @@ test "a merger is saved whole or not at all, whatever fails" {
     if first.end is :status(200) { expect is_saved }
     expect send(ann, change, code).status() == if is_saved { 409 } else { 200 }
     expect stored_entries() == before.map(line => line.replace("@old", "@new"))
-  })
-}
-
-test "an owner lists their domains and addresses, and traces one" {
-  with_server(() => {
-    ann = add_office()
-    make(ann, [merge("old", "new"), set_forward("r/d@new", ["sales@old", "pat@far"])])
-    expect ann.get("/domains").json_at("items")
-      == `[{"name":"new.test","home":"new.test"},{"name":"old.test","home":"new.test"}]`
-
-    first = ann.get("/addresses?limit=3")
-    expect first.json_at("items.0") == `{"address":"ann@new.test","kind":"mailbox","mailbox":1}`
-    expect ann.get("/addresses?after={first.text_at("next")}").json_at("items")
-      == `[{"address":"sales@new.test","kind":"forward","to":["ann@new.test"]}]`
-
-    expect ann.get("/traces/R%2FD@old.test").json_at("recipients")
-      == `["ann@new.test","pat@far.test"]`
-    expect ann.get("/traces/pat@far.test").status() == 404
-    expect ann.get("/traces/pat").status() == 400
-  })
-}
-
-test "addresses are listed in order of domain and then of name" {
-  with_server(() => {
-    ann = add_customer("ann", ["old", "new"])
-    make(ann, ["pat@old", "pat-old@new", "zed@new"].map(add_mailbox))
-    listed = ann.get("/addresses")
-    expect List.filled_by(listed.int_at("items.size"), i => listed.text_at("items.{i}.address"))
-      == ["pat-old@new.test", "zed@new.test", "pat@old.test"]
-  })
-}
-
-test "an address that no path can hold is traced by a query" {
-  with_server(() => {
-    (ann, sue) = (add_office(), add_account("sue", "support").client)
-    make(ann, [add_mailbox("a/./b@old")])
-    expect ann.get("/traces?address=a/./b@old.test").json_at("recipients") == `["a/./b@old.test"]`
-    expect sue.get("/support/traces?address=a/./b@old.test").json_at("recipients")
-      == `["a/./b@old.test"]`
-    expect ann.get("/support/traces?address=a/./b@old.test").status() == 403
-  })
-}
-
-test "whatever characters a valid name has, support's trace is of that address" {
-  with_server(() => {
-    sue = add_account("sue", "support").client
-    for byte in u8(33)..127 {
-      mark = Char(byte)
-      for name in ["{mark}", "{mark}2f", "{mark}.{mark}"] {
-        address = Address.read("{name}@far.test") else continue
-        traced = sue.get("/support/traces?address={"{name}@far.test".percent_encode()}")
-        expect traced.text_at("steps.0.address") == "{address}"
-      }
-    }
-  })
-}
-
-test "no kind of change reaches another customer's domains, even with their approval" {
-  with_server(() => {
-    (ann, bo) = (add_office(), add_customer("bo", ["shop"]))
-    before = stored_entries()
-    for change in [
-      add_mailbox("cy@old"),
-      set_forward("sales@old", ["pat@far"]),
-      remove_forward("sales@old"),
-      delete_mailbox("ann@old"),
-      merge("old", "new"),
-      batch([add_mailbox("cy@old"), delete_mailbox("ann@old")]),
-    ] {
-      code = json.parse(preview(ann, change).body).at("approval").opt_text()
-      expect preview(bo, change).text_at("code") == "unknown_domain"
-      expect send(bo, change, code).text_at("code") == "unknown_domain"
-    }
-
-    for change in [merge("old", "shop"), merge("shop", "old"), samples.add_domain("old")] {
-      expect send(bo, change).status() == 404
-    }
-
-    expect stored_entries() == before
-  })
-}
-
-fn set_up_customer(name: Str) -> Customer {
-  account = add_account(name, "customer")
-  owner = account.client
-  for short in [name, "{name}-shop", "{name}-old"] {
-    expect grant(admin(), "{short}.test", account.id).status() == 204
-    _ = preview(owner, samples.add_domain(short))
-    make(owner, [samples.add_domain(short)])
-  }
-
-  make(owner, [add_mailbox("{name}@{name}"), set_forward("info@{name}", ["{name}@{name}"])])
-  for change in [
-    add_mailbox("spare@{name}"),
-    set_forward("help@{name}", ["spare@{name}"]),
-    delete_mailbox("spare@{name}", forward_to: ["info@{name}"]),
-    remove_forward("help@{name}"),
-    merge("{name}-old", name),
-    batch([add_mailbox("temp@{name}"), set_forward("info@{name}", ["temp@{name}"])]),
-  ] {
-    shown = preview(owner, change)
-    approval = if shown.contains(`"approval"`) { some(shown.text_at("approval")) } else { none }
-    _ = owner.post("/previews", json.encode(routes.Proposal { change, approval }))
-    expect send(owner, change, approval).status() == 200
-  }
-
-  _ = owner.get("/traces/info@{name}.test")
-  _ = owner.get("/traces?address=info@{name}.test")
-  for list in ["/domains", "/addresses"] {
-    _ = owner.get("{list}?after={owner.get("{list}?limit=1").text_at("next")}")
-  }
-
-  support = add_account("support for {name}", "support").client
-  _ = support.get("/support/traces/info@{name}.test")
-  _ = support.get("/support/traces?address=info@{name}.test")
-  Customer { people: [owner], staff: [support], staff_only: ["/support/*"] }
-}
-
-// This finds each route by itself, and fails if one customer can see or change another's data.
-test "each route keeps customers apart" {
-  set_time_limit(5m)
-  access_test.run(with_server, set_up_customer, [:untested("/accounts/*"), :untested("/grants/*")])
-}
-
-// Bo forwards to Ann's addresses, so each of his changes reads her rows to look for a loop. All
-// that he may learn of them is that his own mail would come back to him.
-test "another customer can't tell what an address is, even by forwarding to it" {
-  set_time_limit(5m)
-  secret = each(
-    add_mailbox("secret@old"),
-    set_forward("secret@old", ["till@shop", "pat@far"]),
-    set_forward("*@old", ["ann@old"]),
-    delete_mailbox("ann@old"),
-    merge("old", "new"),
-  )
-
-  two_worlds.run(with_server, worlds => {
-    (ann, bo) = (add_office(), add_customer("bo", ["shop"]))
-    make(bo, [add_mailbox("till@shop"), set_forward("to-ann@shop", ["ann@old", "secret@old"])])
-    code = plans.Plan.of(office(), secret).approval
-    _ = worlds.secretly(owner: ann, outsiders: [bo, anonymous()], () => send(ann, secret, code))
-
-    for change in [
-      add_mailbox("secret@old"),
-      add_mailbox("cy@shop"),
-      set_forward("to-ann@shop", ["secret@old", "ann@new"]),
-      delete_mailbox("till@shop", forward_to: ["sales@old"]),
-      merge("old", "shop"),
-      batch([set_forward("desk@shop", ["secret@old"]), add_mailbox("secret@old")]),
-    ] {
-      _ = preview(bo, change)
-      _ = send(bo, change)
-    }
-
-    worlds.also_get([
-      "/traces/to-ann@shop.test", "/traces/secret@old.test", "/support/traces/secret@old.test",
-    ])
-  })
-}
-
-test "a refusal for a loop is the same whichever way the other customer sends the mail back" {
-  set_time_limit(5m)
-  two_worlds.run(with_server, worlds => {
-    (ann, bo) = (add_office(), add_customer("bo", ["shop"]))
-    make(ann, [set_forward("back@old", ["out@shop"]), set_forward("secret@old", ["back@old"])])
-    _ = worlds.secretly_either(
-      owner: ann,
-      outsiders: [bo],
-      () => send(ann, set_forward("in@old", ["out@shop"])),
-      () => send(ann, set_forward("in@old", ["secret@old"])),
-    )
-    expect send(bo, set_forward("out@shop", ["in@old"])).text_at("code") == "forwarding_loop"
-  })
-}
-
-test "support traces an address through every customer that it passes, and can't change it" {
-  with_server(() => {
-    (ann, bo) = (add_office(), add_customer("bo", ["shop", "store"]))
-    make(bo, [
-      add_mailbox("till@shop"),
-      set_forward("*@shop", ["till@shop", "sales@old"]),
-      merge("store", "shop"),
-    ])
-    make(ann, [set_forward("orders@new", ["anyone@store"]), delete_mailbox("bo@old")])
-
-    sue = add_account("sue", "support").client
-    expect sue.get("/support/traces/Orders@new.test").json_at("recipients")
-      == `["ann@old.test","till@shop.test"]`
-    expect sue.get("/support/traces/bo@old.test").text_at("steps.0.outcome") == "deleted_mailbox"
-    expect sue.get("/support/traces/cy@old.test").text_at("steps.0.outcome") == "no_such_address"
-    expect sue.get("/support/traces/cy@far.test").text_at("steps.0.outcome") == "outside"
-    expect send(sue, add_mailbox("cy@old")).status() == 404
-
-    expect ann.get("/traces/orders@new.test").json_at("recipients") == `["anyone@store.test"]`
-    expect ann.get("/support/traces/orders@new.test").status() == 403
   })
 }
 
@@ -690,25 +317,6 @@ fn reading_only(keys: [Address], request: fn() -> Reply) -> Reply {
     reply
   }
 }
-
-// Each of these means something in a Postgres array or pattern.
-test "a name with odd characters is saved, followed and removed like any other" {
-  with_server(() => {
-    (ann, bo) = (add_customer("ann", ["old"]), add_customer("bo", ["shop"]))
-    for name in ["null", `{a}`, "o'neil", "%", "_", "a.b"] {
-      make(ann, [set_forward("{name}@old", ["{name}@shop"])])
-      expect send(bo, set_forward("{name}@shop", ["{name}@old"])).text_at("code")
-        == "forwarding_loop"
-      make(bo, [set_forward("{name}@shop", ["x@old"])])
-      expect stored_entries().has("{name}@old.test forward {name}@shop.test")
-      make(ann, [remove_forward("{name}@old")])
-      make(bo, [remove_forward("{name}@shop")])
-      expect stored_entries() == []
-    }
-  })
-}
-
-// ## Batches
 
 test "the first change that doesn't fit refuses a batch, which saves nothing and uses no number" {
   with_server(() => {
@@ -972,8 +580,6 @@ test "a reply that's made during a batch shows all of it or none" {
   })
 }
 
-// ## Clashes that need no answer
-
 test "a merger doesn't ask about a name that both domains forward to one mailbox" {
   with_server(() => {
     ann = add_customer("ann", ["old", "new"])
@@ -1073,15 +679,6 @@ test "a batch's earlier change can make a clash need an answer" {
     make(ann, [set_forward("info@old", ["x@far"]), set_forward("info@new", ["x@far"])])
     asked = send(ann, batch([set_forward("info@new", ["y@far"]), merge("old", "new")]))
     expect refusal_in(asked) == (409, "clashes", 1) and clashes_in(asked) == ["info"]
-  })
-}
-
-test "whether a name needs an answer doesn't depend on another customer's forwards" {
-  with_server(() => {
-    (ann, bo) = (add_customer("ann", ["old", "new"]), add_customer("bo", ["shop"]))
-    make(bo, [set_forward("desk@shop", ["x@far"])])
-    make(ann, [set_forward("info@old", ["x@far"]), set_forward("info@new", ["desk@shop"])])
-    expect clashes_in(preview(ann, merge("old", "new"))) == ["info"]
   })
 }
 

@@ -2,16 +2,15 @@
 import json
 import server/scenarios { Reply, TestClient, as_user }
 import ../changes { Change }
+import ../main { test_admin_token }
 import ../routes
 import ../samples
-
-pub const admin_token: Str = "the admin's token for tests"
 
 pub fn with_token(name: Str, token: Str) -> TestClient {
   as_user(name).with_header("authorization", "Bearer {token}")
 }
 
-pub fn admin() -> TestClient { with_token("admin", admin_token) }
+pub fn admin() -> TestClient { with_token("admin", test_admin_token) }
 
 pub data Account { id: Int, client: TestClient }
 
