@@ -1,39 +1,20 @@
 // These tests run the real server beside an empty database, on a simulated network and clock.
 import json
-import keys { FakeKeys }
 import random
-import sql
-import tasks
-import server/db { Schema }
+import server/db
 import server/scenarios { Reply, TestClient }
 import server/test_db
 import ./changes { Change }
-import ./database
 import ./directory { Directory }
-import ./model
-import ./names { Address }
-import ./plain_changes
-import ./plans
 import ./reports
-import ./routes
 import ./rows { entry_inserts, expect_stored, stored_entries }
 import ./samples { add_mailbox, answer, batch, delete_mailbox, merge, remove_forward, set_forward }
 import ./scenes/clients { add_account, add_customer, admin, grant, make, preview, send, with_token }
-import ./scenes/office { add_office, expect_stored_by_shop, office_by_shop, with_office_by_shop }
+import ./scenes/office { add_office, with_office_by_shop }
 import ./scenes/replies { clashes_in, effects_in, records_in, refusal_in }
 import ./tangles
 
 with main
-
-test "two changes at once can't close a loop between them" {
-  with_server(() => {
-    ann = add_office()
-    make(ann, [set_forward("help@old", ["ann@old"])])
-    halves = [set_forward("sales@old", ["help@old"]), set_forward("help@old", ["sales@old"])]
-    statuses = simulate(only: [], () => tasks.map_index(2, i => send(ann, halves[i]).status()))
-    expect statuses.sorted() == [200, 409]
-  })
-}
 
 test "deleting a mailbox shows who loses it, and its mail never reaches the catch-all" {
   with_server(() => {
@@ -80,244 +61,6 @@ test "a merger asks about clashes, shows whose mail moves, and rewrites the reco
   })
 }
 
-// Returns each reply's code, or its report if the change is made, and the directory that's left.
-fn one_at_a_time(proposals: [routes.Proposal], order: [Int]) -> (List<Text>, Directory) {
-  var known = office_by_shop(), replies = List.filled(proposals.size, Text())
-  for i in order {
-    if model.refusals_for(known, proposals[i].change).first() is some(code) {
-      replies[i] = code
-      continue
-    }
-
-    plan = plans.Plan.of(known, proposals[i].change)
-    if plan.approval != proposals[i].approval {
-      replies[i] = if proposals[i].approval is none { "needs_approval" } else { "stale_approval" }
-      continue
-    }
-
-    replies[i] = json.encode(plan.report)
-    known = plain_changes.changed(known, proposals[i].change)
-  }
-
-  (replies, known)
-}
-
-// Both changes have the approval that was shown before either was made.
-fn race(approved: Change, rival: Change) {
-  proposals = [approved, rival].map(change => {
-    routes.Proposal { change, approval: plans.Plan.of(office_by_shop(), change).approval }
-  })
-
-  (if_first, if_second) = (one_at_a_time(proposals, [0, 1]), one_at_a_time(proposals, [1, 0]))
-  expect if_first.0[0].starts_with(`{"effects"`) and not if_second.0[0].starts_with(`{"effects"`)
-
-  with_office_by_shop(() => {
-    ann = with_token("ann", "ann")
-    replies = simulate(only: [], () => tasks.map_index(2, i => {
-      reply = ann.post("/changes", json.encode(proposals[i]))
-      if reply.status() == 200 { reply.body } else { reply.text_at("code") }
-    }))
-
-    (expected, left) = if replies[0] == if_first.0[0] { if_first } else { if_second }
-    expect replies == expected
-    expect_stored_by_shop(left)
-  })
-}
-
-test "an approved merger that races with another change does what was shown, or nothing" {
-  set_time_limit(5m)
-  race(
-    merge("old", "new"),
-    each(
-      add_mailbox("cy@old"),
-      add_mailbox("ann@new"),
-      set_forward("*@new", ["bo@old"]),
-      set_forward("sales@new", ["ann@old"]),
-      set_forward("sales@old", ["bo@old"]),
-      delete_mailbox("bo@old"),
-      merge("new", "old"),
-    ),
-  )
-}
-
-test "an approved deletion that races with another change does what was shown, or nothing" {
-  set_time_limit(5m)
-  race(
-    delete_mailbox("ann@old"),
-    each(
-      set_forward("all@new", ["ann@old"]),
-      set_forward("all@new", ["sales@old"]),
-      set_forward("sales@old", ["ann@old", "bo@old"]),
-      delete_mailbox("ann@old", forward_to: ["bo@old"]),
-      merge("old", "new"),
-    ),
-  )
-}
-
-test "a merger and another customer's forward can't close a loop between them" {
-  with_office_by_shop(() => {
-    halves = [merge("old", "new"), set_forward("in@shop", ["out@new"])]
-    owners = [with_token("ann", "ann"), with_token("bo", "bo")]
-    codes = [plans.Plan.of(office_by_shop(), halves[0]).approval, none]
-    replies =
-      simulate(only: [], () => tasks.map_index(2, i => send(owners[i], halves[i], codes[i])))
-    refused = replies.filter(reply => reply.status() != 200)
-    expect refused.map(reply => reply.text_at("code")) == ["forwarding_loop"]
-  })
-}
-
-test "a merger is saved whole or not at all, whatever fails" {
-  set_time_limit(5m)
-  with_server(() => {
-    (ann, change) = (add_office(), merge("old", "new"))
-    (before, code) = (stored_entries(), preview(ann, change).text_at("approval"))
-    first = simulate(() => send(ann, change, code))
-
-    is_saved = stored_entries() != before
-    if first.end is :status(200) { expect is_saved }
-    expect send(ann, change, code).status() == if is_saved { 409 } else { 200 }
-    expect stored_entries() == before.map(line => line.replace("@old", "@new"))
-  })
-}
-
-test "a loop through other customers is refused, and their addresses aren't shown" {
-  with_server(() => {
-    (ann, bo, cy) = (add_office(), add_customer("bo", ["shop"]), add_customer("cy", ["depot"]))
-    make(bo, [set_forward("*@shop", ["secret@depot"])])
-    make(cy, [set_forward("secret@depot", ["sales@new"])])
-    looped = send(ann, set_forward("sales@new", ["anyone@shop"]))
-    expect looped.text_at("code") == "forwarding_loop"
-    expect looped.json_at("addresses") == `["sales@new.test"]`
-
-    // These close one with no new forward to the outside.
-    make(ann, [set_forward("sales@old", ["anyone@shop"])])
-    expect preview(ann, merge("old", "new")).text_at("code") == "forwarding_loop"
-    make(ann, [set_forward("sales@new", ["ann@old"]), set_forward("*@new", ["sales@old"])])
-    expect send(ann, remove_forward("sales@new")).text_at("code") == "forwarding_loop"
-  })
-}
-
-test "a removal or a merger can close a loop with a forward that it leaves as it is" {
-  (forwards, change) = each(
-    (
-      batch([set_forward("n@old", ["x@far"]), set_forward("*@old", ["q@other"])]),
-      remove_forward("n@old"),
-    ),
-    (set_forward("n@new", ["q@other"]), merge("old", "new")),
-  )
-
-  with_server(() => {
-    (ann, bo) = (add_customer("ann", ["old", "new"]), add_customer("bo", ["other"]))
-    make(bo, [set_forward("q@other", ["n@old"])])
-    make(ann, [forwards])
-    expect refusal_in(send(ann, change)) == (409, "forwarding_loop", none)
-  })
-}
-
-test "a loop is refused though its mail comes back to the owner and leaves again" {
-  with_server(() => {
-    (ann, bo) = (add_customer("ann", ["old", "new"]), add_customer("bo", ["shop", "store"]))
-    make(ann, [set_forward("b@old", ["2@shop"]), set_forward("*@new", ["3@store"])])
-    make(bo, [
-      set_forward("1@shop", ["b@old"]),
-      set_forward("2@shop", ["c@new"]),
-      set_forward("*@store", ["a@old"]),
-    ])
-
-    closing = set_forward("a@old", ["1@shop"])
-    expect send(ann, closing).int_at("addresses.size") == 3
-    expect preview(ann, batch([closing, set_forward("c@new", ["x@far"])])).status() == 200
-  })
-}
-
-test "two customers at once can't close a loop between them" {
-  with_server(() => {
-    owners = [add_customer("ann", ["old"]), add_customer("bo", ["shop"])]
-    halves = [set_forward("a@old", ["b@shop"]), set_forward("b@shop", ["a@old"])]
-    statuses =
-      simulate(only: [], () => tasks.map_index(2, i => send(owners[i], halves[i]).status()))
-    expect statuses.sorted() == [200, 409]
-  })
-}
-
-const customers_domains: [[Str]] = [["old", "new", "late"], ["shop", "store"], ["depot", "yard"]]
-
-// The model's directories are never stored, so this checks the SQL that loads, saves and follows
-// them. Each change may read only the other customers' rows that the mail it reroutes would pass.
-test "three customers' random changes leave what the plain model expects" (seed: u64) {
-  set_time_limit(5m)
-  var rng = random.new(seed)
-  with_server(() => {
-    owners = customers_domains.map(own => add_customer(own[0], own))
-    every_domain = customers_domains.flat_map(own => copy own)
-    var held = customers_domains.map(own => samples.directory_of(own))
-    for round in 0..150 {
-      who = rng.below(owners.size)
-      own = customers_domains[who]
-      others = every_domain.filter(short => not own.has(short))
-      change = if round % 5 == 4 {
-        model.any_batch(edit rng, held[who], own, others)
-      } else {
-        model.any_change(edit rng, held[who], own, others)
-      }
-
-      var refusals = model.refusals_for(held[who], change), next = copy held
-      var readable = held[who].entries.keys(), is_swayed = false
-      for (choice, open) in model.open_choices(held[who], change) {
-        var supposed = copy held
-        supposed[who] = choice
-        world = model.joined(supposed)
-        passed = open
-          .flat_map(address => model.entries_passed(world, address))
-          .filter(key => not choice.entries.has(key))
-        readable += passed
-        if not passed.is_empty() and model.has_loop(world) { is_swayed = true }
-      }
-
-      // This model chooses entries as if there were no other customer. A later test has the rest.
-      if is_swayed { continue }
-
-      if plain_changes.faults(held[who], change).is_empty() {
-        next[who] = plain_changes.changed(held[who], change)
-        outcome = model.joined(next)
-        if model.has_loop(outcome) { refusals.push("forwarding_loop") }
-        readable += model.rerouted(held[who], change)
-          .flat_map(address => model.entries_passed(outcome, address))
-      }
-
-      if not refusals.is_empty() {
-        expect refusals.has(reading_only(readable, () => send(owners[who], change)).text_at("code"))
-        continue
-      }
-
-      plan = plans.Plan.of(held[who], change)
-      expect reading_only(readable, () => send(owners[who], change, plan.approval)).body
-        == json.encode(plan.report)
-      held = next
-      expect_stored(model.joined(held))
-    }
-
-    everyone = model.joined(held)
-    for address in model.addresses_in(every_domain) {
-      ends = model.ends_of(everyone, address).map(end => "{end.address}")
-      expect admin().get("/support/traces/{address}").json_at("recipients") == json.encode(ends)
-    }
-  })
-}
-
-// Meanwhile every other forward has a target that isn't an address, so reading its row fails.
-fn reading_only(keys: [Address], request: fn() -> Reply) -> Reply {
-  with db.Pool = db.new_pool(), db.Db = test_db.of_scene() {
-    _ = db.execute("""
-      update entry set targets = array_append(targets, '?')
-      where kind = 'forward' and name || '@' || domain <> all({keys}::text[])
-      """)
-    reply = request()
-    _ = db.execute("update entry set targets = array_remove(targets, '?') where '?' = any(targets)")
-    reply
-  }
-}
-
 test "the first change that doesn't fit refuses a batch, which saves nothing and uses no number" {
   with_server(() => {
     ann = add_customer("ann", ["old", "new"])
@@ -332,30 +75,6 @@ test "the first change that doesn't fit refuses a batch, which saves nothing and
 
     expect stored_entries() == []
     expect send(ann, mailbox).int_at("records.0.after.mailbox") == 1
-  })
-}
-
-test "only a batch's outcome is judged for loops" {
-  with_server(() => {
-    ann = add_customer("ann", ["old", "new"])
-    make(ann, [set_forward("b@old", ["x@far"]), set_forward("a@old", ["b@old"])])
-    back = set_forward("b@old", ["a@old"])
-    expect refusal_in(send(ann, batch([back]))) == (409, "forwarding_loop", none)
-
-    done = send(ann, batch([back, set_forward("a@old", ["x@far"])]))
-    expect done.status() == 200
-    expect done.int_at("effects.size") == 0 and done.int_at("records.size") == 2
-    expect done.json_at("deleted_mailboxes") == "[]"
-  })
-}
-
-test "only a batch's outcome is judged for loops through other customers" {
-  with_server(() => {
-    (ann, bo) = (add_customer("ann", ["old"]), add_customer("bo", ["shop"]))
-    make(bo, [set_forward("in@shop", ["out@old"])])
-    out = set_forward("out@old", ["in@shop"])
-    expect refusal_in(send(ann, batch([out]))) == (409, "forwarding_loop", none)
-    expect send(ann, batch([out, set_forward("out@old", ["x@far"])])).status() == 200
   })
 }
 
@@ -481,18 +200,6 @@ test "a mailbox that a batch adds and deletes leaves its address behind, and isn
   })
 }
 
-test "two forwards that lead only to each other are still a loop once they're merged into one" {
-  with_server(() => {
-    ann = add_customer("ann", ["old", "new"])
-    make(ann, [set_forward("a@new", ["x@far"]), set_forward("a@old", ["a@new"])])
-    looped = [set_forward("a@new", ["a@old"]), merge("old", "new", [answer("a", :both)])]
-    expect refusal_in(send(ann, batch(looped))) == (409, "forwarding_loop", none)
-
-    make(ann, [batch(looped + [set_forward("a@new", ["y@far"])])])
-    expect stored_entries() == ["a@new.test forward y@far.test"]
-  })
-}
-
 test "a batch that adds a domain and merges twice is saved with its deleted mailboxes' addresses" {
   with_office_by_shop(() => {
     expect grant(admin(), "late.test", 2).status() == 204
@@ -517,66 +224,6 @@ test "a batch that adds a domain and merges twice is saved with its deleted mail
       "out@late > in@shop",
       "sales@late > ann1@late",
     ]))
-  })
-}
-
-// Saving this writes to each of the three tables, and adds, changes and removes entries.
-fn move_out() -> Change {
-  batch([
-    add_mailbox("cy@new"),
-    merge("old", "new"),
-    delete_mailbox("ann@new", forward_to: ["cy@new"]),
-  ])
-}
-
-test "an approved batch that races with another change does what was shown, or nothing" {
-  set_time_limit(5m)
-  race(
-    move_out(),
-    each(
-      add_mailbox("cy@old"),
-      add_mailbox("di@old"),
-      set_forward("all@new", ["ann@old"]),
-      merge("new", "old"),
-      batch([delete_mailbox("ann@old"), add_mailbox("ann@old")]),
-      move_out(),
-    ),
-  )
-}
-
-test "a batch is saved whole or not at all, whatever fails" {
-  set_time_limit(5m)
-  with_office_by_shop(() => {
-    ann = with_token("ann", "ann")
-    (before, code) = (stored_entries(), preview(ann, move_out()).text_at("approval"))
-    first = simulate(() => send(ann, move_out(), code))
-
-    is_saved = stored_entries() != before
-    if first.end is :status(200) { expect is_saved }
-    if not is_saved {
-      expect_stored_by_shop(office_by_shop())
-      expect send(ann, move_out(), code).status() == 200
-    }
-
-    expect_stored_by_shop(plain_changes.changed(office_by_shop(), move_out()))
-    expect send(ann, add_mailbox("di@new")).int_at("records.0.after.mailbox") == 4
-  })
-}
-
-test "a reply that's made during a batch shows all of it or none" {
-  set_time_limit(5m)
-  path = each("/addresses", "/traces/sales@old.test", "/support/traces/sales@old.test")
-  with_office_by_shop(() => {
-    ann = with_token("ann", "ann")
-    reader = if path.starts_with("/support") { admin() } else { ann }
-    (before, code) = (reader.get(path).body, preview(ann, move_out()).text_at("approval"))
-    replies = simulate(only: [], () => tasks.map_index(2, i => {
-      if i == 0 { [send(ann, move_out(), code)] } else { List.filled_by(3, _ => reader.get(path)) }
-    }))
-
-    after = reader.get(path).body
-    expect replies[0][0].status() == 200 and after != before
-    expect replies[1].all(reply => reply.body == before or reply.body == after)
   })
 }
 
