@@ -1,8 +1,8 @@
 // Accounts, tokens and grants.
 import server/scenarios { anonymous }
 import ../main { with_server }
-import ../samples
-import ./clients { add_account, add_customer, admin, grant, send }
+import ../samples { add_mailbox, delete_mailbox, set_forward }
+import ./clients { add_account, add_customer, admin, grant, make, send }
 
 with main
 
@@ -48,5 +48,30 @@ test "an admin can withdraw a grant until its domain is added" {
     expect admin().delete("/grants/old.test").status() == 404
     expect admin().delete("/grants/NEW.test").status() == 204
     expect send(bo.client, samples.add_domain("new")).text_at("code") == "not_granted"
+  })
+}
+
+// README.md gives this limit.
+test "a mistaken grant stays once its domain is added, and takes the mail that others send there" {
+  with_server(() => {
+    ann = add_customer("ann", ["old", "new"])
+    make(ann, [add_mailbox("eve@old"), delete_mailbox("eve@old", forward_to: ["eve@ext"])])
+
+    bo = add_account("bo", "customer")
+    expect grant(admin(), "ext.test", bo.id).status() == 204
+    for change in [
+      samples.add_domain("ext"),
+      add_mailbox("me@ext"),
+      set_forward("*@ext", ["me@ext"]),
+    ] {
+      expect send(bo.client, change).status() == 200
+    }
+
+    sue = add_account("sue", "support").client
+    expect sue.get("/support/traces/eve@old.test").json_at("recipients") == `["me@ext.test"]`
+    traced = ann.get("/traces/eve@old.test")
+    expect traced.json_at("recipients") == `["eve@ext.test"]`
+    expect traced.json_at("steps.1") == `{"address":"eve@ext.test","outcome":"outside","to":[]}`
+    expect admin().delete("/grants/ext.test").status() == 404
   })
 }

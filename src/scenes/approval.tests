@@ -2,9 +2,10 @@
 import server/scenarios { kill, start }
 import ../main { with_server }
 import ../rows { stored_entries }
-import ../samples { add_mailbox, delete_mailbox, set_forward }
+import ../samples { add_mailbox, delete_mailbox, remove_forward, set_forward }
 import ./clients { add_customer, make, preview, send }
 import ./office { add_office }
+import ./replies { refusal_in }
 
 with main
 
@@ -33,6 +34,19 @@ test "an approval is stale once the change would touch someone else" {
     make(ann, [set_forward("all@new", ["sales@old"])])
     refused = send(ann, change, code)
     expect refused.text_at("code") == "stale_approval" and refused.int_at("effects.size") == 2
+  })
+}
+
+test "an approval is stale once the change needs none" {
+  with_server(() => {
+    (ann, change) = (add_customer("ann", ["old", "new"]), add_mailbox("kim@old"))
+    make(ann, [set_forward("*@old", ["x@far"])])
+    code = preview(ann, change).text_at("approval")
+    make(ann, [remove_forward("*@old")])
+
+    stale = send(ann, change, code)
+    expect refusal_in(stale) == (409, "stale_approval", none) and not stale.contains(`"approval"`)
+    expect send(ann, change).status() == 200
   })
 }
 

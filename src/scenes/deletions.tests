@@ -1,9 +1,9 @@
 // A deleted mailbox's mail never falls into a catch-all (rule 5).
 import ../main { with_server }
-import ../samples { add_mailbox, batch, delete_mailbox, remove_forward, set_forward }
+import ../samples { add_mailbox, answer, batch, delete_mailbox, merge, remove_forward, set_forward }
 import ./clients { add_customer, make, preview, send }
 import ./office { add_office }
-import ./replies { refusal_in }
+import ./replies { records_in, refusal_in }
 
 with main
 
@@ -44,5 +44,29 @@ test "only a batch's outcome is judged for a fall into the catch-all" {
     expect asked.json_at("effects")
       == `[{"address":"sales@old.test","gains":[{"address":"boss@old.test","mailbox":1}],`
         + `"loses":[{"address":"sam@old.test","mailbox":2}]}]`
+  })
+}
+
+test "a name that a mailbox gives up in a merger is reserved, so its record is shown" {
+  with_server(() => {
+    ann = add_customer("ann", ["old", "new"])
+    make(ann, [
+      add_mailbox("a@old"),
+      set_forward("a@new", ["x@far"]),
+      set_forward("*@new", ["y@far"]),
+    ])
+    change = merge("old", "new", [answer("a", :target, source: "a2")])
+    shown = preview(ann, change)
+    expect records_in(shown) == ["a@new", "a@old", "a2@new"]
+    for side in ["before", "after"] {
+      expect shown.json_at("records.0.{side}") == `{"kind":"forward","to":["x@far.test"]}`
+    }
+
+    make(ann, [change])
+    asked = send(ann, remove_forward("a@new"))
+    expect send(ann, remove_forward("a@new"), asked.text_at("approval")).status() == 200
+    traced = ann.get("/traces/a@new.test")
+    expect traced.json_at("recipients") == "[]" and traced.int_at("steps.size") == 1
+    expect traced.text_at("steps.0.outcome") == "deleted_mailbox"
   })
 }

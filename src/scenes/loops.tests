@@ -5,7 +5,7 @@ import ../main { with_server }
 import ../plans
 import ../rows { stored_entries }
 import ../samples { answer, batch, merge, remove_forward, set_forward }
-import ./clients { add_customer, make, preview, send, with_token }
+import ./clients { add_account, add_customer, admin, grant, make, preview, send, with_token }
 import ./office { add_office, office_by_shop, with_office_by_shop }
 import ./replies { refusal_in }
 
@@ -108,6 +108,30 @@ test "only a batch's outcome is judged for loops through other customers" {
     out = set_forward("out@old", ["in@shop"])
     expect refusal_in(send(ann, batch([out]))) == (409, "forwarding_loop", none)
     expect send(ann, batch([out, set_forward("out@old", ["x@far"])])).status() == 200
+  })
+}
+
+test "a batch can't close a loop through another customer by a domain that it adds" {
+  with_server(() => {
+    (account, bo) = (add_account("ann", "customer"), add_customer("bo", ["other"]))
+    ann = account.client
+    for short in ["old", "new", "late"] {
+      expect grant(admin(), "{short}.test", account.id).status() == 204
+    }
+
+    make(ann, [
+      samples.add_domain("old"),
+      samples.add_domain("new"),
+      set_forward("m@old", ["q@other"]),
+    ])
+    make(bo, [set_forward("q@other", ["n@late"])])
+
+    looped = send(ann, batch([samples.add_domain("late"), set_forward("*@late", ["m@old"])]))
+    expect refusal_in(looped) == (409, "forwarding_loop", none)
+    expect looped.json_at("addresses") == `["*@late.test","m@old.test"]`
+    expect ann.get("/domains").json_at("items")
+      == `[{"name":"late.test"},`
+        + `{"name":"new.test","home":"new.test"},{"name":"old.test","home":"old.test"}]`
   })
 }
 

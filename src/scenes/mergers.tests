@@ -71,6 +71,16 @@ test "a merger doesn't ask about a name that both domains forward to one mailbox
   })
 }
 
+test "a name that one domain leaves to its catch-all isn't asked about, but its effects are shown" {
+  with_server(() => {
+    ann = add_customer("ann", ["old", "new"])
+    make(ann, [set_forward("info@old", ["x@far"]), set_forward("*@new", ["y@far"])])
+    shown = preview(ann, merge("old", "new"))
+    expect shown.status() == 200
+    expect effects_in(shown) == ["*@old +y@far", "info@new +x@far -y@far"]
+  })
+}
+
 test "two catch-alls need no answer until they differ" {
   with_server(() => {
     ann = add_customer("ann", ["old", "new"])

@@ -11,8 +11,9 @@ import ../plans
 import ../routes
 import ../rows { stored_entries }
 import ../samples { add_mailbox, batch, delete_mailbox, merge, set_forward }
-import ./clients { admin, preview, send, with_token }
+import ./clients { add_customer, admin, preview, send, with_token }
 import ./office { add_office, expect_stored_by_shop, office_by_shop, with_office_by_shop }
+import ./replies { refusal_in }
 
 with main
 
@@ -163,5 +164,16 @@ test "a batch is saved whole or not at all, whatever fails" {
 
     expect_stored_by_shop(plain_changes.changed(office_by_shop(), move_out()))
     expect send(ann, add_mailbox("di@new")).int_at("records.0.after.mailbox") == 4
+  })
+}
+
+test "a change that's repeated with its idempotency key is made once" {
+  with_server(() => {
+    (ann, change) = (add_customer("ann", ["old", "new"]), add_mailbox("kim@old"))
+    keyed = ann.with_header("idempotency-key", "add-kim-1")
+    expect send(keyed, change).status() == 200
+    expect refusal_in(send(keyed, change)) == (409, "already_done", none)
+    expect refusal_in(send(ann, change)) == (409, "taken", none)
+    expect send(ann, add_mailbox("lee@old")).int_at("records.0.after.mailbox") == 2
   })
 }

@@ -51,6 +51,26 @@ test "an answer that isn't needed is still followed" {
   })
 }
 
+test "of three names whose target's entries would make a ring, the first keeps the source's" {
+  with_server(() => {
+    ann = add_customer("ann", ["old", "new"])
+    make(ann, ["a@old", "b@old", "c@old"].map(from => set_forward(from, ["x@far"])))
+    make(ann, [
+      set_forward("a@new", ["b@old"]),
+      set_forward("b@new", ["c@old"]),
+      set_forward("c@new", ["a@old"]),
+    ])
+    expect effects_in(preview(ann, merge("old", "new"))) == []
+
+    make(ann, [merge("old", "new")])
+    expect stored_entries() == [
+      "a@new.test forward x@far.test",
+      "b@new.test forward c@new.test",
+      "c@new.test forward a@new.test",
+    ]
+  })
+}
+
 // README.md gives this limit.
 test "a name keeps the target's entry if both lead through another whose recipients change" {
   with_server(() => {
