@@ -6,7 +6,7 @@ import server/db { Db, Schema }
 import server/test_db
 import ./database
 import ./directory { Entry, Route }
-import ./model
+import ./plain_routing
 import ./refusals { Refusal }
 import ./rows
 import ./samples { at, domain }
@@ -61,7 +61,7 @@ fn any_world(edit rng: Rng) -> List<Directory> {
   var world = List<Directory>()
   while world.size < owned_domains.size {
     world.push(any_directory(edit rng, owned_domains[world.size]))
-    if model.has_loop(model.joined(world)) { world.pop() }
+    if plain_routing.has_loop(plain_routing.joined(world)) { world.pop() }
   }
 
   world
@@ -79,14 +79,16 @@ test "the query fetches just the entries that mail passes, and its trace is the 
   set_time_limit(5m)
   var rng = random.new(seed)
   world = any_world(edit rng)
-  everyone = model.joined(world)
+  everyone = plain_routing.joined(world)
   test_db.connect(connection => with db.Pool = db.new_pool(), Db = connection {
     db.transaction(tx => store(edit tx, world))
     db.snapshot(
       tx => for address in every_address() {
         fetched = reached_from(edit tx, [address])
-        expect fetched.entries
-          == Map.of(model.entries_passed(everyone, address), key => (key, everyone.entries[key]))
+        expect fetched.entries == Map.of(
+          plain_routing.entries_passed(everyone, address),
+          key => (key, everyone.entries[key]),
+        )
         expect Trace.of(fetched, address) == Trace.of(everyone, address)
       }
     )
@@ -106,16 +108,18 @@ test "a directory is refused just when it would close a loop among all the custo
 
       // A domain is never removed, and Plan.of has already refused a loop of the owner's own.
       if world[who].homes.any((name, _) => not own.homes.has(name)) { continue }
-      if model.has_loop(own) { continue }
+      if plain_routing.has_loop(own) { continue }
 
       var next = copy world
       next[who] = own
-      everyone = model.joined(next)
+      everyone = plain_routing.joined(next)
       named = db.snapshot(tx => loop_named(edit tx, world[who], own))
-      expect (named is not none) == model.has_loop(everyone)
+      expect (named is not none) == plain_routing.has_loop(everyone)
       if named is some(keys) {
         expect not keys.is_empty()
-        expect keys.all(key => own.entries.has(key) and model.deliver(everyone, key) is none)
+        expect keys.all(
+          key => own.entries.has(key) and plain_routing.deliver(everyone, key) is none
+        )
       }
     }
   })

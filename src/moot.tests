@@ -1,10 +1,11 @@
 import random { Rng }
 import ./changes { Change }
 import ./mergers { Merger, Unanswered }
-import ./model
 import ./names { Name }
 import ./plain_changes
+import ./plain_routing
 import ./plans { Plan }
+import ./random_changes
 import ./samples { answer, at, batch, directory_of, domain, merge, name_of, set_forward }
 import ./tangles { Crossing, any_succession, choice_made, expect_no_better_entry }
 
@@ -86,7 +87,7 @@ test "any merger asks what the plain model does, and keeps the best entries that
 
     expect asked == plain_changes.asked_names(known, bare)
 
-    merger = model.fitting_merger(edit rng, known, "old", "new")
+    merger = random_changes.fitting_merger(edit rng, known, "old", "new")
     if not plain_changes.faults(known, :merge(merger)).is_empty() { continue }
     (after, all) = (merger.applied_to(known), plain_changes.choices(known, merger))
 
@@ -190,8 +191,8 @@ test "what one deleted mailbox needs doesn't sway the choice among names that it
 
 // What hosted.stet would return, if `other` were the only other customer.
 fn passed(other: Directory, own: Directory, starts: [Address]) -> Directory? {
-  var everyone = model.joined([own, other])
-  keys = starts.flat_map(start => model.entries_passed(everyone, start))
+  var everyone = plain_routing.joined([own, other])
+  keys = starts.flat_map(start => plain_routing.entries_passed(everyone, start))
   everyone.entries.retain((key, _) => keys.has(key))
   if keys.any(key => other.entries.has(key)) { some(everyone) } else { none }
 }

@@ -2,9 +2,9 @@
 import random { Rng }
 import ./directory { Directory }
 import ./mergers { Merger }
-import ./model
 import ./names { Address, Name }
 import ./plain_changes { Choice }
+import ./plain_routing
 import ./samples { answer, at, directory_of, domain }
 
 // Returns the lines of forwards at `names` in old and new, which have no loop and all go to one
@@ -77,7 +77,7 @@ fn any_of(edit rng: Rng, names: [Str]) -> Text { "{names[rng.below(names.size)]}
 // Mail that comes back from the other customer can make a loop, and counts for nothing else.
 pub fn Crossing.choices(self) -> List<Choice> {
   plain_changes.choices(@own, @merger).map(choice => {
-    Choice { ..choice, loops: model.has_loop(model.joined([choice.after, @other])) }
+    Choice { ..choice, loops: plain_routing.has_loop(plain_routing.joined([choice.after, @other])) }
   })
 }
 

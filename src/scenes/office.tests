@@ -3,8 +3,8 @@ import server/scenarios { TestClient }
 import ../changes { Change }
 import ../directory { Directory }
 import ../main { with_rows }
-import ../model
 import ../plain_changes
+import ../plain_routing
 import ../rows { customer_inserts, expect_stored }
 import ../samples { add_mailbox, batch, directory_of, set_forward }
 import ./clients { add_customer, make }
@@ -41,4 +41,6 @@ pub fn with_office_by_shop(scene: fn()) {
 }
 
 // Expects Ann to have `known`, and Bo's shop to be as it was.
-pub fn expect_stored_by_shop(known: Directory) { expect_stored(model.joined([known, shop()])) }
+pub fn expect_stored_by_shop(known: Directory) {
+  expect_stored(plain_routing.joined([known, shop()]))
+}

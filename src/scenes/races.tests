@@ -5,8 +5,8 @@ import tasks
 import ../changes { Change }
 import ../directory { Directory }
 import ../main { with_server }
-import ../model
 import ../plain_changes
+import ../plain_routing
 import ../plans
 import ../routes
 import ../rows { stored_entries }
@@ -21,7 +21,7 @@ with main
 fn one_at_a_time(proposals: [routes.Proposal], order: [Int]) -> (List<Text>, Directory) {
   var known = office_by_shop(), replies = List.filled(proposals.size, Text())
   for i in order {
-    if model.refusals_for(known, proposals[i].change).first() is some(code) {
+    if plain_routing.refusals_for(known, proposals[i].change).first() is some(code) {
       replies[i] = code
       continue
     }

@@ -5,10 +5,11 @@ import server/db
 import server/scenarios { Reply }
 import server/test_db
 import ../main { with_server }
-import ../model
 import ../names { Address }
 import ../plain_changes
+import ../plain_routing
 import ../plans
+import ../random_changes
 import ../rows { expect_stored }
 import ../samples
 import ./clients { add_customer, admin, send }
@@ -31,22 +32,22 @@ test "three customers' random changes leave what the plain model expects" (seed:
       own = customers_domains[who]
       others = every_domain.filter(short => not own.has(short))
       change = if round % 5 == 4 {
-        model.any_batch(edit rng, held[who], own, others)
+        random_changes.any_batch(edit rng, held[who], own, others)
       } else {
-        model.any_change(edit rng, held[who], own, others)
+        random_changes.any_change(edit rng, held[who], own, others)
       }
 
-      var refusals = model.refusals_for(held[who], change), next = copy held
+      var refusals = plain_routing.refusals_for(held[who], change), next = copy held
       var readable = held[who].entries.keys(), is_swayed = false
-      for (choice, open) in model.open_choices(held[who], change) {
+      for (choice, open) in plain_routing.open_choices(held[who], change) {
         var supposed = copy held
         supposed[who] = choice
-        world = model.joined(supposed)
+        world = plain_routing.joined(supposed)
         passed = open
-          .flat_map(address => model.entries_passed(world, address))
+          .flat_map(address => plain_routing.entries_passed(world, address))
           .filter(key => not choice.entries.has(key))
         readable += passed
-        if not passed.is_empty() and model.has_loop(world) { is_swayed = true }
+        if not passed.is_empty() and plain_routing.has_loop(world) { is_swayed = true }
       }
 
       // This model chooses entries as if there were no other customer. A later test has the rest.
@@ -54,10 +55,10 @@ test "three customers' random changes leave what the plain model expects" (seed:
 
       if plain_changes.faults(held[who], change).is_empty() {
         next[who] = plain_changes.changed(held[who], change)
-        outcome = model.joined(next)
-        if model.has_loop(outcome) { refusals.push("forwarding_loop") }
-        readable += model.rerouted(held[who], change)
-          .flat_map(address => model.entries_passed(outcome, address))
+        outcome = plain_routing.joined(next)
+        if plain_routing.has_loop(outcome) { refusals.push("forwarding_loop") }
+        readable += plain_routing.rerouted(held[who], change)
+          .flat_map(address => plain_routing.entries_passed(outcome, address))
       }
 
       if not refusals.is_empty() {
@@ -69,12 +70,12 @@ test "three customers' random changes leave what the plain model expects" (seed:
       expect reading_only(readable, () => send(owners[who], change, plan.approval)).body
         == json.encode(plan.report)
       held = next
-      expect_stored(model.joined(held))
+      expect_stored(plain_routing.joined(held))
     }
 
-    everyone = model.joined(held)
-    for address in model.addresses_in(every_domain) {
-      ends = model.ends_of(everyone, address).map(end => "{end.address}")
+    everyone = plain_routing.joined(held)
+    for address in random_changes.addresses_in(every_domain) {
+      ends = plain_routing.ends_of(everyone, address).map(end => "{end.address}")
       expect admin().get("/support/traces/{address}").json_at("recipients") == json.encode(ends)
     }
   })
