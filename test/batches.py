@@ -2,12 +2,12 @@
 """Runs the built server on full batches, for accounts at their quotas. Each reply has 10 s."""
 import time
 
-from harness import add_customer, call, fill, forward, long_domain, run, small_changes, timed
+from harness import add_customer, batch, call, fill, forward, long_domain, merger, numbered, run, small_changes, timed
 
 
 def make_in_time(label, token, changes):
     assert len(changes) == 1000
-    body = {"change": {"type": "batch", "changes": changes}}
+    body = {"change": batch(changes)}
     for path in ["/previews", "/changes"]:
         start = time.monotonic()
         report = timed(f"{path} of {label}", 200, token, path, body)
@@ -18,10 +18,6 @@ def make_in_time(label, token, changes):
 
 def deletion(address, **more):
     return {"type": "delete_mailbox", "address": address, **more}
-
-
-def merger(source, target):
-    return {"type": "merge", "source": source, "target": target}
 
 
 def entries(token):
@@ -69,8 +65,8 @@ def over_the_quota_on_the_way():
     account, token = add_customer(*chain, "lists.test")
     fill(account, chain[0], 988, "n::text", mailbox="n")
     leavers = [f"{n}@{chain[0]}" for n in range(1, 989)]
-    far = f"array(select lpad(m::text, 64, 'f') || '@{long_domain('far')}' from generate_series(1, 99000) m)"
-    fill(account, "lists.test", 1, "'all'", targets=f"array(select m || '@{chain[0]}' from generate_series(1, 988) m) || {far}")
+    far = numbered(long_domain("far"), 1, 99000, "f")
+    fill(account, "lists.test", 1, "'all'", targets=f"{numbered(chain[0], 1, 988)} || {far}")
 
     changes = [forward("more@lists.test", leavers + [f"{n:x}@a.b" for n in range(310000)])]
     for n in range(10):

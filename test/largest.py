@@ -3,7 +3,7 @@
 import time
 from concurrent.futures import ThreadPoolExecutor
 
-from harness import ADMIN, add_customer, approve, call, fill, forward, long_domain, make, run, timed
+from harness import ADMIN, add_customer, approve, call, fill, forward, long_domain, make, merger, numbered, run, timed
 
 
 def merger_of_clashes():
@@ -13,7 +13,7 @@ def merger_of_clashes():
     fill(account, old, 5000, "lpad(n::text, 64, 'm')", mailbox="n")
     fill(account, new, 5000, "lpad(n::text, 64, 'm')", mailbox="5000 + n")
 
-    change = {"type": "merge", "source": old, "target": new}
+    change = merger(old, new)
     clashes = timed("clashes", 409, token, "/previews", {"change": change})["clashes"]
     change["answers"] = [
         {"name": clash["name"], "keep": "target", "rename_source": "r" + clash["name"][1:]}
@@ -72,8 +72,8 @@ def list_into_catch_all():
     make(token, forward("all@top.test", [f"{n}@mid.test" for n in range(33000)]))
     make(token, forward("*@net.test", [f"{n}@end.test" for n in range(33000)]))
     for domain in ["mid.test", "end.test"]:
-        make(token, {"type": "add_domain", "domain": domain})
-    make(token, {"type": "merge", "source": "mid.test", "target": "net.test"})
+        make(token, {"type": "add_domain", "domain": domain}, needs_approval=True)
+    make(token, merger("mid.test", "net.test"), needs_approval=True)
 
     deletion = {"type": "delete_mailbox", "address": "ann@top.test", "forward_to": ["all@top.test"]}
     refusal = timed("a deletion into both", 409, token, "/previews", {"change": deletion})
@@ -88,12 +88,9 @@ def one_list_into_another():
         account, token = add_customer(*own, only_granted=[f"late.{way}.test"])
         mid_owner = add_customer(mid, end)[0] if way == "neighbor" else account
 
-        def numbered(domain, count):
-            return f"array(select m || '@{domain}' from generate_series(1, {count}) m)"
-
         fill(account, top, 1, "'ann'", mailbox="1")
-        fill(account, top, 1, "'all'", targets=numbered(mid, 19000))
-        fill(mid_owner, mid, 1, "'big'" if way == "aliases" else "'*'", targets=numbered(end, 40000))
+        fill(account, top, 1, "'all'", targets=numbered(mid, 1, 19000))
+        fill(mid_owner, mid, 1, "'big'" if way == "aliases" else "'*'", targets=numbered(end, 1, 40000))
         if way == "aliases":
             fill(account, mid, 19000, "n::text", targets=f"array['big@{mid}']")
 
@@ -103,7 +100,7 @@ def one_list_into_another():
             forward(f"*@{spare}", [f"all@{top}"]),
             {"type": "remove_forward", "address": f"all@{top}"},
             {"type": "delete_mailbox", "address": f"ann@{top}", "forward_to": [f"all@{top}"]},
-            {"type": "merge", "source": top, "target": spare},
+            merger(top, spare),
         ]:
             falls = way == "catch-all" and "forward_to" in change
             timed(f"{change['type']} by {way}", 409 if falls else 200, token, "/previews", {"change": change})

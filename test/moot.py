@@ -1,23 +1,10 @@
 #!/usr/bin/env python3
 """Runs the built server on the largest mergers whose clashes need no answer. More than 10 s of work would get 500."""
 import itertools
-import time
 
-from harness import add_customer, approve, fill, forward, long_domain, make, run, timed
-
-
-def merger(source, target):
-    return {"type": "merge", "source": source, "target": target}
-
-
-def batch(changes):
-    return {"type": "batch", "changes": changes}
-
-
-def numbered(domain, first, last):
-    """Addresses whose names are as long as they can be."""
-    return f"array(select lpad(m::text, 64, 'm') || '@{domain}' from generate_series({first}, {last}) m)"
-
+from harness import (
+    add_customer, approve, batch, best_time, fill, forward, long_domain, make, merger, numbered, run, timed,
+)
 
 NAME = "lpad(n::text, 64, 'm')"
 
@@ -26,8 +13,8 @@ def chain_of_clashes():
     """10,000 names, each of whose target's entries forwards to the next five. The last leads to the source's."""
     old, new, far = long_domain("old"), long_domain("new"), long_domain("far")
     account, token = add_customer(old, new)
-    fill(account, old, 10000, NAME, targets=numbered(far, 1, 1))
-    fill(account, new, 10000, NAME, targets=numbered(old, "least(n + 1, 10000)", "least(n + 5, 10000)"))
+    fill(account, old, 10000, NAME, targets=numbered(far, 1, 1, "m"))
+    fill(account, new, 10000, NAME, targets=numbered(old, "least(n + 1, 10000)", "least(n + 5, 10000)", "m"))
 
     report = approve("a chain of clashes", token, merger(old, new))
     kept = [record["after"]["to"] for record in report["records"] if record.get("after")]
@@ -43,21 +30,11 @@ def loops_under_a_chain():
     fill(account, new, 5000, NAME, targets=f"array['1@{new}']")
     following = f"array(select m || '@{new}' from generate_series(n + 1, least(n + 6, 4999)) m)"
     fill(account, new, 4998, "n::text", targets=following)
-    fill(account, new, 1, "'4999'", targets=numbered(old, 1, 5000))
+    fill(account, new, 1, "'4999'", targets=numbered(old, 1, 5000, "m"))
 
     report = approve("loops under a chain", token, merger(old, new))
     kept = [record["after"]["to"] for record in report["records"] if record.get("after")]
     assert kept.count(["x@far.test"]) == 5000
-
-
-def seconds_to_preview(label, token, change):
-    """Other scripts share the cores, so this takes the better of two tries."""
-    times = []
-    for _ in range(2):
-        start = time.monotonic()
-        timed(label, 200, token, "/previews", {"change": change})
-        times.append(time.monotonic() - start)
-    return min(times)
 
 
 def drawn(limit, salt="''"):
@@ -81,7 +58,7 @@ def loops_under_many_lists():
     fill(account, shop, 1, "'b'", targets=f"array['l0@{shop}']")
     fill(account, new, 7000, "'s' || n", targets=f"array['b@{shop}']")
 
-    assert seconds_to_preview("no answers", token, merger(old, new)) < 3
+    assert best_time("no answers", token, merger(old, new), tries=2) < 3
     report = approve("loops under many lists", token, merger(old, new))
     kept = [record["after"]["to"] for record in report["records"] if record.get("after")]
     assert report["effects"] == [] and kept.count(["x@far.test"]) == 7000
@@ -102,15 +79,16 @@ def any_tangle_under_many_lists():
         fill(account, old, 1, "'*'", targets="array['x@far.test']")
         make(token, {"type": "add_mailbox", "address": f"eve@{shop}"})
         add_lists(account, old, shop, 6000, 6000, 10)
-        make(token, {"type": "delete_mailbox", "address": f"eve@{shop}", "forward_to": [f"l6000@{shop}"]})
+        deletion = {"type": "delete_mailbox", "address": f"eve@{shop}", "forward_to": [f"l6000@{shop}"]}
+        make(token, deletion, needs_approval=True)
 
         # A few of the target's entries would send the deleted mailbox's mail to the catch-all.
         onward = f"array['{letter}' || ({number}) || '@{old if letter == 's' else shop}']"
         fill(account, new, 6000, "'s' || n", targets=f"{onward} || array(select 'ghost@{old}' where n % 999 = 0)")
 
         answers = [{"name": f"s{n}", "keep": "source"} for n in range(1, 6001)]
-        told = seconds_to_preview(f"{shape}, answered", token, {**merger(old, new), "answers": answers})
-        assert seconds_to_preview(shape, token, merger(old, new)) < 1 + 5 * told, shape
+        told = best_time(f"{shape}, answered", token, merger(old, new, answers), tries=2)
+        assert best_time(shape, token, merger(old, new), tries=2) < 1 + 5 * told, shape
 
 
 def over_the_quota_after():
@@ -119,7 +97,7 @@ def over_the_quota_after():
     account, token = add_customer(old, new)
     for domain in [old, new]:
         fill(account, domain, 4000, NAME, targets=f"array[n || '@far.test', 'ghost@{new}']")
-    fill(account, old, 1, "'*'", targets=numbered("far.test", 1, 40000))
+    fill(account, old, 1, "'*'", targets=numbered("far.test", 1, 40000, "m"))
 
     refusal = timed("over the quota after", 422, token, "/previews", {"change": merger(old, new)})
     assert refusal["code"] == "too_many_deliveries"
@@ -149,9 +127,9 @@ def ten_mergers():
     chain, shop = [long_domain(f"chain{n}") for n in range(11)], long_domain("shop")
     account, token = add_customer(*chain, shop)
     fill(account, chain[0], 990, NAME, mailbox="n")
-    fill(account, shop, 4000, NAME, targets=numbered(chain[0], "1 + n % 980", "11 + n % 980"))
+    fill(account, shop, 4000, NAME, targets=numbered(chain[0], "1 + n % 980", "11 + n % 980", "m"))
     for domain in chain:
-        fill(account, domain, 1, "'info'", targets=numbered(shop, 1, 1))
+        fill(account, domain, 1, "'info'", targets=numbered(shop, 1, 1, "m"))
 
     approve("10 mergers", token, batch([merger(chain[n], chain[n + 1]) for n in range(10)]))
 

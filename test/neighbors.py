@@ -1,12 +1,18 @@
 #!/usr/bin/env python3
 """Checks that other customers' forwarding only holds up a change that sends mail there."""
-import time
+import functools
 
-from harness import add_customer, approve, call, fill, forward, long_domain, make, run, timed
+from harness import (
+    add_customer, approve, batch, best_time, fill, forward, long_domain, make, merger, numbered, run, timed,
+)
 
 
-def add_hub():
-    """all@hub.test leads to 200 lists of 20 customers, each with 9,999 addresses of 253 characters."""
+@functools.cache
+def hub():
+    """Returns an address that leads to 200 lists of 20 customers, each with 9,999 addresses of 253 characters.
+
+    The first scene that asks for it adds it.
+    """
     far = ".".join(["x" * 63, "x" * 63, "x" * 55, "test"])
     for n in range(20):
         members = f"array(select lpad('{n}-' || n || '-' || m, 64, 'm') || '@{far}' from generate_series(1, 9999) m)"
@@ -14,38 +20,19 @@ def add_hub():
 
     lists = "array(select 1 + m % 10 || '@big' || m / 10 || '.test' from generate_series(0, 199) m)"
     fill(add_customer("hub.test")[0], "hub.test", 1, "'all'", targets=lists)
-
-
-def quickly(label, token, change, path="/previews"):
-    """Other scripts share the cores, so this takes the best of three tries, but for a change that's made."""
-    times = []
-    for _ in range(3 if path == "/previews" else 1):
-        start = time.monotonic()
-        status, reply = call(token, path, {"change": change})
-        times.append(time.monotonic() - start)
-        assert status == 200, (label, status, reply)
-
-    print(f"{label}: {min(times):.2f} s", flush=True)
-    assert min(times) < 1, label
+    return "all@hub.test"
 
 
 def beside_a_forward_to_the_hub():
     account, token = add_customer("old.test", "new.test")
     make(token, {"type": "add_mailbox", "address": "boss@old.test"})
-    fill(account, "old.test", 1, "'news'", targets="array['all@hub.test']")
+    fill(account, "old.test", 1, "'news'", targets=f"array['{hub()}']")
 
-    quickly("a new mailbox", token, {"type": "add_mailbox", "address": "kim@old.test"}, "/changes")
-    quickly("a deletion", token, {"type": "delete_mailbox", "address": "boss@old.test"})
-    quickly("a new forward", token, forward("info@old.test", ["boss@old.test"]))
-    quickly("a removal", token, {"type": "remove_forward", "address": "news@old.test"})
-
-
-def merger(source, target, *answers):
-    return {"type": "merge", "source": source, "target": target, "answers": answers}
-
-
-def batch(*changes):
-    return {"type": "batch", "changes": changes}
+    mailbox = {"type": "add_mailbox", "address": "kim@old.test"}
+    assert best_time("a new mailbox", token, mailbox, tries=1, path="/changes") < 1
+    assert best_time("a deletion", token, {"type": "delete_mailbox", "address": "boss@old.test"}, tries=3) < 1
+    assert best_time("a new forward", token, forward("info@old.test", ["boss@old.test"]), tries=3) < 1
+    assert best_time("a removal", token, {"type": "remove_forward", "address": "news@old.test"}, tries=3) < 1
 
 
 def near_a_forward_to_the_hub():
@@ -54,21 +41,21 @@ def near_a_forward_to_the_hub():
     make(add_customer("relay.test")[1], forward("back@relay.test", ["news@shop.test"]))
     make(token, {"type": "add_mailbox", "address": "boss@from.test"})
     make(token, forward("sales@to.test", ["x@far.test"]))
-    fill(account, "from.test", 1, "'sales'", targets="array['all@hub.test']")
-    fill(account, "shop.test", 1, "'news'", targets="array['boss@from.test', 'all@hub.test']")
+    fill(account, "from.test", 1, "'sales'", targets=f"array['{hub()}']")
+    fill(account, "shop.test", 1, "'news'", targets=f"array['boss@from.test', '{hub()}']")
 
     relayed = forward("info@shop.test", ["back@relay.test"])
     for label, change in {
         "a new domain": {"type": "add_domain", "domain": "late.test"},
         "a member's deletion": {"type": "delete_mailbox", "address": "boss@from.test"},
-        "one more member": forward("news@shop.test", ["all@hub.test", "y@far.test"]),
-        "a merger that drops one": merger("from.test", "to.test", {"name": "sales", "keep": "target"}),
-        "mail back to one that's removed": batch(relayed, {"type": "remove_forward", "address": "news@shop.test"}),
+        "one more member": forward("news@shop.test", [hub(), "y@far.test"]),
+        "a merger that drops one": merger("from.test", "to.test", [{"name": "sales", "keep": "target"}]),
+        "mail back to one that's removed": batch([relayed, {"type": "remove_forward", "address": "news@shop.test"}]),
         "one that's set and removed": batch(
-            forward("a@to.test", ["all@hub.test"]), {"type": "remove_forward", "address": "a@to.test"}
+            [forward("a@to.test", [hub()]), {"type": "remove_forward", "address": "a@to.test"}]
         ),
     }.items():
-        quickly(label, token, change)
+        assert best_time(label, token, change, tries=3) < 1, label
 
 
 def choosing_beside_a_forward_to_the_hub():
@@ -79,12 +66,13 @@ def choosing_beside_a_forward_to_the_hub():
     make(token, forward("help@second.test", ["help@first.test"]))
     make(token, forward("info@first.test", ["in@desk.test"]))
     make(token, forward("info@second.test", ["help@second.test"]))
-    fill(account, "third.test", 1, "'news'", targets="array['help@first.test', 'all@hub.test']")
-    quickly("a merger that chooses", token, merger("first.test", "second.test"))
+    fill(account, "third.test", 1, "'news'", targets=f"array['help@first.test', '{hub()}']")
+    assert best_time("a merger that chooses", token, merger("first.test", "second.test"), tries=3) < 1
 
-    fill(account, "first.test", 1, "'news'", targets="array['all@hub.test']")
+    fill(account, "first.test", 1, "'news'", targets=f"array['{hub()}']")
     removal = {"type": "remove_forward", "address": "news@second.test"}
-    quickly("one that's merged and removed", token, batch(merger("first.test", "second.test"), removal))
+    change = batch([merger("first.test", "second.test"), removal])
+    assert best_time("one that's merged and removed", token, change, tries=3) < 1
 
 
 def many_loops_through_a_neighbor():
@@ -94,17 +82,17 @@ def many_loops_through_a_neighbor():
         make(token, forward(f"{address}.ring.test", [f"{target}.test"]))
     fill(account, "old.ring.test", 7000, "n::text", targets="array['boss@new.ring.test']")
     fill(account, "new.ring.test", 7000, "n::text", targets="array['hub@new.ring.test']")
-    fill(other, "ring.test", 1, "'all'", targets="array(select m || '@old.ring.test' from generate_series(1, 7000) m)")
+    fill(other, "ring.test", 1, "'all'", targets=numbered("old.ring.test", 1, 7000))
 
     answers = [{"name": name, "keep": "source"} for name in ["hub", "boss"]]
-    report = approve("7,000 loops", token, merger("old.ring.test", "new.ring.test", *answers))
+    report = approve("7,000 loops", token, merger("old.ring.test", "new.ring.test", answers))
     assert [record.get("after", {}).get("to") for record in report["records"]].count(["boss@new.ring.test"]) == 7000
 
 
 def back_to_a_full_account():
     """The mail comes back to a list of 99,000 of the longest addresses, so the database is sent that too."""
     (account, token), (_, other) = add_customer("full.test"), add_customer("echo.test")
-    far = f"array(select lpad(m::text, 64, 'f') || '@{long_domain('far')}' from generate_series(1, 99000) m)"
+    far = numbered(long_domain("far"), 1, 99000, "f")
     fill(account, "full.test", 1, "'all'", targets=f"{far} || array['out@echo.test']")
     make(other, forward("in@echo.test", ["all@full.test"]))
     make(other, forward("out@echo.test", ["a@full.test"]))
@@ -125,7 +113,6 @@ def back_and_forth():
 
 
 run(
-    add_hub,
     beside_a_forward_to_the_hub,
     near_a_forward_to_the_hub,
     choosing_beside_a_forward_to_the_hub,

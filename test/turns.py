@@ -6,7 +6,7 @@ import subprocess
 import time
 from concurrent.futures import ThreadPoolExecutor
 
-from harness import add_customer, call, forward, make, run
+from harness import PORT, add_customer, call, forward, make, run
 
 
 def flood_from_one_customer():
@@ -38,7 +38,7 @@ def flood_from_one_customer():
 
 
 def stalled_request(token):
-    connection = socket.create_connection(("127.0.0.1", int(os.environ["PORT"])))
+    connection = socket.create_connection(("127.0.0.1", PORT))
     head = f"POST /previews HTTP/1.1\r\nhost: localhost\r\nauthorization: Bearer {token}\r\n"
     connection.sendall(f"{head}content-type: application/json\r\ncontent-length: 99\r\n\r\n{{".encode())
     return connection
