@@ -54,7 +54,7 @@ pub spec fn spares_mailboxes(change: Change, before: Directory, after: Directory
   }
 }
 
-pub fn Change.applied_to(self, before: Directory, follow: Follow = detours.alone) -> Directory {
+pub fn Change.applied_to(self, before: Directory, follow: Follow) -> Directory {
   claim if succeeds { spares_mailboxes(self, before, result) }
   claim if succeeds { meaning.keeps_mergers(before, result) }
   claim if succeeds and self is :merge(merger) {

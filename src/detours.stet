@@ -8,9 +8,6 @@ import ./names { Address }
 // all of them are the owner's.
 pub type Follow = fn(Directory, [Address]) -> Directory? fails error.Error
 
-// The Follow of an owner who has no neighbors.
-pub fn alone(_own: Directory, _starts: [Address]) -> Directory? { none }
-
 // Returns the spares' keys that are in a loop, if the mail of any passes another customer.
 pub fn looping(own: Directory, spares: [Spare], follow: Follow) -> List<Address> {
   keys = spares.map(spare => spare.key)

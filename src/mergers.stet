@@ -45,7 +45,7 @@ pub spec fn name_given(merger: Merger, answers: [Answer], key: Address) -> Name?
   name_given(merger, answers[..answers.size - 1], key)
 }
 
-pub fn Merger.applied_to(self, before: Directory, follow: Follow = detours.alone) -> Directory {
+pub fn Merger.applied_to(self, before: Directory, follow: Follow) -> Directory {
   claim if succeeds { behave_as_one(result, @source, @target) }
   claim if succeeds { keeps_mailboxes(before, result) }
   claim if succeeds { moves_mailboxes(:merge(self), before, result) }

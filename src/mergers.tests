@@ -1,9 +1,9 @@
 import ./refusals { Refusal }
-import ./samples { answer, at, directory_of, domain, name_of }
+import ./samples { alone, answer, at, directory_of, domain, name_of }
 
 fn merged(lines: [Str], answers: [Answer] = []) -> Directory {
   merger = Merger { source: domain("old"), target: domain("new"), answers: copy answers }
-  merger.applied_to(directory_of(["old", "new"][..] + lines))
+  merger.applied_to(directory_of(["old", "new"][..] + lines), alone)
 }
 
 fn entries(lines: [Str], reserved: [Str] = []) -> Map<Address, Entry> {
@@ -104,15 +104,13 @@ test "only two separate domains of the owner's can be merged" {
   expect merged([each("old = new", "new = old")]) fails Refusal { reason: :already_merged, .. }
 
   known = directory_of(["old"])
-  expect Merger { source: domain("old"), target: domain("old") }.applied_to(known) fails Refusal {
-    reason: :same_domain,
-    ..,
-  }
+  expect Merger { source: domain("old"), target: domain("old") }.applied_to(
+    known, alone,
+  ) fails Refusal { reason: :same_domain, .. }
 
-  expect Merger { source: domain("old"), target: domain("far") }.applied_to(known) fails Refusal {
-    reason: :unknown_domain,
-    ..,
-  }
+  expect Merger { source: domain("old"), target: domain("far") }.applied_to(
+    known, alone,
+  ) fails Refusal { reason: :unknown_domain, .. }
 }
 
 // ## Clashes that need no answer

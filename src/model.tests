@@ -13,7 +13,7 @@ import ./plans { Plan }
 import ./random_changes { addresses_in, any_batch, any_change }
 import ./refusals { Reason, Refusal }
 import ./reports { Report, ShownMailbox }
-import ./samples { domain, name_of }
+import ./samples { alone, domain, name_of }
 import ./traces { Trace }
 
 const four_domains: [Str] = ["old", "new", "shop", "late"]
@@ -52,7 +52,7 @@ test "a batch of many deletions leaves the lists as the plain model does" {
     var rng = random.new(u64(seed))
     before = samples.directory_of(["new", "shop", "old = new"])
     change = random_changes.many_deletions(edit rng, before)
-    expect change.applied_to(before) == plain_changes.changed(before, change)
+    expect change.applied_to(before, alone) == plain_changes.changed(before, change)
   }
 }
 
@@ -66,7 +66,7 @@ fn walk(seed: u64, length: Size, edit tally: Tally, draw: fn(edit Rng, Directory
   world = addresses_in(four_domains)
   for _ in 0..length {
     change = draw(edit rng, known)
-    plan = Plan.of(known, change) catch e {
+    plan = Plan.of(known, change, alone) catch e {
       code = match e {
         Refusal(refusal) => checked_refusal(known, change, refusal)
         Unanswered(asked) => checked_questions(known, change, asked)

@@ -6,12 +6,12 @@ import ./plain_changes
 import ./plain_routing
 import ./plans { Plan }
 import ./random_changes
-import ./samples { answer, at, batch, directory_of, domain, merge, name_of, set_forward }
+import ./samples { alone, answer, at, batch, directory_of, domain, merge, name_of, set_forward }
 import ./tangles { Crossing, any_succession, choice_made, expect_no_better_entry }
 
 // Returns what each name forwards to once the change is made, as in "a > b@new x@far".
 fn forwards_after(lines: [Str], change: Change = merge("old", "new")) -> List<Text> {
-  after = Plan.of(directory_of(["old", "new"][..] + lines), change).after
+  after = Plan.of(directory_of(["old", "new"][..] + lines), change, alone).after
   after.entries
     .filter_map((key, entry) => {
       :forward(targets) = entry.route else return none
@@ -81,7 +81,7 @@ test "any merger asks what the plain model does, and keeps the best entries that
     known = samples.any_directory(edit rng)
     bare = Merger { source: domain("old"), target: domain("new") }
     var asked = List<Name>()
-    _ = bare.applied_to(known) catch Unanswered(unanswered) {
+    _ = bare.applied_to(known, alone) catch Unanswered(unanswered) {
       asked = unanswered.clashes.map(clash => clash.name).sorted()
     }
 
@@ -89,7 +89,7 @@ test "any merger asks what the plain model does, and keeps the best entries that
 
     merger = random_changes.fitting_merger(edit rng, known, "old", "new")
     if not plain_changes.faults(known, :merge(merger)).is_empty() { continue }
-    (after, all) = (merger.applied_to(known), plain_changes.choices(known, merger))
+    (after, all) = (merger.applied_to(known, alone), plain_changes.choices(known, merger))
 
     // The merger does what some answers would, and is only refused if all of them would be.
     made = all.last_where(choice => choice.after == after) else panic("no answers do that")
@@ -110,7 +110,7 @@ test "any merger asks what the plain model does, and keeps the best entries that
     var shuffled = known.entries.keys()
     rng.shuffle(edit shuffled)
     entries = Map.of(shuffled, key => (key, known.entries[key]))
-    expect merger.applied_to(Directory { ..known, entries }) == after
+    expect merger.applied_to(Directory { ..known, entries }, alone) == after
   }
 
   expect seen.size == 4 and seen.values().all(count => count >= 20)
@@ -142,8 +142,8 @@ test "a deleted mailbox sways the choice only to keep its mail out of a catch-al
     lines = any_succession(edit rng, names, ends, "eve@new")
     (known, merger) = (tangled(lines, ["eve@new"]), tangle_merger())
     all = plain_changes.choices(known, merger)
-    made = choice_made(all, merger.applied_to(known))
-    ordinary = choice_made(all, merger.applied_to(tangled(lines, [])))
+    made = choice_made(all, merger.applied_to(known, alone))
+    ordinary = choice_made(all, merger.applied_to(tangled(lines, []), alone))
 
     if not ordinary.falls { expect made == ordinary }
     if all.all(choice => choice.is_refused()) { continue }
@@ -173,8 +173,9 @@ test "of two targets' entries that loop together, one is kept if the other would
   ]
   (known, merger) = (tangled(lines, ["eve@new"]), tangle_merger())
   all = plain_changes.choices(known, merger)
-  expect choice_made(all, merger.applied_to(tangled(lines, []))).sources.keys() == [name_of("a")]
-  expect choice_made(all, merger.applied_to(known)).sources.keys() == [name_of("b")]
+  expect choice_made(all, merger.applied_to(tangled(lines, []), alone)).sources.keys()
+    == [name_of("a")]
+  expect choice_made(all, merger.applied_to(known, alone)).sources.keys() == [name_of("b")]
 }
 
 test "what one deleted mailbox needs doesn't sway the choice among names that it can't reach" {
@@ -183,9 +184,9 @@ test "what one deleted mailbox needs doesn't sway the choice among names that it
     var rng = random.new(u64(seed))
     first = any_succession(edit rng, ["a", "c", "e", "g", "i"], ends, "eve@new")
     second = any_succession(edit rng, ["b", "d", "f", "h", "j"], ends, "joe@new")
-    alone = tangle_merger().applied_to(tangled(first, ["eve@new"]))
-    together = tangle_merger().applied_to(tangled(first + second, ["eve@new", "joe@new"]))
-    expect alone.entries.all((key, entry) => together.entries[key] == entry)
+    apart = tangle_merger().applied_to(tangled(first, ["eve@new"]), alone)
+    together = tangle_merger().applied_to(tangled(first + second, ["eve@new", "joe@new"]), alone)
+    expect apart.entries.all((key, entry) => together.entries[key] == entry)
   }
 }
 
@@ -210,14 +211,14 @@ test "a loop through another customer is avoided if it can be, at the least cost
     var rng = random.new(u64(seed))
     crossing = tangles.any_crossing(edit rng)
     all = crossing.choices()
-    unaware = choice_made(all, crossing.merger.applied_to(crossing.own))
+    unaware = choice_made(all, crossing.merger.applied_to(crossing.own, alone))
     made = choice_made(all, merged(crossing))
     var plain = copy crossing
     plain.own.entries[at("eve@new")].is_reserved = false
     ordinary = choice_made(all, merged(plain))
 
     if not ordinary.is_refused() { expect made == ordinary }
-    if not choice_made(all, plain.merger.applied_to(plain.own)).loops and not unaware.loops {
+    if not choice_made(all, plain.merger.applied_to(plain.own, alone)).loops and not unaware.loops {
       expect made == unaware
     }
 

@@ -62,7 +62,7 @@ pub type Plan {
   }
 
 // Fails if the change can't be made, even with approval.
-pub fn Plan.of(take before: Directory, change: Change, follow: Follow = detours.alone) -> Plan {
+pub fn Plan.of(take before: Directory, change: Change, follow: Follow) -> Plan {
   claim if succeeds { identical(result.before, before) and result.change == change }
 
   after = change.applied_to(before, follow)

@@ -1,6 +1,6 @@
 import json
 import ./refusals { Refusal }
-import ./samples { add_mailbox, at, directory_of, domain, remove_forward, set_forward }
+import ./samples { add_mailbox, alone, at, directory_of, domain, remove_forward, set_forward }
 
 fn office(more: [Str] = []) -> Directory {
   directory_of((["old", "ann@old #1", "bo@old #2", "sales@old > ann@old"][..] + more))
@@ -8,14 +8,14 @@ fn office(more: [Str] = []) -> Directory {
 
 test "a new address needs no approval, unless its mail went somewhere before" {
   change = each(add_mailbox("cy@old"), set_forward("cy@old", ["pat@far"]))
-  expect Plan.of(office(), change).approve(none) is not none
-  expect Plan.of(office(["*@old > bo@old"]), change).approve(none) is none
-  expect Plan.of(office(["cy@old gone"]), change).approve(none) is none
-  expect Plan.of(office(["all@old > bo@old cy@old"]), change).approve(none) is none
+  expect Plan.of(office(), change, alone).approve(none) is not none
+  expect Plan.of(office(["*@old > bo@old"]), change, alone).approve(none) is none
+  expect Plan.of(office(["cy@old gone"]), change, alone).approve(none) is none
+  expect Plan.of(office(["all@old > bo@old cy@old"]), change, alone).approve(none) is none
 }
 
 test "a report names who gains and loses, and the records that change" {
-  plan = Plan.of(office(), set_forward("sales@old", ["pat@far"]))
+  plan = Plan.of(office(), set_forward("sales@old", ["pat@far"]), alone)
   expect json.encode(plan.report.effects)
     == `[{"address":"sales@old.test",`
       + `"gains":[{"address":"pat@far.test"}],"loses":[{"address":"ann@old.test","mailbox":1}]}]`
@@ -27,21 +27,21 @@ test "a report names who gains and loses, and the records that change" {
 
 test "an approval only fits while the change would do the same" {
   change = set_forward("sales@old", ["bo@old"])
-  code = Plan.of(office(), change).approval
-  expect Plan.of(office(["other@old > bo@old"]), change).approve(code) is not none
-  expect Plan.of(office(["all@old > sales@old"]), change).approve(code) is none
-  expect Plan.of(office(), set_forward("sales@old", ["pat@far"])).approve(code) is none
+  code = Plan.of(office(), change, alone).approval
+  expect Plan.of(office(["other@old > bo@old"]), change, alone).approve(code) is not none
+  expect Plan.of(office(["all@old > sales@old"]), change, alone).approve(code) is none
+  expect Plan.of(office(), set_forward("sales@old", ["pat@far"]), alone).approve(code) is none
 }
 
 test "adding a domain that the owner forwards to needs approval" {
   var known = office(["pat@old > pat@shop"])
   known.granted.add(domain("shop"))
-  plan = Plan.of(known, samples.add_domain("shop"))
+  plan = Plan.of(known, samples.add_domain("shop"), alone)
   expect plan.approval is not none and plan.effects.keys() == [at("pat@old")]
 }
 
 test "removing the catch-all's own target would make a loop" {
-  expect Plan.of(office(["*@old > sales@old"]), remove_forward("sales@old")) fails Refusal {
+  expect Plan.of(office(["*@old > sales@old"]), remove_forward("sales@old"), alone) fails Refusal {
     reason: :forwarding_loop,
     ..,
   }
@@ -56,31 +56,42 @@ test "the check of reservations refuses one that's dropped or forgotten" {
 test "the quotas count each domain, and each address under each of them" {
   var known = directory_of(["new"])
   for n in 1..max_domains { known.homes[domain("old{n}")] = domain("new") }
-  for n in 0..max_addresses / max_domains { known = add_mailbox("m{n}@new").applied_to(known) }
+  for n in 0..max_addresses / max_domains {
+    known = add_mailbox("m{n}@new").applied_to(known, alone)
+  }
 
   check_quotas(known)
-  expect Plan.of(known, add_mailbox("last@new")) fails Refusal { reason: :too_many_addresses, .. }
+  expect Plan.of(known, add_mailbox("last@new"), alone) fails Refusal {
+    reason: :too_many_addresses,
+    ..,
+  }
+
   known.granted.add(domain("shop"))
-  expect Plan.of(known, samples.add_domain("shop")) fails Refusal { reason: :too_many_domains, .. }
+  expect Plan.of(known, samples.add_domain("shop"), alone) fails Refusal {
+    reason: :too_many_domains,
+    ..,
+  }
 }
 
 test "a mailbox can't be succeeded by its own alias" {
   expect Plan.of(
     office(),
     samples.delete_mailbox("ann@old", forward_to: [each("sales@old", "ann@old")]),
+    alone,
   ) fails Refusal { reason: :forwarding_loop, .. }
 }
 
 test "a merger needs approval even if no existing address changes" {
-  expect Plan.of(office(["new"]), samples.merge("old", "new")).approve(none) is none
+  expect Plan.of(office(["new"]), samples.merge("old", "new"), alone).approve(none) is none
 }
 
 test "a merger that would close a loop is refused" {
   known = office(["new", "a@old > b@old", "b@old > a@new", "a@new > ann@old"])
-  expect Plan.of(known, samples.merge("old", "new", [samples.answer("a", :source)])) fails Refusal {
-    reason: :forwarding_loop,
-    ..,
-  }
+  expect Plan.of(
+    known,
+    samples.merge("old", "new", [samples.answer("a", :source)]),
+    alone,
+  ) fails Refusal { reason: :forwarding_loop, .. }
 }
 
 test "the check of mailboxes lets only a deletion take one, and only the one that it names" {
@@ -95,12 +106,12 @@ test "the check of mailboxes lets only a deletion take one, and only the one tha
 
 fn succeeded_by_help(more: [Str] = []) -> Directory {
   known = office(["help@old > bo@old", "desk@old > help@old"][..] + more)
-  samples.delete_mailbox("ann@old", forward_to: ["desk@old"]).applied_to(known)
+  samples.delete_mailbox("ann@old", forward_to: ["desk@old"]).applied_to(known, alone)
 }
 
 test "a deleted mailbox's mail can't reach the catch-all through its successor" {
   caught = succeeded_by_help(["new", "*@new > pat@far"])
-  dangling = Plan.of(caught, remove_forward("help@old")).after
+  dangling = Plan.of(caught, remove_forward("help@old"), alone).after
   cases = [
     (succeeded_by_help(["*@old > pat@far"]), remove_forward("help@old")),
     (dangling, set_forward("*@old", ["pat@far"])),
@@ -112,14 +123,14 @@ test "a deleted mailbox's mail can't reach the catch-all through its successor" 
   ]
 
   (known, change) = cases[each(0..4)]
-  expect Plan.of(known, change) fails Refusal { reason: :falls_into_catch_all, .. }
+  expect Plan.of(known, change, alone) fails Refusal { reason: :falls_into_catch_all, .. }
 }
 
 test "a directory that already leaks a deleted mailbox's mail can be mended a step at a time" {
   known = succeeded_by_help(["*@old > pat@far", "help@old > x@old y@old"])
-  half = Plan.of(known, add_mailbox("x@old")).after
-  whole = Plan.of(half, set_forward("y@old", ["bo@old"])).after
-  expect Plan.of(whole, remove_forward("y@old")) fails Refusal {
+  half = Plan.of(known, add_mailbox("x@old"), alone).after
+  whole = Plan.of(half, set_forward("y@old", ["bo@old"]), alone).after
+  expect Plan.of(whole, remove_forward("y@old"), alone) fails Refusal {
     reason: :falls_into_catch_all,
     addresses: [_],
     index: none,
@@ -128,49 +139,54 @@ test "a directory that already leaks a deleted mailbox's mail can be mended a st
 
 test "one deleted mailbox's leak doesn't let another's mail into the catch-all" {
   known = succeeded_by_help(["*@old > pat@far", "help@old > x@old", "cy@old #3"])
-  expect Plan.of(known, samples.delete_mailbox("cy@old", forward_to: ["desk@old"])) fails Refusal {
-    reason: :falls_into_catch_all,
-    addresses: [_],
-    index: none,
-  }
+  expect Plan.of(
+    known,
+    samples.delete_mailbox("cy@old", forward_to: ["desk@old"]),
+    alone,
+  ) fails Refusal { reason: :falls_into_catch_all, addresses: [_], index: none }
 }
 
 test "a batch needs approval for a merger, or for its outcome, and not for its changes" {
   (away, back) = (set_forward("sales@old", ["bo@old"]), set_forward("sales@old", ["ann@old"]))
-  undone = Plan.of(office(), samples.batch([away, back]))
+  undone = Plan.of(office(), samples.batch([away, back]), alone)
   expect undone.approval is none and undone.report.records.is_empty()
-  expect Plan.of(office(), samples.batch([back, away])).approval is not none
+  expect Plan.of(office(), samples.batch([back, away]), alone).approval is not none
 
   merged = samples.batch([add_mailbox("cy@old"), samples.merge("old", "new")])
-  expect Plan.of(office(["new"]), merged).approval is not none
+  expect Plan.of(office(["new"]), merged, alone).approval is not none
 }
 
 test "an approval fits only the batch that was shown, even if another would do the same" {
   away = set_forward("sales@old", ["bo@old"])
   alike = [away, samples.batch([away]), samples.batch([away, away])]
-  expect Set.of(alike.filter_map(change => Plan.of(office(), change).approval)).size == 3
+  expect Set.of(alike.filter_map(change => Plan.of(office(), change, alone).approval)).size == 3
 }
 
 test "only a batch's outcome has to be within the quotas" {
   var known = directory_of(["new", "spare@new > pat@far"])
   for n in 1..max_domains { known.homes[domain("old{n}")] = domain("new") }
-  for n in 1..max_addresses / max_domains { known = add_mailbox("m{n}@new").applied_to(known) }
+  for n in 1..max_addresses / max_domains {
+    known = add_mailbox("m{n}@new").applied_to(known, alone)
+  }
 
   one_more = add_mailbox("last@new")
-  expect Plan.of(known, samples.batch([one_more])) fails Refusal {
+  expect Plan.of(known, samples.batch([one_more]), alone) fails Refusal {
     reason: :too_many_addresses,
     index: none,
     ..,
   }
 
-  expect Plan.of(known, samples.batch([one_more, remove_forward("spare@new")])).report.records.size
-    == 2
+  expect Plan.of(
+    known,
+    samples.batch([one_more, remove_forward("spare@new")]),
+    alone,
+  ).report.records.size == 2
 }
 
 test "a forward into a domain that a batch adds loses its outside recipient, so it needs approval" {
   var known = office(["pat@old > pat@shop"])
   known.granted.add(domain("shop"))
-  plan = Plan.of(known, samples.batch([samples.add_domain("shop"), add_mailbox("pat@shop")]))
+  plan = Plan.of(known, samples.batch([samples.add_domain("shop"), add_mailbox("pat@shop")]), alone)
   gains = Set.of([Recipient.mailbox(3)])
   expect plan.approval is not none
   expect plan.effects == Map.of_pairs([

@@ -1,5 +1,5 @@
 import ./changes { Change }
-import ./samples { at, delete_mailbox, directory_of, merge, remove_forward, set_forward }
+import ./samples { alone, at, delete_mailbox, directory_of, merge, remove_forward, set_forward }
 
 fn new_targets_of(change: Change) -> List<Address> {
   before = directory_of([
@@ -12,7 +12,7 @@ fn new_targets_of(change: Change) -> List<Address> {
     "all@shop > ann@old s@far",
     "a@shop > x@far",
   ])
-  new_targets(before, change.applied_to(before)).into_list().sorted()
+  new_targets(before, change.applied_to(before, alone)).into_list().sorted()
 }
 
 test "a forward's new targets don't include those that it had" {
@@ -22,7 +22,8 @@ test "a forward's new targets don't include those that it had" {
 
 test "a catch-all's targets are new to a name that's removed" {
   before = directory_of(["old", "*@old > c@far", "a@old > x@far"])
-  expect new_targets(before, remove_forward("a@old").applied_to(before)).keys() == [at("c@far")]
+  expect new_targets(before, remove_forward("a@old").applied_to(before, alone)).keys()
+    == [at("c@far")]
 }
 
 test "a merger's new targets are all that its domains have, and those that it rewrites" {

@@ -72,6 +72,9 @@ pub fn any_directory(edit rng: Rng) -> Directory {
   made
 }
 
+// The Follow of an owner whose mail reaches no other customer.
+pub fn alone(_own: Directory, _starts: [Address]) -> Directory? { none }
+
 pub fn add_mailbox(address: Str) -> Change {
   :add_mailbox(changes.OneAddress { address: at(address) })
 }

@@ -2,9 +2,9 @@
 // by their choice of entries.
 import tasks
 import ../main { with_server }
-import ../plans
+import ../plans { Plan }
 import ../rows { stored_entries }
-import ../samples { answer, batch, merge, remove_forward, set_forward }
+import ../samples { alone, answer, batch, merge, remove_forward, set_forward }
 import ./clients { add_account, add_customer, admin, grant, make, preview, send, with_token }
 import ./office { add_office, office_by_shop, with_office_by_shop }
 import ./replies { refusal_in }
@@ -149,7 +149,7 @@ test "a merger and another customer's forward can't close a loop between them" {
   with_office_by_shop(() => {
     halves = [merge("old", "new"), set_forward("in@shop", ["out@new"])]
     owners = [with_token("ann", "ann"), with_token("bo", "bo")]
-    codes = [plans.Plan.of(office_by_shop(), halves[0]).approval, none]
+    codes = [Plan.of(office_by_shop(), halves[0], alone).approval, none]
     replies =
       simulate(only: [], () => tasks.map_index(2, i => send(owners[i], halves[i], codes[i])))
     refused = replies.filter(reply => reply.status() != 200)

@@ -4,10 +4,10 @@ import server/access_test { Customer }
 import server/scenarios { anonymous }
 import server/two_worlds
 import ../main { with_server }
-import ../plans
+import ../plans { Plan }
 import ../routes
 import ../rows { stored_entries }
-import ../samples { add_mailbox, batch, delete_mailbox, merge, remove_forward, set_forward }
+import ../samples { add_mailbox, alone, batch, delete_mailbox, merge, remove_forward, set_forward }
 import ./clients { add_account, add_customer, admin, grant, make, preview, send }
 import ./office { add_office, office }
 import ./replies { clashes_in }
@@ -96,7 +96,7 @@ test "another customer can't tell what an address is, even by forwarding to it" 
   two_worlds.run(with_server, worlds => {
     (ann, bo) = (add_office(), add_customer("bo", ["shop"]))
     make(bo, [add_mailbox("till@shop"), set_forward("to-ann@shop", ["ann@old", "secret@old"])])
-    code = plans.Plan.of(office(), secret).approval
+    code = Plan.of(office(), secret, alone).approval
     _ = worlds.secretly(owner: ann, outsiders: [bo, anonymous()], () => send(ann, secret, code))
 
     for change in [

@@ -7,10 +7,10 @@ import ../directory { Directory }
 import ../main { with_server }
 import ../plain_changes
 import ../plain_routing
-import ../plans
+import ../plans { Plan }
 import ../routes
 import ../rows { stored_entries }
-import ../samples { add_mailbox, batch, delete_mailbox, merge, set_forward }
+import ../samples { add_mailbox, alone, batch, delete_mailbox, merge, set_forward }
 import ./clients { add_customer, admin, preview, send, with_token }
 import ./office { add_office, expect_stored_by_shop, office_by_shop, with_office_by_shop }
 import ./replies { refusal_in }
@@ -26,7 +26,7 @@ fn one_at_a_time(proposals: [routes.Proposal], order: [Int]) -> (List<Text>, Dir
       continue
     }
 
-    plan = plans.Plan.of(known, proposals[i].change)
+    plan = Plan.of(known, proposals[i].change, alone)
     if plan.approval != proposals[i].approval {
       replies[i] = if proposals[i].approval is none { "needs_approval" } else { "stale_approval" }
       continue
@@ -42,7 +42,7 @@ fn one_at_a_time(proposals: [routes.Proposal], order: [Int]) -> (List<Text>, Dir
 // Both changes have the approval that was shown before either was made.
 fn race(approved: Change, rival: Change) {
   proposals = [approved, rival].map(change => {
-    routes.Proposal { change, approval: plans.Plan.of(office_by_shop(), change).approval }
+    routes.Proposal { change, approval: Plan.of(office_by_shop(), change, alone).approval }
   })
 
   (if_first, if_second) = (one_at_a_time(proposals, [0, 1]), one_at_a_time(proposals, [1, 0]))

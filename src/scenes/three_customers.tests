@@ -8,10 +8,10 @@ import ../main { with_server }
 import ../names { Address }
 import ../plain_changes
 import ../plain_routing
-import ../plans
+import ../plans { Plan }
 import ../random_changes
 import ../rows { expect_stored }
-import ../samples
+import ../samples { alone }
 import ./clients { add_customer, admin, send }
 
 with main
@@ -66,7 +66,7 @@ test "three customers' random changes leave what the plain model expects" (seed:
         continue
       }
 
-      plan = plans.Plan.of(held[who], change)
+      plan = Plan.of(held[who], change, alone)
       expect reading_only(readable, () => send(owners[who], change, plan.approval)).body
         == json.encode(plan.report)
       held = next

@@ -9,7 +9,9 @@ import ../directory { Directory }
 import ../main { with_server }
 import ../reports
 import ../rows { entry_inserts, stored_entries }
-import ../samples { add_mailbox, answer, batch, delete_mailbox, merge, remove_forward, set_forward }
+import ../samples {
+  add_mailbox, alone, answer, batch, delete_mailbox, merge, remove_forward, set_forward,
+}
 import ../tangles
 import ./clients { add_customer, make, preview, send }
 import ./replies { effects_in, records_in, refusal_in }
@@ -227,7 +229,7 @@ test "a merger is only refused for a loop if every choice of entries would be re
 
         // A way round a loop isn't sure to be one that also avoids the catch-all.
         is_hard = shown.text_at("code") == "falls_into_catch_all"
-          and tangles.choice_made(all, crossing.merger.applied_to(crossing.own)).loops
+          and tangles.choice_made(all, crossing.merger.applied_to(crossing.own, alone)).loops
         expect is_hard or all.all(choice => choice.is_refused())
         continue
       }
