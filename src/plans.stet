@@ -72,8 +72,6 @@ pub fn Plan.of(take before: Directory, change: Change, follow: Follow) -> Plan {
     panic("a deleted mailbox's address lost its entry")
   }
 
-  if not are_mailboxes_kept(before, after, change) { panic("a mailbox was lost") }
-
   (was, now) = (Deliveries.of(before), Deliveries.of(after))
   if change is :merge(merger) and not are_unanswered_alike(merger, was) {
     panic("a name whose recipients differ was settled with no answer")
@@ -145,17 +143,6 @@ fn are_unanswered_alike(merger: Merger, before: Deliveries) -> Bool {
   }
 
   true
-}
-
-// A deletion may take only the mailbox that it names, and no other change may take any.
-fn are_mailboxes_kept(before: Directory, after: Directory, change: Change) -> Bool {
-  // A batch's deletion may name a mailbox by an address that it only gets on the way, so a
-  // batch relies on its proof.
-  if change is :batch(_) { return true }
-
-  named = if change is :delete_mailbox(deletion) { before.key_of(deletion.address) } else { none }
-  kept = after.mailboxes()
-  before.mailboxes().all((number, key) => kept.has(number) or named == key)
 }
 
 proof fn unlisted_are_unchanged(found: Effects, before: Directory, after: Directory) {

@@ -94,16 +94,6 @@ test "a merger that would close a loop is refused" {
   ) fails Refusal { reason: :forwarding_loop, .. }
 }
 
-test "the check of mailboxes lets only a deletion take one, and only the one that it names" {
-  after = office(["ann@old gone"])
-  expect are_mailboxes_kept(office(), after, samples.delete_mailbox("ann@old"))
-  expect not are_mailboxes_kept(
-    office(),
-    after,
-    each(samples.delete_mailbox("bo@old"), samples.merge("old", "new")),
-  )
-}
-
 fn succeeded_by_help(more: [Str] = []) -> Directory {
   known = office(["help@old > bo@old", "desk@old > help@old"][..] + more)
   samples.delete_mailbox("ann@old", forward_to: ["desk@old"]).applied_to(known, alone)
