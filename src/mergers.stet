@@ -55,8 +55,11 @@ pub fn Merger.applied_to(self, before: Directory, follow: Follow) -> Directory {
   }
 
   @check_domains(before)
-  answers = @checked_answers(before)
+  given = @checked_answers(before)
+  unanswered = @unanswered_clashes(before, given)
+  @require_moot(before, unanswered)
   renames = @checked_renames(before)
+  answers = @with_draft_answers(before, given, unanswered)
 
   // Each entry's record is rewritten first, wherever it is, and the two domains' are then folded.
   rewritten = @rewritten_entries(before, renames)
@@ -82,24 +85,23 @@ pub fn Merger.applied_to(self, before: Directory, follow: Follow) -> Directory {
     }
   }
 
-  @choose_for_moot(edit after, before, answers, rewritten, follow)
+  @choose_for_moot(edit after, before, unanswered, rewritten, follow)
   after
 }
 
-// Each moot clash with no mailbox has kept the target's entry so far, which may not serve.
+// The draft answers kept the target's entry wherever neither is a mailbox, and that may not serve.
 fn Merger.choose_for_moot(
   self,
   edit after: Directory,
   before: Directory,
-  answers: Map<Name, Answer>,
+  unanswered: [Clash],
   rewritten: Entries,
   follow: Follow,
 ) {
   claim identical(after.homes, old after.homes)
   claim every address: Address { mailbox_at(after, address) == mailbox_at(old after, address) }
 
-  answered = Set.of(@answers.map(answer => answer.name))
-  spares = answers.keys().filter(name => not answered.has(name)).sorted().filter_map(name => {
+  spares = unanswered.map(clash => clash.name).sorted().filter_map(name => {
     spare = Spare { key: @in_target(name), route: rewritten[@in_source(name)].route }
     is_forced = spare.route is :mailbox(_) or after.entries[spare.key].route is :mailbox(_)
     if is_forced { none } else { some(spare) }
@@ -219,15 +221,10 @@ fn Merger.clash_at(self, known: Directory, name: Name) -> Clash? {
   Clash { name, source, target }
 }
 
-// Returns an answer for each clash, by name. The owner's have to fit, and may leave out a moot
-// clash, which is one whose name has the same final recipients in both domains.
+// Returns the owner's answers by name. Fails unless each fits a clash of its own.
 fn Merger.checked_answers(self, known: Directory) -> Map<Name, Answer> {
   claim if succeeds {
     every name, answer in result { fits(self, known, name, answer) }
-  }
-
-  claim if succeeds {
-    every name: Name { @clash_at(known, name) is none or result.has(name) }
   }
 
   var answers = Map<Name, Answer>()
@@ -242,27 +239,23 @@ fn Merger.checked_answers(self, known: Directory) -> Map<Name, Answer> {
     check_side(in_target, clash.target.route, answer.keep, :target, answer.rename_target)
   }
 
-  clashes = known.entries.filter_map((key, _) => {
-    if key.domain == @source and not answers.has(key.name) {
+  answers
+}
+
+fn Merger.unanswered_clashes(self, known: Directory, given: Map<Name, Answer>) -> List<Clash> {
+  claim are_unanswered(self, known, given, result)
+
+  known.entries.filter_map((key, _) => {
+    if key.domain == @source and not given.has(key.name) {
       @clash_at(known, key.name)
     } else {
       none
     }
   })
-
-  @require_moot(known, clashes)
-  for at, clash in clashes {
-    invariant every name, given in answers { fits(self, known, name, given) }
-    invariant every done in clashes[..at] { answers.has(done.name) }
-
-    keep: Keep = if clash.source.route is :mailbox(_) { :source } else { :target }
-    answers[clash.name] = Answer { name: clash.name, keep }
-  }
-
-  answers
 }
 
-// Two mailboxes are never the same recipient.
+// Only a moot clash may go unanswered, which is one whose name has the same final recipients in
+// both domains. Two mailboxes are never the same recipient.
 fn Merger.require_moot(self, known: Directory, clashes: [Clash]) {
   claim if succeeds {
     every clash in clashes { not clash.is_of_mailboxes() }
@@ -283,6 +276,33 @@ fn Merger.require_moot(self, known: Directory, clashes: [Clash]) {
   }
 
   if not asked.is_empty() { fail Unanswered { clashes: asked } }
+}
+
+// Adds an answer for each moot clash, which keeps its mailbox or else the target's entry.
+fn Merger.with_draft_answers(
+  self,
+  known: Directory,
+  take given: Map<Name, Answer>,
+  unanswered: [Clash],
+) -> Map<Name, Answer> {
+  proved require every name, answer in given { fits(self, known, name, answer) }
+  proved require are_unanswered(self, known, given, unanswered)
+  proved require every clash in unanswered { not clash.is_of_mailboxes() }
+  claim every name, answer in result { fits(self, known, name, answer) }
+  claim every name: Name { @clash_at(known, name) is none or result.has(name) }
+
+  spec sent = given
+  var answers = given
+  for at, clash in unanswered {
+    invariant every name, answer in answers { fits(self, known, name, answer) }
+    invariant every name, _ in sent { answers.has(name) }
+    invariant every done in unanswered[..at] { answers.has(done.name) }
+
+    keep: Keep = if clash.source.route is :mailbox(_) { :source } else { :target }
+    answers[clash.name] = Answer { name: clash.name, keep }
+  }
+
+  answers
 }
 
 fn check_side(key: Address, route: Route, keep: Keep, side: Keep, rename: Name?) {

@@ -14,6 +14,20 @@ spec fn fits(merger: Merger, known: Directory, name: Name, answer: Answer) -> Bo
     }
 }
 
+// Each of `clashes` is a real one, and with `given` they cover all that there are.
+spec fn are_unanswered(
+  merger: Merger,
+  known: Directory,
+  given: Map<Name, Answer>,
+  clashes: [Clash],
+) -> Bool {
+  (every clash in clashes { merger.clash_at(known, clash.name) == clash }) and every name: Name {
+    merger.clash_at(known, name) is none
+      or given.has(name)
+      or any clash in clashes { clash.name == name }
+  }
+}
+
 spec fn has_renames_of(merger: Merger, renames: Renames, answer: Answer) -> Bool {
   (answer.rename_source is none or renames.has(merger.in_source(answer.name)))
     and (answer.rename_target is none or renames.has(merger.in_target(answer.name)))
