@@ -147,7 +147,7 @@ fn set_forward(
 
   is_reserved = current?.is_reserved else false
   known.entries[key] = Entry { route: checked_forward(known, targets), is_reserved }
-  departures.spare(key)
+  departures.exempt(key)
 }
 
 // A mistyped target in the owner's own domain would bounce, or land in the catch-all, unnoticed.
@@ -186,7 +186,7 @@ fn delete_mailbox(edit known: Directory, edit departures: Departures, deletion: 
 
   if deletion.forward_to is some(targets) {
     known.entries[key] = Entry { route: checked_forward(known, targets), is_reserved: true }
-    departures.spare(key)
+    departures.exempt(key)
   } else {
     known.entries[key] = Entry { route: :deleted, is_reserved: true }
     departures.add(key)

@@ -26,7 +26,7 @@ pub fn Departures.add(edit self, deleted: Address) {
 }
 
 // The list at `key` has just been set, so no earlier deletion touches it.
-pub fn Departures.spare(edit self, key: Address) { @first_turns[key] = @next_turn }
+pub fn Departures.exempt(edit self, key: Address) { @first_turns[key] = @next_turn }
 
 // The deletions mustn't span a merger, which changes keys and reads the lists.
 pub fn Departures.drop_from_lists(self, edit known: Directory) {

@@ -4,7 +4,11 @@ import ./samples { at, directory_of }
 fn list_after(targets: Str, events: [Str]) -> List<Address> {
   var known = directory_of(["new", "old = new", "all@new > {targets}"]), departures = Departures()
   for event in events {
-    if event == "set" { departures.spare(at("all@new")) } else { departures.add(at("{event}@new")) }
+    if event == "set" {
+      departures.exempt(at("all@new"))
+    } else {
+      departures.add(at("{event}@new"))
+    }
   }
 
   departures.drop_from_lists(edit known)

@@ -1,44 +1,56 @@
 // Finds which names should take their other entry, so that no loop passes through another customer.
 import error
 import ./directory { Directory }
-import ./layouts { Layout, Spare }
+import ./layouts { Alternative, Layout }
 import ./names { Address }
 
 // Given the owner's directory, returns the entries that mail for some addresses passes, or none if
 // all of them are the owner's.
 pub type Follow = fn(Directory, [Address]) -> Directory? fails error.Error
 
-// Returns the spares' keys that are in a loop, if the mail of any passes another customer.
-pub fn looping(own: Directory, spares: [Spare], follow: Follow) -> List<Address> {
-  keys = spares.map(spare => spare.key)
+// Returns those of `keys` that are in a loop, if the mail of any passes another customer.
+pub fn looping(own: Directory, keys: [Address], follow: Follow) -> List<Address> {
   passed = follow(own, keys) else return []
   in_loops = Layout.of(passed, []).keys_in_loops()
   keys.filter(key => in_loops.has(key))
 }
 
-// The keys of the spares to use and to leave. One that can't be clear of loops is in neither.
-pub data Detour { used: List<Address> = [], left: Set<Address> = Set() }
+// An entry that can't be clear of loops is in neither.
+pub data Detour {
+  // The keys of the entries that have to take their alternative.
+  switched: List<Address> = [],
 
-// Takes mail for `starts` clear of loops. No spare is used needlessly, and the cheaper go first.
-pub fn plan(own: Directory, spares: [Spare], starts: [Address], follow: Follow) -> Detour {
+  // The keys of those that can then stay as they are.
+  unswitched: Set<Address> = Set(),
+}
+
+// Takes mail for `starts` clear of loops. No alternative is taken needlessly, and the cheaper go
+// first.
+pub fn plan(
+  own: Directory,
+  alternatives: [Alternative],
+  starts: [Address],
+  follow: Follow,
+) -> Detour {
   if starts.is_empty() { return Detour {} }
 
-  // The mail could take either route.
+  // The mail could take either route, so it's followed along both.
   var either = copy own
-  for spare in spares {
-    :forward(targets) = spare.route else continue
-    either.entries[spare.key].route = :forward(own.entries[spare.key].targets() + targets)
+  for alternative in alternatives {
+    :forward(targets) = alternative.route else continue
+    either.entries[alternative.key].route =
+      :forward(own.entries[alternative.key].targets() + targets)
   }
 
   var world = follow(either, starts) else either
-  near = spares.filter(spare => world.entries.has(spare.key))
-  for spare in near { world.entries[spare.key] = own.entries[spare.key] }
+  near = alternatives.filter(alternative => world.entries.has(alternative.key))
+  keys = near.map(alternative => alternative.key)
+  for key in keys { world.entries[key] = own.entries[key] }
 
   Layout { nodes, ways, .. } = Layout.of(world, near)
   picks = ways.pick(ways.all.map(_ => true))
-  keys = near.map(spare => spare.key)
   Detour {
-    used: keys.filter(key => ways.falls_back(picks, nodes[key])),
-    left: Set.of(keys.filter(key => picks[nodes[key]] == nodes[key])),
+    switched: keys.filter(key => ways.takes_alternative(picks, nodes[key])),
+    unswitched: Set.of(keys.filter(key => ways.takes_first(picks, nodes[key]))),
   }
 }

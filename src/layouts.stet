@@ -5,20 +5,27 @@ import ./flows { Nodes, numbered }
 import ./names { Address }
 import ./ways { Way, Ways }
 
-// A route that the entry at `key` could have instead. `cost` is its Way's.
-pub data Spare { key: Address, route: Route, cost: Int = 0 }
+// A route that the entry at `key` could have, in place of the one that a directory gives it. `cost`
+// is its Way's.
+pub data Alternative { key: Address, route: Route, cost: Int = 0 }
 
-// The ways that mail could go after the merger. The spares are the fallbacks, in their order.
-pub data Layout { nodes: Nodes, ways: Ways, is_caught: List<Bool> }
+// An entry's first way is the route that it has in the directory.
+pub data Layout {
+  nodes: Nodes,
+  ways: Ways,
+
+  // For each way, whether a catch-all takes any of its targets.
+  is_caught: List<Bool>,
+}
 
 // Each entry is a node, but those on a loop that no choice touches share one, since a later change
 // of the batch may mend it. They're sorted, as a batch has them in another order than the database.
-pub fn Layout.of(draft: Directory, spares: [Spare]) -> Layout {
-  keys = draft.entries.keys().sorted()
+pub fn Layout.of(known: Directory, alternatives: [Alternative]) -> Layout {
+  keys = known.entries.keys().sorted()
   var nodes = numbered(keys), is_fixed = List.filled(keys.size, true)
-  for spare in spares { is_fixed[nodes[spare.key]] = false }
+  for alternative in alternatives { is_fixed[nodes[alternative.key]] = false }
 
-  exits = keys.map(key => exit_of(draft, nodes, draft.entries[key].route))
+  exits = keys.map(key => exit_of(known, nodes, known.entries[key].route))
   loops = Graph
     .filled_by(keys.size, (edges, at) => {
       if is_fixed[at] { edges.add_all(exits[at].to) }
@@ -26,22 +33,28 @@ pub fn Layout.of(draft: Directory, spares: [Spare]) -> Layout {
     .strongly_connected_components()
   labels = loops.labels.map(label => Int(label))
 
-  var all = List.filled_by(loops.count, from => Way { from })
-  var is_caught = List.filled(loops.count, false)
+  var firsts = List.filled_by(loops.count, from => Way { from })
   for at, exit in exits {
     node = labels[at]
     nodes[keys[at]] = node
-    all[node].to += exit.to.map(to => labels[to]).filter(to => to != node or not is_fixed[at])
-    if exit.is_caught { is_caught[node] = true }
+    firsts[node].to += exit.to.map(to => labels[to]).filter(to => to != node or not is_fixed[at])
   }
 
-  for spare in spares {
-    exit = exit_of(draft, nodes, spare.route)
-    all.push(Way { from: nodes[spare.key], to: exit.to, cost: spare.cost })
-    is_caught.push(exit.is_caught)
+  var others = List<Way>(), caught_others = List<Int>()
+  for alternative in alternatives {
+    (from, exit) = (nodes[alternative.key], exit_of(known, nodes, alternative.route))
+    others.push(Way { from, to: exit.to, cost: alternative.cost })
+    if exit.is_caught { caught_others.push(from) }
   }
 
-  Layout { nodes, ways: Ways.of(loops.count, all), is_caught }
+  ways = Ways.of(firsts, others)
+  var is_caught = List.filled(ways.all.size, false)
+  for node in caught_others { is_caught[ways.alternative_of(node)] = true }
+  for at, exit in exits {
+    if exit.is_caught { is_caught[ways.first_of(labels[at])] = true }
+  }
+
+  Layout { nodes, ways, is_caught }
 }
 
 pub fn Layout.keys_in_loops(self) -> Set<Address> {

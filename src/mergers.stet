@@ -6,7 +6,7 @@ import json { Json }
 import ./detours { Follow }
 import ./directory { Directory, Entry, Route }
 import ./flows { Flows }
-import ./layouts { Spare }
+import ./layouts { Alternative }
 import ./meaning { behave_as_one, has_mailbox, keeps_mailboxes, keeps_mergers, mailbox_at, unites }
 import ./moot
 import ./names { Address, Domain, Name }
@@ -101,18 +101,18 @@ fn Merger.choose_for_moot(
   claim identical(after.homes, old after.homes)
   claim every address: Address { mailbox_at(after, address) == mailbox_at(old after, address) }
 
-  spares = unanswered.map(clash => clash.name).sorted().filter_map(name => {
-    spare = Spare { key: @in_target(name), route: rewritten[@in_source(name)].route }
-    is_forced = spare.route is :mailbox(_) or after.entries[spare.key].route is :mailbox(_)
-    if is_forced { none } else { some(spare) }
+  sources = unanswered.map(clash => clash.name).sorted().filter_map(name => {
+    source = Alternative { key: @in_target(name), route: rewritten[@in_source(name)].route }
+    is_forced = source.route is :mailbox(_) or after.entries[source.key].route is :mailbox(_)
+    if is_forced { none } else { some(source) }
   })
 
-  for spare in moot.needed_spares(before, after, spares, follow) {
+  for source in moot.sources_to_keep(before, after, sources, follow) {
     invariant every address: Address {
       mailbox_at(after, address) == mailbox_at(old after, address)
     }
 
-    after.entries[spare.key].route = spare.route
+    after.entries[source.key].route = source.route
   }
 }
 

@@ -4,35 +4,35 @@
 import ./detours { Follow }
 import ./directory { Directory }
 import ./flows { Flows, Nodes, numbered }
-import ./layouts { Layout, Spare }
+import ./layouts { Alternative, Layout }
 import ./names { Address }
 import ./preferences { Guard, Preferences }
-import ./ways { Picks }
+import ./ways { Picks, Ways }
 
-// Returns the spares to use. Each is a source's entry, under its key in the target, and `draft` is
-// the merger's outcome with none of them.
-pub fn needed_spares(
+// Returns those of `sources` that their names keep. Each is a source's entry, under its key in the
+// target, and `draft` is the merger's outcome with none of them.
+pub fn sources_to_keep(
   before: Directory,
   draft: Directory,
-  spares: [Spare],
+  sources: [Alternative],
   follow: Follow,
-) -> List<Spare> {
+) -> List<Alternative> {
   claim if succeeds {
-    every spare in result { spares.has(spare) }
+    every source in result { sources.has(source) }
   }
 
-  if spares.is_empty() { return [] }
+  if sources.is_empty() { return [] }
 
-  Layout { nodes, ways: options, is_caught } = Layout.of(draft, spares)
-  node_count = options.node_count
-  var is_same = List.filled(node_count + spares.size, true)
-  for at, (by_target, by_source) in keep_recipients(before, draft, spares) {
-    is_same[nodes[spares[at].key]] = by_target
-    is_same[node_count + at] = by_source
+  Layout { nodes, ways: options, is_caught } = Layout.of(draft, sources)
+  var is_same = List.filled(options.all.size, true)
+  for at, (by_target, by_source) in keep_recipients(before, draft, sources) {
+    node = nodes[sources[at].key]
+    is_same[options.first_of(node)] = by_target
+    is_same[options.alternative_of(node)] = by_source
   }
 
   // A deleted mailbox's forward is like any other, unless its mail would fall.
-  choices = Choices { draft, spares, nodes }
+  choices = Choices { draft, sources, nodes }
   var preferences = Preferences { ways: options, is_caught, is_same }
   var kept = choices.settle(edit preferences, follow)
   preferences.reserved = draft.entries.filter_map((key, entry) => if entry.is_reserved {
@@ -50,19 +50,19 @@ pub fn needed_spares(
     if preferences.falls(afresh) < preferences.falls(kept) { kept = afresh }
   }
 
-  spares.filter(spare => preferences.ways.falls_back(kept, nodes[spare.key]))
+  sources.filter(source => preferences.ways.takes_alternative(kept, nodes[source.key]))
 }
 
-data Choices { draft: read Directory, spares: [Spare], nodes: read Nodes }
+data Choices { draft: read Directory, sources: [Alternative], nodes: read Nodes }
 
 // Other customers are only asked about the mail of the entries that are picked. Where that loops,
 // an entry is ruled out, and the rest are picked again.
 fn Choices.settle(self, edit preferences: Preferences, follow: Follow) -> Picks {
   loop {
     picks = preferences.best()
-    (outcome, unused) = @outcome(picks, preferences.costs(picks))
-    looping = detours.looping(outcome, unused, follow)
-    switched = detours.plan(outcome, unused, looping, follow).used
+    (outcome, unused) = @outcome(preferences.ways, picks, preferences.costs(picks))
+    looping = detours.looping(outcome, unused.map(other => other.key), follow)
+    switched = detours.plan(outcome, unused, looping, follow).switched
     if switched.is_empty() {
       return if preferences.ruled_out.is_empty() {
         picks
@@ -83,12 +83,12 @@ fn Choices.improve(self, preferences: Preferences, take first: Picks, follow: Fo
     for guard in Guard.all {
       var better = preferences.improved(picks, guard)
       costs = List.filled_by(preferences.ways.all.size, way => {
-        if picks[preferences.ways.all[way].from] == way { some(0) } else { none }
+        if preferences.ways.is_picked(picks, way) { some(0) } else { none }
       })
 
-      (outcome, undoing) = @outcome(better, costs)
-      keys = undoing.map(spare => spare.key)
-      clear = detours.plan(outcome, undoing, keys, follow).left
+      (outcome, undoing) = @outcome(preferences.ways, better, costs)
+      keys = undoing.map(other => other.key)
+      clear = detours.plan(outcome, undoing, keys, follow).unswitched
       for key in keys {
         if not clear.has(key) { better[@nodes[key]] = picks[@nodes[key]] }
       }
@@ -101,33 +101,44 @@ fn Choices.improve(self, preferences: Preferences, take first: Picks, follow: Fo
 }
 
 // Returns the directory that `picks` would leave, and each other entry whose way has a cost.
-fn Choices.outcome(self, picks: Picks, costs: [Int?]) -> (Directory, List<Spare>) {
-  var outcome = copy @draft, unused = List<Spare>()
-  for at, spare in @spares {
-    (first, fallback) = (@nodes[spare.key], picks.size + at)
-    var route = copy spare.route
-    edit kept = outcome.entries[spare.key]
-    if picks[first] == fallback { swap(edit kept.route, edit route) }
-    cost = costs[if picks[first] == fallback { first } else { fallback }] else continue
-    if route != kept.route { unused.push(Spare { key: spare.key, route, cost }) }
+fn Choices.outcome(
+  self,
+  ways: Ways,
+  picks: Picks,
+  costs: [Int?],
+) -> (Directory, List<Alternative>) {
+  var outcome = copy @draft, unused = List<Alternative>()
+  for source in @sources {
+    node = @nodes[source.key]
+    is_source = ways.takes_alternative(picks, node)
+    var route = copy source.route
+    edit kept = outcome.entries[source.key]
+    if is_source { swap(edit kept.route, edit route) }
+    cost =
+      costs[if is_source { ways.first_of(node) } else { ways.alternative_of(node) }] else continue
+    if route != kept.route { unused.push(Alternative { key: source.key, route, cost }) }
   }
 
   (outcome, unused)
 }
 
-// For each spare, returns whether the target's entry would keep the name's recipients, and whether
+// For each name, returns whether the target's entry would keep the name's recipients, and whether
 // the source's would, supposing that every moot clash on the way keeps its own.
-fn keep_recipients(before: Directory, draft: Directory, spares: [Spare]) -> List<(Bool, Bool)> {
+fn keep_recipients(
+  before: Directory,
+  draft: Directory,
+  sources: [Alternative],
+) -> List<(Bool, Bool)> {
   var (mail, was) = Flows.of(before)
   now = numbered(draft.entries.keys(), first: was.size)
   var supposed = copy now
-  for spare in spares { supposed[spare.key] = was[spare.key] }
+  for source in sources { supposed[source.key] = was[source.key] }
   for _, entry in draft.entries { _ = mail.add(entry.route, draft, supposed) }
 
   var pairs = List<(Int, Int)>()
-  for spare in spares {
-    pairs.push((was[spare.key], now[spare.key]))
-    pairs.push((was[spare.key], mail.add(spare.route, draft, supposed)))
+  for source in sources {
+    pairs.push((was[source.key], now[source.key]))
+    pairs.push((was[source.key], mail.add(source.route, draft, supposed)))
   }
 
   mail.are_alike(pairs).chunks(2).map(both => (both[0], both[1])).list()

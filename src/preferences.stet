@@ -1,5 +1,5 @@
 // Picks the way that mail goes from each entry after a merger. No loop comes first, then keeping a
-// deleted mailbox's mail out of the catch-alls, then keeping recipients, and then the first choice.
+// deleted mailbox's mail out of the catch-alls, then keeping recipients, and then the first way.
 import graph
 import ./ways { Picks, Ways }
 
@@ -26,12 +26,12 @@ pub fn Preferences.best(self) -> Picks {
   untouched = @ways.pick_within(ordinary, way => @ways.fits(guarded, way))
   var picks = @completed(ways.either(guarded, untouched))
 
-  // A fallback that avoided a loop may have become needless.
+  // An alternative that avoided a loop may have become needless.
   for guard in Guard.all {
     better = @improved(picks, guard)
     picks = @ways.pick(List.filled_by(@ways.all.size, way => {
-      picks[@ways.all[way].from] == way
-        or (way < @ways.node_count and better[way] == way and not @ruled_out.has(way))
+      @ways.is_picked(picks, way)
+        or (@ways.is_first(way) and @ways.is_picked(better, way) and not @ruled_out.has(way))
     }))
   }
 
@@ -54,7 +54,7 @@ pub fn Preferences.improved(self, picks: Picks, guard: Guard) -> Picks {
 
     is_same = @is_same[number] and way.to.all(next => same[next] is not none)
     was_same = same[way.from] is not none
-    if (is_same, number == way.from) > (was_same, picks[way.from] == way.from) {
+    if (is_same, @ways.is_first(number)) > (was_same, @ways.takes_first(picks, way.from)) {
       better[way.from] = number
     }
   }

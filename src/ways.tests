@@ -1,14 +1,19 @@
 import random
 
-fn picks_of(node_count: Size, all: [(Int, List<Int>)]) -> Picks {
-  Ways.of(node_count, all.map(((from, to)) => Way { from, to })).pick(all.map(_ => true))
+// The alternatives come last in `all`, so each way's number is its place there.
+fn ways_of(node_count: Size, all: [Way]) -> Ways {
+  Ways.of(copy all[..node_count], copy all[node_count..])
 }
 
-test "of two nodes that lead to each other, only one falls back" {
+fn picks_of(node_count: Size, all: [(Int, List<Int>)]) -> Picks {
+  ways_of(node_count, all.map(((from, to)) => Way { from, to })).pick(all.map(_ => true))
+}
+
+test "of two nodes that lead to each other, only one takes its alternative" {
   expect picks_of(2, [(0, [1]), (1, [0]), (0, []), (1, [])]) == [some(2), some(1)]
 }
 
-test "a node that only leads to a loop doesn't fall back" {
+test "a node that only leads to a loop keeps its first way" {
   expect picks_of(2, [(0, [1]), (1, [1]), (0, []), (1, [])]) == [some(0), some(3)]
 }
 
@@ -18,7 +23,7 @@ fn is_clear(all: [Way], picks: Picks, node: Int, passed: [Int] = []) -> Bool {
   not passed.has(node) and all[number].to.all(next => is_clear(all, picks, next, passed + [node]))
 }
 
-test "every node that could be clear of loops is, and no fallback is needless" {
+test "every node that could be clear of loops is, and no alternative is needless" {
   for seed in 0..3000 {
     var rng = random.new(u64(seed))
     count = 1 + rng.below(6)
@@ -27,9 +32,9 @@ test "every node that could be clear of loops is, and no fallback is needless" {
     })
 
     is_allowed = List.filled_by(all.size, _ => rng.below(6) > 0)
-    picks = Ways.of(count, all).pick(is_allowed)
+    picks = ways_of(count, all).pick(is_allowed)
     for at_once in 1..=3 {
-      expect Ways.of(count, all).pick(is_allowed, at_once) == picks
+      expect ways_of(count, all).pick(is_allowed, at_once) == picks
     }
 
     every_choice = List.filled_by(1 << count, bits => List.filled_by(count, node => {
@@ -49,7 +54,7 @@ test "every node that could be clear of loops is, and no fallback is needless" {
   }
 }
 
-test "among many nodes too, there's no loop and no needless fallback" {
+test "among many nodes too, there's no loop and no needless alternative" {
   at_once = each(7, 512)
   for seed in 0..100 {
     var rng = random.new(u64(seed))
@@ -63,8 +68,8 @@ test "among many nodes too, there's no loop and no needless fallback" {
       }
     })
 
-    picks = Ways.of(count, all).pick(all.map(_ => true), at_once)
-    picked = picks.map(way => way else panic("the fallbacks have no loop"))
+    picks = ways_of(count, all).pick(all.map(_ => true), at_once)
+    picked = picks.map(way => way else panic("the alternatives have no loop"))
     for node, number in picked {
       loops = [number, node].map(way => {
         graph.reachable(all[way].to, next => copy all[picked[next]].to).has(node)
