@@ -1,12 +1,20 @@
-// Chooses which entry a moot clash keeps. Both had the same final recipients, but the merger
-// changes what their targets mean. So the target's might now loop, fall into a catch-all or reach
-// other people, where the source's wouldn't. This only proposes, and plans.stet judges the outcome.
+// Chooses which entry a name keeps if its clash has no answer. Such a clash is moot, since both
+// entries had the same final recipients. But the merger changes what their targets mean, so the
+// target's might now loop, fall into a catch-all or reach other people, where the source's
+// wouldn't. This only proposes, and plans.stet judges the outcome.
+//
+// Each name is a node of a Layout. The target's entry is its first way, and the source's is its
+// alternative. The passes are nested, from the outside in:
+// - `choose` makes up to three attempts, and each is only needed if the last lets a deleted
+//   mailbox's mail fall into a catch-all.
+// - An `attempt` picks by the owner's records alone, with `Preferences.best`. If those picks loop
+//   through another customer, detours.stet says which to rule out, and it picks again.
+// - `reconsidered` ends an attempt that ruled any out, and takes back those that it needn't have.
 import ./detours { Follow }
 import ./directory { Directory }
 import ./flows { Flows, Nodes, numbered }
 import ./layouts { Alternative, Layout }
-import ./names { Address }
-import ./preferences { Guard, Preferences }
+import ./preferences { KeptSafe, Preferences, RuledOut }
 import ./ways { Picks, Ways }
 
 // Returns those of `sources` that their names keep. Each is a source's entry, under its key in the
@@ -23,123 +31,154 @@ pub fn sources_to_keep(
 
   if sources.is_empty() { return [] }
 
-  Layout { nodes, ways: options, is_caught } = Layout.of(draft, sources)
-  var is_same = List.filled(options.all.size, true)
-  for at, (by_target, by_source) in keep_recipients(before, draft, sources) {
-    node = nodes[sources[at].key]
-    is_same[options.first_of(node)] = by_target
-    is_same[options.alternative_of(node)] = by_source
-  }
-
-  // A deleted mailbox's forward is like any other, unless its mail would fall.
-  choices = Choices { draft, sources, nodes }
-  var preferences = Preferences { ways: options, is_caught, is_same }
-  var kept = choices.settle(edit preferences, follow)
-  preferences.reserved = draft.entries.filter_map((key, entry) => if entry.is_reserved {
-    some(nodes[key])
-  } else {
-    none
+  layout = Layout.of(draft, sources)
+  choices = Choices { draft, sources, nodes: layout.nodes, ways: layout.ways }
+  is_same = choices.keep_recipients(before)
+  reserved = draft.entries.filter_map((key, entry) => {
+    if entry.is_reserved { some(layout.nodes[key]) } else { none }
   })
 
-  if preferences.falls(kept) > 0 { kept = choices.settle(edit preferences, follow) }
-
-  // The entries that were ruled out for a loop may be the ones that the deleted mailbox needs.
-  if preferences.falls(kept) > 0 and not preferences.ruled_out.is_empty() {
-    preferences.ruled_out = Set()
-    afresh = choices.settle(edit preferences, follow)
-    if preferences.falls(afresh) < preferences.falls(kept) { kept = afresh }
-  }
-
-  sources.filter(source => preferences.ways.takes_alternative(kept, nodes[source.key]))
+  preferences = Preferences { ways: layout.ways, is_caught: layout.is_caught, is_same, reserved }
+  picks = choices.choose(preferences, follow)
+  sources.filter(source => choices.keeps_source(picks, source))
 }
 
-data Choices { draft: read Directory, sources: [Alternative], nodes: read Nodes }
+// The entries that there are to choose between.
+data Choices { draft: read Directory, sources: [Alternative], nodes: read Nodes, ways: read Ways }
 
-// Other customers are only asked about the mail of the entries that are picked. Where that loops,
-// an entry is ruled out, and the rest are picked again.
-fn Choices.settle(self, edit preferences: Preferences, follow: Follow) -> Picks {
+fn Choices.choose(self, preferences: Preferences, follow: Follow) -> Picks {
+  // A deleted mailbox's forward mustn't sway the choice unless its mail would fall (rule 12). So
+  // the first attempt is made as if no address were reserved.
+  ordinary = @attempt(Preferences { ..preferences, reserved: [] }, RuledOut(), follow)
+  if preferences.falls(ordinary.picks) == 0 { return ordinary.picks }
+
+  // The second keeps that mail safe. It starts with the same ways ruled out, so that names which
+  // the mail doesn't pass are picked as before.
+  careful = @attempt(preferences, ordinary.ruled_out, follow)
+  falls = preferences.falls(careful.picks)
+  if falls == 0 or careful.ruled_out.is_empty() { return careful.picks }
+
+  // The ways that were ruled out may be the very ones that the mail needs, and the same loops may
+  // be broken elsewhere. So the third starts with none.
+  afresh = @attempt(preferences, RuledOut(), follow)
+  if preferences.falls(afresh.picks) < falls { afresh.picks } else { careful.picks }
+}
+
+// `ruled_out` has the ways that the attempt started without, and those that it gave up.
+data Attempt { picks: Picks, ruled_out: RuledOut }
+
+// Other customers are only asked about the mail of the entries that are picked, unless that loops
+// (rule 13). So their loops can't be known beforehand, and are found a round at a time.
+fn Choices.attempt(
+  self,
+  preferences: Preferences,
+  take known: RuledOut,
+  follow: Follow,
+) -> Attempt {
+  var ruled_out = known
   loop {
-    picks = preferences.best()
-    (outcome, unused) = @outcome(preferences.ways, picks, preferences.costs(picks))
-    looping = detours.looping(outcome, unused.map(other => other.key), follow)
-    switched = detours.plan(outcome, unused, looping, follow).switched
+    picks = preferences.best(ruled_out)
+    switched = @switches_for_loops(picks, preferences.costs(picks, ruled_out), follow)
     if switched.is_empty() {
-      return if preferences.ruled_out.is_empty() {
-        picks
-      } else {
-        @improve(preferences, picks, follow)
-      }
+      if ruled_out.is_empty() { return Attempt { picks, ruled_out } }
+      return Attempt { picks: @reconsidered(preferences, picks, follow), ruled_out }
     }
 
-    preferences.ruled_out.extend(switched.filter_map(key => picks[@nodes[key]]))
+    ruled_out.extend(switched.filter_map(node => picks[node]))
   }
 }
 
-// A later switch may have ended the loop that an entry was ruled out for.
-fn Choices.improve(self, preferences: Preferences, take first: Picks, follow: Follow) -> Picks {
+// Returns the nodes that should give up their picks, so that no loop passes through another
+// customer.
+fn Choices.switches_for_loops(self, picks: Picks, costs: [Int?], follow: Follow) -> List<Int> {
+  (outcome, others) = (@outcome(picks), @unpicked(picks, way => costs[way]))
+  looping = detours.looping(outcome, others.map(other => other.key), follow)
+  detours.plan(outcome, others, looping, follow).switched.map(key => @nodes[key])
+}
+
+// A later switch may have ended the loop that a way was ruled out for. So this gives each name its
+// better way, undoes that wherever it loops, and goes on until nothing changes.
+fn Choices.reconsidered(
+  self,
+  preferences: Preferences,
+  take first: Picks,
+  follow: Follow,
+) -> Picks {
   var picks = first
   loop {
     start = copy picks
-    for guard in Guard.all {
-      var better = preferences.improved(picks, guard)
-      costs = List.filled_by(preferences.ways.all.size, way => {
-        if preferences.ways.is_picked(picks, way) { some(0) } else { none }
-      })
-
-      (outcome, undoing) = @outcome(preferences.ways, better, costs)
-      keys = undoing.map(other => other.key)
-      clear = detours.plan(outcome, undoing, keys, follow).unswitched
-      for key in keys {
-        if not clear.has(key) { better[@nodes[key]] = picks[@nodes[key]] }
-      }
-
-      picks = better
+    for kept_safe in KeptSafe.all {
+      picks = @undone_where_looping(preferences.better_ways(picks, kept_safe), picks, follow)
     }
 
     if picks == start { return picks }
   }
 }
 
-// Returns the directory that `picks` would leave, and each other entry whose way has a cost.
-fn Choices.outcome(
-  self,
-  ways: Ways,
-  picks: Picks,
-  costs: [Int?],
-) -> (Directory, List<Alternative>) {
-  var outcome = copy @draft, unused = List<Alternative>()
-  for source in @sources {
-    node = @nodes[source.key]
-    is_source = ways.takes_alternative(picks, node)
-    var route = copy source.route
-    edit kept = outcome.entries[source.key]
-    if is_source { swap(edit kept.route, edit route) }
-    cost =
-      costs[if is_source { ways.first_of(node) } else { ways.alternative_of(node) }] else continue
-    if route != kept.route { unused.push(Alternative { key: source.key, route, cost }) }
+// Returns `wanted`, but with the pick from `earlier` for each name that would otherwise loop.
+fn Choices.undone_where_looping(self, take wanted: Picks, earlier: Picks, follow: Follow) -> Picks {
+  undoings = @unpicked(wanted, way => if @ways.is_picked(earlier, way) { some(0) } else { none })
+  keys = undoings.map(undoing => undoing.key)
+  clear = detours.plan(@outcome(wanted), undoings, keys, follow).unswitched
+
+  var picks = wanted
+  for key in keys {
+    if not clear.has(key) { picks[@nodes[key]] = earlier[@nodes[key]] }
   }
 
-  (outcome, unused)
+  picks
 }
 
-// For each name, returns whether the target's entry would keep the name's recipients, and whether
-// the source's would, supposing that every moot clash on the way keeps its own.
-fn keep_recipients(
-  before: Directory,
-  draft: Directory,
-  sources: [Alternative],
-) -> List<(Bool, Bool)> {
-  var (mail, was) = Flows.of(before)
-  now = numbered(draft.entries.keys(), first: was.size)
-  var supposed = copy now
-  for source in sources { supposed[source.key] = was[source.key] }
-  for _, entry in draft.entries { _ = mail.add(entry.route, draft, supposed) }
+fn Choices.keeps_source(self, picks: Picks, source: Alternative) -> Bool {
+  @ways.takes_alternative(picks, @nodes[source.key])
+}
 
-  var pairs = List<(Int, Int)>()
-  for source in sources {
-    pairs.push((was[source.key], now[source.key]))
-    pairs.push((was[source.key], mail.add(source.route, draft, supposed)))
+// Returns the directory that `picks` would leave.
+fn Choices.outcome(self, picks: Picks) -> Directory {
+  var outcome = copy @draft
+  for source in @sources {
+    if @keeps_source(picks, source) { outcome.entries[source.key].route = source.route }
   }
 
-  mail.are_alike(pairs).chunks(2).map(both => (both[0], both[1])).list()
+  outcome
+}
+
+// Returns the alternatives to that outcome: the target's entry where the source's is picked, and
+// the other way round. One is left out if its way has no cost, or if both entries are the same.
+fn Choices.unpicked(self, picks: Picks, cost_of: fn(Int) -> Int?) -> List<Alternative> {
+  @sources.filter_map(source => {
+    (key, node) = (source.key, @nodes[source.key])
+    target_route = @draft.entries[key].route
+    if source.route == target_route { return none }
+
+    if @ways.takes_alternative(picks, node) {
+      Alternative { key, route: target_route, cost: try cost_of(@ways.first_of(node)) }
+    } else {
+      Alternative { key, route: source.route, cost: try cost_of(@ways.alternative_of(node)) }
+    }
+  })
+}
+
+// For each way, returns whether it would keep its name's recipients, supposing that every
+// unanswered name after it keeps its own. A way with no rival counts as keeping them.
+fn Choices.keep_recipients(self, before: Directory) -> List<Bool> {
+  var (mail, was) = Flows.of(before)
+  now = numbered(@draft.entries.keys(), first: was.size)
+  var supposed = copy now
+  for source in @sources { supposed[source.key] = was[source.key] }
+  for _, entry in @draft.entries { _ = mail.add(entry.route, @draft, supposed) }
+
+  // Each way is compared with what its name had before.
+  var compared = List<Int>(), pairs = List<(Int, Int)>()
+  for source in @sources {
+    (node, had) = (@nodes[source.key], was[source.key])
+    compared.push(@ways.first_of(node))
+    pairs.push((had, now[source.key]))
+    compared.push(@ways.alternative_of(node))
+    pairs.push((had, mail.add(source.route, @draft, supposed)))
+  }
+
+  var is_same = List.filled(@ways.all.size, true)
+  for at, is_alike in mail.are_alike(pairs) { is_same[compared[at]] = is_alike }
+  is_same
 }

@@ -1,7 +1,7 @@
 import random { Rng }
 import ./changes { Change }
 import ./mergers { Merger, Unanswered }
-import ./names { Name }
+import ./names { Address, Name }
 import ./plain_changes
 import ./plain_routing
 import ./plans { Plan }
