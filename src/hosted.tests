@@ -1,4 +1,4 @@
-// The query in reached_from is a second copy of how an address is routed. These tests put random
+// The query in entries_passed is a second copy of how an address is routed. These tests put random
 // rows of four customers straight into the tables, and compare it with the plain model.
 import fake_net
 import random { Rng }
