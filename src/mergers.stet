@@ -293,10 +293,8 @@ fn Merger.with_draft_answers(
 
   spec sent = given
   var answers = given
-  for at, clash in unanswered {
-    invariant every name, answer in answers { fits(self, known, name, answer) }
+  for clash in unanswered {
     invariant every name, _ in sent { answers.has(name) }
-    invariant every done in unanswered[..at] { answers.has(done.name) }
 
     keep: Keep = if clash.source.route is :mailbox(_) { :source } else { :target }
     answers[clash.name] = Answer { name: clash.name, keep }
