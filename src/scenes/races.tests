@@ -1,5 +1,5 @@
-// Changes that are made at the same time, or while something fails (rules 1 and 8). loops.tests has
-// the races to close a loop.
+// Changes that are made at the same time, or while something fails, or sent again (rules 1 and 8).
+// loops.tests has the races to close a loop.
 import json
 import tasks
 import ../changes { Change }
